@@ -1,0 +1,21 @@
+# Notes
+
+## Open questions about the spec
+- **May two sets share a row if their only common items were omitted?** We say no. They do meet, and
+  a shared row would tell the reader that they don't.
+- **What if the focus is an empty set?** It has no column to cover, so it gets no bar. This is the
+  one exception to "always one unbroken bar".
+- **What if the rows don't fit in the height?** The layout fails, and says how much height it needs.
+  The spec only allows for omitting small combinations, so we don't drop a set to save a row.
+- **When does a combination have to be omitted?** If we kept as many as could be squeezed in, a long
+  tail would leave every column at the least width, and a thousand items would look like one. So a
+  shown column also keeps half of its true share of the width. The caller can change that to zero.
+
+## Rules that must always hold
+1. A set's bar covers a column exactly when that column's items belong to the set.
+2. No item is lost or counted twice: shown and omitted counts add up to the number of distinct items.
+3. The focus is one unbroken bar.
+4. Sets that share a row have no item in common, and never interleave.
+5. Everything is inside the size that I gave, and no label runs into another label or a bar.
+6. Nothing is omitted while something smaller is shown, except to give the focus its bar.
+7. If some order of the columns leaves every set unbroken, then no set is broken.
