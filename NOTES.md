@@ -9,7 +9,7 @@
   The spec only allows for omitting small combinations, so we don't drop a set to save a row.
 - **When does a combination have to be omitted?** If we kept as many as could be squeezed in, a long
   tail would leave every column at the least width, and a thousand items would look like one. So a
-  shown column also keeps half of its true share of the width. The caller can change that to zero.
+  shown column also keeps half of its true share of the width. The caller can turn that off.
 
 ## Rules that must always hold
 1. A set's bar covers a column exactly when that column's items belong to the set.

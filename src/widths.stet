@@ -1,0 +1,71 @@
+// Decides how many columns fit in the chart's width, and how wide each one is.
+//
+// The arithmetic is on pitches. A pitch is a column's width plus the gap after it, so a bar is to
+// scale however many gaps it crosses.
+
+pub data Ruler { width: Size, min_column_width: Size, column_gap: Size }
+  where 1 <= min_column_width <= width
+
+// The last column has no gap after it, so the pitches add up to one gap more than the width.
+fn Ruler.room(self) -> Int { @width + @column_gap }
+
+fn Ruler.min_pitch(self) -> Int { @min_column_width + @column_gap }
+
+// Returns how many columns fit, taking them in the order given. Each needs the least width, and
+// with `keep_scale` also half of its true share of the room.
+pub fn Ruler.fitting(self, counts: [Int], keep_scale: Bool) -> Int {
+  // Lengths here are multiplied by twice the total, which makes half of a share a whole number.
+  scale = 2 * i128(counts.sum())
+  var left = scale * @room()
+  for at, count in counts {
+    half_share = if keep_scale { i128(count) * @room() } else { 0 }
+    left -= max(scale * @min_pitch(), half_share)
+    if left < 0 { return at }
+  }
+
+  counts.size
+}
+
+pub data Slot { x: Int, width: Int, is_widened: Bool }
+
+// Shares the whole width among columns that fit, in proportion to their counts. A column that would
+// be too narrow is widened, at the expense of the others.
+pub fn Ruler.slots(self, counts: [Int]) -> List<Slot> {
+  scale = @scale_for(counts)
+  var pitches = counts.map(count => max(scale.length(count), @min_pitch()))
+
+  // What rounding left over goes to the columns that lost the most by it.
+  to_scale = List
+    .filled_by(counts.size, at => at)
+    .filter(at => scale.length(counts[at]) >= @min_pitch())
+    .sorted_by(at => -scale.remainder(counts[at]))
+
+  for at in to_scale.first_items(@room() - pitches.sum()) { pitches[at] += 1 }
+
+  var slots = List<Slot>(), x = 0
+  for at, pitch in pitches {
+    is_widened = scale.length(counts[at]) < @min_pitch()
+    slots.push(Slot { x, width: pitch - @column_gap, is_widened })
+    x += pitch
+  }
+
+  slots
+}
+
+// Says that so many items take up so much room.
+type Scale { room: Int, items: Int }
+
+fn Scale.length(self, count: Int) -> Int { Int(i128(count) * @room / @items) }
+
+fn Scale.remainder(self, count: Int) -> Int { Int(i128(count) * @room % @items) }
+
+// Returns the scale that's left for the other columns once the smallest have been widened.
+fn Ruler.scale_for(self, counts: [Int]) -> Scale {
+  var scale = Scale { room: @room(), items: counts.sum() }
+  for count in counts.sorted() {
+    if scale.length(count) >= @min_pitch() { break }
+    scale = Scale { room: scale.room - @min_pitch(), items: scale.items - count }
+  }
+
+  scale
+}
