@@ -7,6 +7,7 @@
 pub module
 
 import ./src/grouping
+import ./src/tracks
 import ./src/widths { Ruler }
 
 // A set's name, and the size that it has in your font.
@@ -23,7 +24,11 @@ pub data Options {
   keep_scale: Bool = true,
   min_column_width: Size = 4,
   column_gap: Size = 2,
-} where min_column_width >= 1
+  // Bars are as thick as the height allows, within these limits.
+  min_bar_height: Size = 4,
+  max_bar_height: Size = 16,
+  row_gap: Size = 6,
+} where min_column_width >= 1 and 1 <= min_bar_height <= max_bar_height
 
 // The items that are in exactly these sets, and in no others.
 pub data Combination<Item: Owned> {
@@ -40,9 +45,23 @@ pub data Column<Item: Owned> {
   is_widened: Bool,  // It was too small to see, so it's wider than its count calls for.
 }
 
+// A rectangle over some neighboring columns, the first and the last included.
+pub data Bar { first_column: Int, last_column: Int, x: Int, y: Int, width: Int, height: Int }
+
+// The box to draw a name in. It sits on top of the set's widest bar.
+pub data Label { text: Text, x: Int, y: Int, width: Int, height: Int }
+
+// All that's drawn for one set. It has at least one bar, and they go from left to right.
+pub data Track { set: Int, row: Int, label: Label, bars: List<Bar> }
+
 pub data Chart<Item: Owned> {
   columns: List<Column<Item>>,       // From left to right.
   omitted: List<Combination<Item>>,  // Largest first.
+  tracks: List<Track>,               // In the order of the sets.
+  // These have no track, as they're empty or all of their items are omitted.
+  undrawn_sets: List<Int>,
+  row_count: Int,
+  height: Int,  // How much of the available height is used.
 }
 
 pub fn Chart.shown_count(self) -> Int { @columns.sum(column => column.items.size) }
@@ -52,12 +71,16 @@ pub fn Chart.omitted_count(self) -> Int { @omitted.sum(combination => combinatio
 pub type Problem =
   | no_such_focus(Int)
   | too_narrow(Size)  // Holds the least width that would do.
+  | too_short(Size)   // Holds the least height that would do, at this width.
+  | too_tall          // The height that's needed is more than a Size can hold.
 
 Problem is Shown {
   fn text(self) -> Text {
     match self {
       :no_such_focus(set) => "the focus is set {set}, and there's no such set"
       :too_narrow(needed) => "the chart needs a width of at least {needed}"
+      :too_short(needed) => "the chart needs a height of at least {needed}"
+      :too_tall => "the chart is too tall for any height"
     }
   }
 }
@@ -66,6 +89,7 @@ Problem is Shown {
 pub fn layout<Item: Key + Copy + Owned>(
   sets: [NamedSet<Item>],
   width: Size,
+  height: Size,
   options: Options = Options {},
 ) -> Chart<Item> fails Problem {
   if options.focus is some(focus) and not 0 <= focus < sets.size { fail :no_such_focus(focus) }
@@ -80,7 +104,16 @@ pub fn layout<Item: Key + Copy + Owned>(
 
   var shown = by_priority(grouping.combinations(sets.map(set => set.items[..])), options.focus)
   omitted = shown.split_off(ruler.fitting(counts(shown), options.keep_scale))
-  Chart { columns: columns_for(shown, ruler), omitted }
+  columns = columns_for(shown, ruler)
+  stack = tracks.stack(sets.map(set => set.name), columns, width, height, options)
+  Chart {
+    columns,
+    omitted,
+    undrawn_sets: undrawn(sets.size, stack.tracks),
+    tracks: stack.tracks,
+    row_count: stack.row_count,
+    height: stack.height,
+  }
 }
 
 // There has to be room for one column, and for the name of any set that might be drawn.
@@ -123,4 +156,9 @@ fn columns_for<Item: Owned>(
   }
 
   columns
+}
+
+fn undrawn(set_count: Size, drawn: [Track]) -> List<Int> {
+  drawn_sets = Set.of(drawn.map(track => track.set))
+  List.filled_by(set_count, set => set).filter(set => not drawn_sets.has(set))
 }

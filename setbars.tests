@@ -5,7 +5,7 @@ fn named(text: Str, items: [Int], width: Size = 10, height: Size = 10) -> NamedS
 fn numbers(from: Int, to: Int) -> List<Int> { List.filled_by(to - from, at => from + at) }
 
 test "items with the same sets share a column" {
-  chart = layout([named("a", [1, 2, 3, 4]), named("b", [4])], 98)
+  chart = layout([named("a", [1, 2, 3, 4]), named("b", [4])], 98, 500)
   expect chart.columns == [
     Column { sets: [0], items: [1, 2, 3], x: 0, width: 73, is_widened: false },
     Column { sets: [0, 1], items: [4], x: 75, width: 23, is_widened: false },
@@ -17,7 +17,7 @@ test "items with the same sets share a column" {
 test "items can be of any type that can be a key" {
   name = Name { text: "pets", width: 20, height: 10 }
   pets = NamedSet<(Text, Int)> { name, items: [("cat", 1), ("cat", 2), ("cat", 1)] }
-  expect layout([pets], 100).shown_count() == 2
+  expect layout([pets], 100, 500).shown_count() == 2
 }
 
 fn large_to_small() -> List<NamedSet<Int>> {
@@ -25,24 +25,63 @@ fn large_to_small() -> List<NamedSet<Int>> {
 }
 
 test "the smallest combinations are omitted when there's no room" {
-  chart = layout(large_to_small(), 10)
+  chart = layout(large_to_small(), 10, 500)
   expect chart.omitted.map(each => (each.sets, each.items)) == [([2], [9, 10]), ([3], [11])]
   expect chart.shown_count() == 9 and chart.omitted_count() == 3
 }
 
 test "the focus keeps a column, however small it is" {
-  chart = layout(large_to_small(), 10, Options { focus: 3 })
+  chart = layout(large_to_small(), 10, 500, Options { focus: 3 })
   expect chart.omitted.map(each => each.sets) == [[1], [2]]
 }
 
 test "a focus has to be one of the sets" {
   focus = each(-1, 4)
-  expect layout(large_to_small(), 100, Options { focus }) fails :no_such_focus(focus)
+  expect layout(large_to_small(), 100, 500, Options { focus }) fails :no_such_focus(focus)
 }
 
 test "the width has to hold a column, and each name that might be drawn" {
-  expect layout([named("a", [1], width: 0)], 3) fails :too_narrow(4)
+  expect layout([named("a", [1], width: 0)], 3, 500) fails :too_narrow(4)
   sets = [named("a", [1], width: 30), named("empty", [], width: 99)]
-  expect layout(sets, 29) fails :too_narrow(30)
-  expect layout(sets, 30).columns.size == 1
+  expect layout(sets, 29, 500) fails :too_narrow(30)
+  expect layout(sets, 30, 500).columns.size == 1
+}
+
+test "a set has a bar over its columns, with its label on top" {
+  chart = layout([named("a", [1, 2, 3, 4], height: 12), named("b", [4], width: 30)], 98, 500)
+  expect chart.tracks == [
+    Track {
+      set: 0,
+      row: 0,
+      label: Label { text: "a", x: 0, y: 0, width: 10, height: 12 },
+      bars: [Bar { first_column: 0, last_column: 1, x: 0, y: 12, width: 98, height: 16 }],
+    },
+    Track {
+      set: 1,
+      row: 1,
+      label: Label { text: "b", x: 68, y: 36, width: 30, height: 10 },
+      bars: [Bar { first_column: 1, last_column: 1, x: 75, y: 46, width: 23, height: 16 }],
+    },
+  ]
+
+  expect chart.row_count == 2 and chart.height == 62
+}
+
+test "a set with nothing to show is reported, and takes no row" {
+  expect layout(large_to_small(), 10, 500).undrawn_sets == [2, 3]
+  chart = layout([named("empty", [])], 100, 0, Options { focus: 0 })
+  expect chart.undrawn_sets == [0] and chart.row_count == 0 and chart.height == 0
+  expect layout(List<NamedSet<Int>>(), 100, 0).columns.is_empty()
+}
+
+test "bars get thinner to fit the height, down to a limit" {
+  sets = [named("a", [1]), named("b", [1])]
+  expect layout(sets, 100, 45).tracks[1].bars[0].height == 9
+  expect layout(sets, 100, 34).tracks[1].bars[0].height == 4
+  expect layout(sets, 100, 33) fails :too_short(34)
+}
+
+test "a height that no Size can hold is refused" {
+  sets = List.filled(200, named("tall", [1], height: 1 << 56))
+  expect layout(sets, 100, 1 << 56) fails :too_tall
 }

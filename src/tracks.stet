@@ -1,0 +1,91 @@
+// Positions each set's bars and label.
+
+import ../setbars { Bar, Column, Label, Name, Options, Problem, Track }
+import ./runs { Run, runs_of }
+
+pub data Stack { tracks: List<Track>, row_count: Int, height: Int }
+
+// Returns a track for each set that's in some column.
+pub fn stack<Item: Owned>(
+  names: [Name],
+  columns: [Column<Item>],
+  width: Size,
+  height: Size,
+  options: Options,
+) -> Stack fails Problem {
+  drafts = drafts_for(names, columns, width)
+  row_count = drafts.size
+  label_height = drafts.map(draft => names[draft.set].height).max() else 0
+  grid = fit_rows(row_count, label_height, height, options)
+  tracks = List.filled_by(drafts.size, at => finish(drafts[at], names[drafts[at].set], at, grid))
+  Stack { tracks, row_count, height: grid.height }
+}
+
+// A track that doesn't have a row yet, so its bars have no y and no height.
+type Draft { set: Int, bars: List<Bar>, label_x: Int }
+
+fn drafts_for<Item: Owned>(names: [Name], columns: [Column<Item>], width: Size) -> List<Draft> {
+  memberships = columns.map(column => column.sets[..])
+  var drafts = List<Draft>()
+  for set, name in names {
+    bars = runs_of(set, memberships).map(run => bar_over(run, columns))
+    if not bars.is_empty() {
+      drafts.push(Draft { set, label_x: label_x(bars, name, width), bars })
+    }
+  }
+
+  drafts
+}
+
+fn bar_over<Item: Owned>(run: Run, columns: [Column<Item>]) -> Bar {
+  x = columns[run.first].x
+  width = columns[run.last].x + columns[run.last].width - x
+  Bar { first_column: run.first, last_column: run.last, x, y: 0, width, height: 0 }
+}
+
+// A label starts where the set's widest bar does. It slides left if that keeps it within the set's
+// own stretch of the row, and further if it would stick out of the chart.
+fn label_x(bars: [Bar], name: Name, chart_width: Size) -> Int {
+  widest = bars.min_by(bar => -bar.width) else panic("a set without bars has no label")
+  last = bars[bars.size - 1]
+  within_set = max(bars[0].x, min(widest.x, last.x + last.width - name.width))
+  min(within_set, chart_width - name.width)
+}
+
+// Each row is a strip of labels above a strip of bars.
+type Grid { label_height: Int, bar_height: Int, row_gap: Int, height: Int }
+
+// Makes the bars as thick as the height allows.
+fn fit_rows(count: Int, label_height: Size, height: Size, options: Options) -> Grid fails Problem {
+  if count == 0 {
+    return Grid { label_height, bar_height: 0, row_gap: 0, height: 0 }
+  }
+
+  least_pitch = label_height + options.min_bar_height + options.row_gap
+  needed = Size.of(i128(count) * least_pitch - options.row_gap) else fail :too_tall
+  if height < needed { fail :too_short(needed) }
+
+  growth = min((height - needed) / count, options.max_bar_height - options.min_bar_height)
+  Grid {
+    label_height,
+    bar_height: options.min_bar_height + growth,
+    row_gap: options.row_gap,
+    height: needed + count * growth,
+  }
+}
+
+fn finish(draft: Draft, name: Name, row: Int, grid: Grid) -> Track {
+  y = row * (grid.label_height + grid.bar_height + grid.row_gap) + grid.label_height
+  Track {
+    set: draft.set,
+    row,
+    label: Label {
+      text: name.text,
+      x: draft.label_x,
+      y: y - name.height,
+      width: name.width,
+      height: name.height,
+    },
+    bars: draft.bars.map(bar => Bar { ..bar, y, height: grid.bar_height }),
+  }
+}
