@@ -28,6 +28,8 @@ pub data Options {
   min_bar_height: Size = 4,
   max_bar_height: Size = 16,
   row_gap: Size = 6,
+  // The least space between a label and the next set in its row.
+  label_gap: Size = 8,
 } where min_column_width >= 1 and 1 <= min_bar_height <= max_bar_height
 
 // The items that are in exactly these sets, and in no others.
@@ -102,10 +104,12 @@ pub fn layout<Item: Key + Copy + Owned>(
     column_gap: options.column_gap,
   }
 
-  var shown = by_priority(grouping.combinations(sets.map(set => set.items[..])), options.focus)
+  all = grouping.combinations(sets.map(set => set.items[..]))
+  by_set = grouping.combinations_by_set(all, sets.size)
+  var shown = by_priority(all, options.focus)
   omitted = shown.split_off(ruler.fitting(counts(shown), options.keep_scale))
   columns = columns_for(shown, ruler)
-  stack = tracks.stack(sets.map(set => set.name), columns, width, height, options)
+  stack = tracks.stack(sets.map(set => set.name), by_set, columns, width, height, options)
   Chart {
     columns,
     omitted,

@@ -85,3 +85,21 @@ test "a height that no Size can hold is refused" {
   sets = List.filled(200, named("tall", [1], height: 1 << 56))
   expect layout(sets, 100, 1 << 56) fails :too_tall
 }
+
+fn rows_of(chart: Chart<Int>) -> List<Int> { chart.tracks.map(track => track.row) }
+
+test "sets that never meet share a row, if their labels leave room" {
+  expect rows_of(layout([named("a", [1], width: 42), named("b", [2])], 98, 500)) == [0, 0]
+  expect rows_of(layout([named("a", [1], width: 43), named("b", [2])], 98, 500)) == [0, 1]
+}
+
+test "sets that only meet in an omitted combination don't share a row" {
+  chart = layout(
+    [named("a", [0, 1, 9], width: 0), named("b", [2, 3, 9], width: 0)],
+    10,
+    500,
+    Options { label_gap: 0 },
+  )
+  expect chart.omitted.map(each => each.items) == [[9]]
+  expect rows_of(chart) == [0, 1]
+}

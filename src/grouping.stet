@@ -12,6 +12,19 @@ pub fn combinations<Item: Key + Copy + Owned>(sets: [[Item]]) -> List<Combinatio
     .sorted_by(combination => (-combination.items.size, combination.sets[..]))
 }
 
+// Returns, for each set, the positions of the combinations that it's in.
+pub fn combinations_by_set<Item: Owned>(
+  all: [Combination<Item>],
+  set_count: Size,
+) -> List<List<Size>> {
+  var by_set = List.filled(set_count, List<Size>())
+  for at, combination in all {
+    for set in combination.sets { by_set[set].push(at) }
+  }
+
+  by_set
+}
+
 // Returns the sets that each item is in.
 fn memberships<Item: Key + Copy + Owned>(sets: [[Item]]) -> Map<Item, List<Int>> {
   var sets_of = Map<Item, List<Int>>()

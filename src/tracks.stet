@@ -1,23 +1,31 @@
 // Positions each set's bars and label.
 
 import ../setbars { Bar, Column, Label, Name, Options, Problem, Track }
+import ./rows { Footprint }
 import ./runs { Run, runs_of }
 
 pub data Stack { tracks: List<Track>, row_count: Int, height: Int }
 
-// Returns a track for each set that's in some column.
+// Returns a track for each set that's in some column. For each set, `combinations` has the numbers
+// of all the combinations that it's in, whether they're shown or not.
 pub fn stack<Item: Owned>(
   names: [Name],
+  combinations: [List<Size>],
   columns: [Column<Item>],
   width: Size,
   height: Size,
   options: Options,
 ) -> Stack fails Problem {
   drafts = drafts_for(names, columns, width)
-  row_count = drafts.size
+  row_of = rows.pack(drafts.map(draft => {
+    footprint(draft, names[draft.set], combinations[draft.set], options.label_gap)
+  }))
+
+  row_count = if row_of.max() is some(last) { last + 1 } else { 0 }
   label_height = drafts.map(draft => names[draft.set].height).max() else 0
   grid = fit_rows(row_count, label_height, height, options)
-  tracks = List.filled_by(drafts.size, at => finish(drafts[at], names[drafts[at].set], at, grid))
+  tracks =
+    List.filled_by(drafts.size, at => finish(drafts[at], names[drafts[at].set], row_of[at], grid))
   Stack { tracks, row_count, height: grid.height }
 }
 
@@ -50,6 +58,16 @@ fn label_x(bars: [Bar], name: Name, chart_width: Size) -> Int {
   last = bars[bars.size - 1]
   within_set = max(bars[0].x, min(widest.x, last.x + last.width - name.width))
   min(within_set, chart_width - name.width)
+}
+
+// A set claims its row from end to end, gaps between its bars included, so nothing interleaves.
+fn footprint(draft: Draft, name: Name, combinations: [Size], label_gap: Size) -> Footprint {
+  last = draft.bars[draft.bars.size - 1]
+  Footprint {
+    left: min(draft.bars[0].x, draft.label_x),
+    right: max(last.x + last.width, draft.label_x + name.width + label_gap),
+    combinations: copy combinations,
+  }
 }
 
 // Each row is a strip of labels above a strip of bars.

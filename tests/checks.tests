@@ -1,0 +1,104 @@
+// The rules of NOTES.md, checked the slow way on a finished chart. This only looks at the caller's
+// own sets and at what would be drawn, and calls none of the package's code.
+
+import setbars { Chart, NamedSet, Options, Track }
+
+pub data Request { sets: List<NamedSet<Int>>, width: Size, height: Size, options: Options }
+
+pub fn check_rules(request: Request, chart: Chart<Int>) {
+  check_bars_cover_members(request, chart)
+  check_each_item_counts_once(request, chart)
+  check_shared_rows(request, chart)
+  check_everything_fits(request, chart)
+  check_omissions_are_small(request, chart)
+}
+
+fn check_bars_cover_members(request: Request, chart: Chart<Int>) {
+  for number, set in request.sets {
+    bars = chart.tracks.filter(track => track.set == number).flat_map(track => track.bars)
+    expect chart.undrawn_sets.has(number) == bars.is_empty()
+    for at, column in chart.columns {
+      right = column.x + column.width
+      covering = bars.count(bar => bar.x <= column.x and right <= bar.x + bar.width)
+      expect covering == bars.count(bar => bar.x < right and column.x < bar.x + bar.width)
+      expect covering == bars.count(bar => bar.first_column <= at <= bar.last_column)
+      expect covering == Int(column.sets.has(number))
+      for item in column.items { expect covering == Int(set.items.has(item)) }
+    }
+
+    for at in 1..bars.size { expect bars[at].first_column > bars[at - 1].last_column + 1 }
+  }
+}
+
+fn check_each_item_counts_once(request: Request, chart: Chart<Int>) {
+  distinct = Set.of(request.sets.flat_map(set => set.items)).keys().sorted()
+  listed = chart.columns.flat_map(each => each.items) + chart.omitted.flat_map(each => each.items)
+  expect listed.sorted() == distinct
+  expect chart.shown_count() + chart.omitted_count() == distinct.size
+
+  memberships = chart.columns.map(each => each.sets) + chart.omitted.map(each => each.sets)
+  expect Set.of(memberships).size == memberships.size
+}
+
+fn check_shared_rows(request: Request, chart: Chart<Int>) {
+  expect Set.of(chart.tracks.map(track => track.row)).keys().sorted()
+    == List.filled_by(chart.row_count, row => row)
+
+  for at, a in chart.tracks {
+    for b in chart.tracks[..at] {
+      expect (a.row == b.row) == (a.bars[0].y == b.bars[0].y)
+      if a.row != b.row { continue }
+      expect not request.sets[a.set].items.any(item => request.sets[b.set].items.has(item))
+      expect is_left_of(a, b) or is_left_of(b, a)
+    }
+  }
+}
+
+fn is_left_of(a: Track, b: Track) -> Bool {
+  boxes(a).all(left => boxes(b).all(right => left.x + left.width <= right.x))
+}
+
+data Rectangle { x: Int, y: Int, width: Int, height: Int }
+
+fn boxes(track: Track) -> List<Rectangle> {
+  label = track.label
+  track.bars.map(bar => Rectangle { x: bar.x, y: bar.y, width: bar.width, height: bar.height })
+    + [Rectangle { x: label.x, y: label.y, width: label.width, height: label.height }]
+}
+
+fn check_everything_fits(request: Request, chart: Chart<Int>) {
+  expect chart.height <= request.height
+  all = chart.tracks.flat_map(track => boxes(track))
+  for at, a in all {
+    expect 0 <= a.x and a.x + a.width <= request.width
+    expect 0 <= a.y and a.y + a.height <= chart.height
+    for b in all[..at] {
+      expect a.x + a.width <= b.x
+        or b.x + b.width <= a.x
+        or a.y + a.height <= b.y
+        or b.y + b.height <= a.y
+    }
+  }
+
+  for track in chart.tracks {
+    name = request.sets[track.set].name
+    label = track.label
+    expect (label.text, label.width, label.height) == (name.text, name.width, name.height)
+    expect track.bars.any(bar => {
+      bar.y == label.y + label.height
+        and label.x <= bar.x + bar.width
+        and bar.x <= label.x + label.width
+    })
+  }
+}
+
+fn check_omissions_are_small(request: Request, chart: Chart<Int>) {
+  largest = chart.omitted.map(each => each.items.size).max() else return
+  expect not chart.columns.is_empty()
+  smaller = chart.columns.filter(column => column.items.size < largest)
+  if smaller.is_empty() { return }
+
+  // The one exception is a column without which the focus would have no bar.
+  focus = request.options.focus else -1
+  expect smaller == chart.columns.filter(column => column.sets.has(focus)) and smaller.size == 1
+}
