@@ -1,0 +1,43 @@
+// Helpers for the tests of column orders. They count bars directly, and know nothing of costs.
+
+import random
+
+pub fn slices(columns: [List<Int>]) -> List<[Int]> { columns.map(sets => sets[..]) }
+
+pub fn bars_of(set: Int, columns: [List<Int>], order: [Int]) -> Int {
+  order.chunks_by(at => columns[at].has(set)).count(chunk => columns[chunk[0]].has(set))
+}
+
+pub fn bar_count(columns: [List<Int>], order: [Int]) -> Int {
+  expect order.sorted() == List.filled_by(columns.size, at => at)
+  Set.of(columns.flatten()).keys().sum(set => bars_of(set, columns, order))
+}
+
+// Tries every order that starts as given, and that leaves the focus unbroken.
+pub fn fewest_bars(columns: [List<Int>], focus: Int?, start: [Int] = []) -> Int? {
+  if focus is some(set) and bars_of(set, columns, start) > 1 { return none }
+  if start.size == columns.size { return bar_count(columns, start) }
+  List
+    .filled_by(columns.size, at => at)
+    .filter(at => not start.has(at))
+    .filter_map(at => fewest_bars(columns, focus, start + [at]))
+    .min()
+}
+
+// Returns different columns, each of which is in a set with the given chance, and in at least one.
+pub fn random_columns(seed: Int, count: Int, set_count: Int, chance: F64) -> List<List<Int>> {
+  var rng = random.new(seed), columns = Set<List<Int>>()
+  while columns.size < count {
+    sets = List.filled_by(set_count, set => set).filter(_ => rng.chance(chance))
+    if not sets.is_empty() { columns.add(sets) }
+  }
+
+  columns.keys()
+}
+
+// Returns every combination of some sets. A Gray code orders them with one bar's end at each step.
+pub fn every_combination(set_count: Int) -> List<List<Int>> {
+  List.filled_by((1 << set_count) - 1, at => {
+    List.filled_by(set_count, set => set).filter(set => (((at + 1) >> set) & 1) == 1)
+  })
+}
