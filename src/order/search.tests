@@ -1,0 +1,18 @@
+import ./exact
+import ./samples { bar_count, bars_of, every_combination, random_columns, slices }
+
+test "the search does as well as the exact method on small samples" {
+  columns = random_columns(seed: each(0..5), count: each(4, 7, 12), set_count: 6, chance: 0.4)
+  costs = Costs.new(slices(columns), each(none, 0))
+  expect bar_count(columns, good_order(costs)) == bar_count(columns, exact.best_order(costs))
+}
+
+test "all the combinations of six sets take 32 bars" {
+  columns = every_combination(6)
+  expect bar_count(columns, good_order(Costs.new(slices(columns), none))) == 32
+}
+
+test "the search never breaks the focus" {
+  columns = random_columns(seed: each(0..3), count: 40, set_count: 30, chance: each(0.1, 0.5))
+  expect bars_of(3, columns, good_order(Costs.new(slices(columns), 3))) == 1
+}
