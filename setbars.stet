@@ -7,6 +7,7 @@
 pub module
 
 import ./src/grouping
+import ./src/order/order
 import ./src/tracks
 import ./src/widths { Ruler }
 
@@ -108,6 +109,7 @@ pub fn layout<Item: Key + Copy + Owned>(
   by_set = grouping.combinations_by_set(all, sets.size)
   var shown = by_priority(all, options.focus)
   omitted = shown.split_off(ruler.fitting(counts(shown), options.keep_scale))
+  order.arrange(edit shown, options.focus)
   columns = columns_for(shown, ruler)
   stack = tracks.stack(sets.map(set => set.name), by_set, columns, width, height, options)
   Chart {

@@ -103,3 +103,26 @@ test "sets that only meet in an omitted combination don't share a row" {
   expect chart.omitted.map(each => each.items) == [[9]]
   expect rows_of(chart) == [0, 1]
 }
+
+fn bar_counts(chart: Chart<Int>) -> List<Int> { chart.tracks.map(track => track.bars.size) }
+
+test "columns are reordered to join bars" {
+  chart = layout([named("a", [1, 2, 3, 9]), named("b", [4, 5, 9])], 100, 500)
+  expect chart.columns.map(column => column.sets) == [[0], [0, 1], [1]]
+  expect bar_counts(chart) == [1, 1]
+}
+
+test "when some set has to break, it isn't the focus" {
+  sets = [named("a", [1, 2]), named("b", [2, 3]), named("c", [3, 1])]
+  focus = each(0..3)
+  bars = bar_counts(layout(sets, 100, 500, Options { focus }))
+  expect bars[focus] == 1 and bars.sum() == 4
+}
+
+test "a set isn't put in the gap of a broken one, although they never meet" {
+  // Set 0 is the one that breaks, since that's cheapest, and set 5 is in its gap.
+  sets = [[1, 3], [1, 2], [1, 2], [2, 3], [2, 3]].map(items => named("pair", items))
+  chart = layout(sets + [named("middle", [2])], 300, 500)
+  expect bar_counts(chart) == [2, 1, 1, 1, 1, 1]
+  expect chart.tracks[5].bars[0].first_column == 1 and chart.tracks[5].row != chart.tracks[0].row
+}

@@ -8,6 +8,7 @@ pub data Request { sets: List<NamedSet<Int>>, width: Size, height: Size, options
 pub fn check_rules(request: Request, chart: Chart<Int>) {
   check_bars_cover_members(request, chart)
   check_each_item_counts_once(request, chart)
+  check_focus_is_one_bar(request, chart)
   check_shared_rows(request, chart)
   check_everything_fits(request, chart)
   check_omissions_are_small(request, chart)
@@ -38,6 +39,12 @@ fn check_each_item_counts_once(request: Request, chart: Chart<Int>) {
 
   memberships = chart.columns.map(each => each.sets) + chart.omitted.map(each => each.sets)
   expect Set.of(memberships).size == memberships.size
+}
+
+fn check_focus_is_one_bar(request: Request, chart: Chart<Int>) {
+  focus = request.options.focus else return
+  bars = chart.tracks.filter(track => track.set == focus).flat_map(track => track.bars)
+  expect bars.size == Int(not request.sets[focus].items.is_empty())
 }
 
 fn check_shared_rows(request: Request, chart: Chart<Int>) {

@@ -1,0 +1,26 @@
+import ./samples { bar_count, bars_of, fewest_bars, random_columns, slices }
+
+test "ordering each island by itself still gives the fewest bars" {
+  columns = random_columns(seed: each(0..12), count: 6, set_count: 9, chance: 0.15)
+  focus: Int? = each(none, 2)
+  expect fewest_bars(columns, focus) == bar_count(columns, propose(slices(columns), focus))
+}
+
+test "an island is never put inside a gap of another" {
+  // Three sets that meet in pairs can't all be unbroken, so set 3 could go in the gap for free.
+  columns: List<List<Int>> = [[0, 1], [3], [1, 2], [0, 2]]
+  expect propose(slices(columns), none)[3] == 1
+}
+
+// If this failed, `gather` would hide it, at the price of more bars.
+test "the proposed order already has the focus in one piece" {
+  columns = random_columns(seed: each(0..3), count: each(10, 30), set_count: 8, chance: 0.4)
+  expect bars_of(1, columns, propose(slices(columns), 1)) == 1
+}
+
+test "a broken set is gathered at its first column" {
+  memberships: List<List<Int>> = [[1], [0, 1], [2], [0], [3], [0, 2]]
+  var columns = memberships.map(sets => Combination<Int> { sets, items: [] })
+  gather(edit columns, 0)
+  expect columns.map(column => column.sets) == [[1], [0, 1], [0], [0, 2], [2], [3]]
+}
