@@ -5,6 +5,7 @@ import /setbars { Combination }
 import ./costs { Costs }
 import ./exact
 import ./search
+import ./unbroken
 
 // The searches only propose a rank for each column. The rules that users rely on are kept here, so
 // no change to a search can lose a column or break the focus.
@@ -49,6 +50,6 @@ fn islands(columns: [[Int]]) -> List<List<Int>> {
 }
 
 fn order_island(columns: [[Int]], focus: Int?) -> List<Int> {
-  costs = Costs.new(columns, focus)
-  if columns.size <= exact.max_columns { exact.best_order(costs) } else { search.good_order(costs) }
+  if columns.size <= exact.max_columns { return exact.best_order(Costs.new(columns, focus)) }
+  unbroken.order(columns) else search.good_order(Costs.new(columns, focus))
 }

@@ -1,4 +1,4 @@
-import ./samples { bar_count, bars_of, fewest_bars, random_columns, slices }
+import ./samples { bar_count, bars_of, fewest_bars, random_columns, shuffled_stretches, slices }
 
 test "ordering each island by itself still gives the fewest bars" {
   columns = random_columns(seed: each(0..12), count: 6, set_count: 9, chance: 0.15)
@@ -23,4 +23,9 @@ test "a broken set is gathered at its first column" {
   var columns = memberships.map(sets => Combination<Int> { sets, items: [] })
   gather(edit columns, 0)
   expect columns.map(column => column.sets) == [[1], [0, 1], [0], [0, 2], [2], [3]]
+}
+
+test "no set is broken if none has to be, however many columns there are" {
+  columns = shuffled_stretches(seed: each(0..3), length: 600, set_count: 400)
+  expect bar_count(columns, propose(slices(columns), 7)) == 400
 }

@@ -41,3 +41,17 @@ pub fn every_combination(set_count: Int) -> List<List<Int>> {
     List.filled_by(set_count, set => set).filter(set => (((at + 1) >> set) & 1) == 1)
   })
 }
+
+// Returns the columns of some sets that are each one stretch of a line, in a random order.
+pub fn shuffled_stretches(seed: Int, length: Int, set_count: Int) -> List<List<Int>> {
+  var rng = random.new(seed), line = List.filled(length, List<Int>())
+  for set in 0..set_count {
+    start = rng.below(length)
+    longest = if rng.chance(0.2) { length } else { 6 }
+    for at in start..min(length, start + 1 + rng.below(longest)) { line[at].push(set) }
+  }
+
+  var columns = Set.of(line.filter(sets => not sets.is_empty())).keys()
+  rng.shuffle(edit columns)
+  columns
+}
