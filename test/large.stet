@@ -1,0 +1,64 @@
+// Lays out large inputs of several shapes with the built package, checks the results and prints the
+// time that each took.
+
+import random
+import setbars { Chart, Name, NamedSet, Options }
+
+fn empty_sets(count: Int) -> List<NamedSet<Int>> {
+  List.filled_by(count, at => NamedSet {
+    name: Name { text: "{at}", width: 40, height: 12 },
+    items: [],
+  })
+}
+
+// Each person ticks each answer by chance, and later answers are rarer.
+fn survey(people: Int, answers: Int) -> List<NamedSet<Int>> {
+  var rng = random.new(1), sets = empty_sets(answers)
+  for person in 0..people {
+    for at, edit set in sets {
+      if rng.below(at + 2) == 0 { set.items.push(person) }
+    }
+  }
+
+  sets
+}
+
+// Each set overlaps only the one before it and the one after it.
+fn chain(count: Int) -> List<NamedSet<Int>> {
+  var sets = empty_sets(count)
+  for at, edit set in sets { set.items = [2 * at, 2 * at + 1, 2 * at + 2] }
+  sets
+}
+
+fn strangers(count: Int) -> List<NamedSet<Int>> {
+  var sets = empty_sets(count)
+  for at, edit set in sets { set.items = [at] }
+  sets
+}
+
+fn timed(title: Str, sets: [NamedSet<Int>], width: Size) -> Chart<Int> {
+  start = Clock.monotonic()
+  chart = setbars.layout(sets, width, 1_000_000, Options { focus: 1 })
+  took = Clock.monotonic() - start
+  bars = chart.tracks.sum(track => track.bars.size)
+  Console.print("{title}: {chart.columns.size} columns, {bars} bars, {took.ms()} ms")
+
+  distinct = Set.of(sets.flat_map(set => set.items)).size
+  if chart.shown_count() + chart.omitted_count() != distinct { panic("items were lost") }
+  if not chart.tracks.any(track => track.set == 1 and track.bars.size == 1) {
+    panic("the focus is broken")
+  }
+
+  chart
+}
+
+fn main() {
+  _ = timed("10,000 people, 12 answers", survey(10_000, 12), 1_000)
+  _ = timed("1,000,000 people, 30 answers", survey(1_000_000, 30), 4_000)
+  _ = timed("100,000 people, 1,000 answers", survey(100_000, 1_000), 4_000)
+  _ = timed("a chart 60,000 wide", survey(100_000, 40), 60_000)
+
+  links = timed("a chain of 5,000 sets", chain(5_000), 100_000)
+  if links.tracks.any(track => track.bars.size > 1) { panic("a set of the chain is broken") }
+  _ = timed("100,000 sets that never meet", strangers(100_000), 4_000)
+}
