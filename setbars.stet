@@ -8,6 +8,7 @@ pub module
 
 import ./src/grouping
 import ./src/order/order
+import ./src/rules { distinct_items, is_combination }
 import ./src/tracks
 import ./src/widths { Ruler }
 
@@ -95,6 +96,19 @@ pub fn layout<Item: Key + Copy + Owned>(
   height: Size,
   options: Options = Options {},
 ) -> Chart<Item> fails Problem {
+  // A column's items are in the sets that it names and in no others, and so are omitted items.
+  claim if succeeds {
+    every each in result.columns { is_combination(each.sets, each.items, sets) }
+  }
+
+  claim if succeeds {
+    every each in result.omitted { is_combination(each.sets, each.items, sets) }
+  }
+
+  claim if succeeds {
+    result.shown_count() + result.omitted_count() == distinct_items(sets).size()
+  }
+
   if options.focus is some(focus) and not 0 <= focus < sets.size { fail :no_such_focus(focus) }
   needed = least_width(sets, options)
   if width < needed { fail :too_narrow(needed) }
@@ -105,11 +119,15 @@ pub fn layout<Item: Key + Copy + Owned>(
     column_gap: options.column_gap,
   }
 
-  all = grouping.combinations(sets.map(set => set.items[..]))
+  all = grouping.combinations(sets)
   by_set = grouping.combinations_by_set(all, sets.size)
   var shown = by_priority(all, options.focus)
   omitted = shown.split_off(ruler.fitting(counts(shown), options.keep_scale))
+  prove shown.sum(each => each.items.size) + omitted.sum(each => each.items.size)
+    == distinct_items(sets).size()
+  spec shown_count = shown.sum(each => each.items.size)
   order.arrange(edit shown, options.focus)
+  prove shown.sum(each => each.items.size) == shown_count
   columns = columns_for(shown, ruler)
   stack = tracks.stack(sets.map(set => set.name), by_set, columns, width, height, options)
   Chart {
@@ -138,6 +156,8 @@ fn by_priority<Item: Owned>(
   take largest_first: List<Combination<Item>>,
   focus: Int?,
 ) -> List<Combination<Item>> {
+  claim is_permutation(result, old largest_first)
+
   if focus is some(set) and largest_first.find_where(each => each.sets.has(set)) is some(at) {
     largest_first[..at + 1].rotate_right(1)
   }
@@ -153,6 +173,12 @@ fn columns_for<Item: Owned>(
   take combinations: List<Combination<Item>>,
   ruler: Ruler,
 ) -> List<Column<Item>> {
+  claim result.size == old combinations.size
+  claim result.sum(each => each.items.size) == (old combinations).sum(each => each.items.size)
+  claim every at, each in old combinations {
+    result[at].sets == each.sets and identical(result[at].items, each.items)
+  }
+
   slots = ruler.slots(counts(combinations))
   var columns = List<Column<Item>>()
   for at, combination in take combinations {

@@ -1,15 +1,57 @@
 // Groups items by the sets that they belong to.
 
-import ../setbars { Combination }
+import ../setbars { Combination, NamedSet }
+import ./rules { distinct_items, is_combination }
 
 // Returns every combination that has an item, largest first. Ties go by their sets, so the order in
 // which items were listed has no effect on the chart.
-pub fn combinations<Item: Key + Copy + Owned>(sets: [[Item]]) -> List<Combination<Item>> {
+pub fn combinations<Item: Key + Copy + Owned>(sets: [NamedSet<Item>]) -> List<Combination<Item>> {
+  claim every each in result { is_combination(each.sets, each.items, sets) }
+  claim result.sum(each => each.items.size) == distinct_items(sets).size()
+  claim every at, set in sets {
+    set.items.is_empty() or any each in result { each.sets.has(at) }
+  }
+
   sets_of = memberships(sets)
-  groups = sets_of.keys().group_by(item => sets_of[item])
-  groups
-    .map((owners, items) => Combination { sets: owners, items })
-    .sorted_by(combination => (-combination.items.size, combination.sets[..]))
+  found = group(sets_of)
+  prove every at, set in sets {
+    set.items.is_empty() or any each in found { each.sets.has(at) }
+  } by {
+    if set.items.first() is some(item) { prove sets_of.has(item) and sets_of[item].has(at) }
+  }
+
+  found.sorted_by(combination => (-combination.items.size, combination.sets[..]))
+}
+
+fn group<Item: Key + Copy + Owned>(sets_of: Map<Item, List<Int>>) -> List<Combination<Item>> {
+  claim result.sum(each => each.items.size) == sets_of.size
+  claim every each in result {
+    each.items.size > 0
+      and every item in each.items { sets_of.has(item) and sets_of[item] == each.sets }
+  }
+
+  claim every _, owners in sets_of {
+    any each in result { each.sets == owners }
+  }
+
+  var groups = Map<List<Int>, List<Item>>()
+  for at in 0..sets_of.size {
+    invariant groups.values().sum(items => items.size) == at
+    invariant every owners, items in groups {
+      items.size > 0 and every item in items { sets_of.has(item) and sets_of[item] == owners }
+    }
+
+    invariant every done in 0..at { groups.has(sets_of.value_at(done)) }
+
+    groups.get_or_insert(sets_of.value_at(at), []).push(sets_of.key_at(at))
+  }
+
+  found = groups.map((owners, items) => Combination { sets: owners, items })
+  prove every _, owners in sets_of {
+    groups.position(owners) is some(at) and found[at].sets == owners
+  }
+
+  found
 }
 
 // Returns, for each set, the positions of the combinations that it's in.
@@ -26,14 +68,51 @@ pub fn combinations_by_set<Item: Owned>(
 }
 
 // Returns the sets that each item is in.
-fn memberships<Item: Key + Copy + Owned>(sets: [[Item]]) -> Map<Item, List<Int>> {
+fn memberships<Item: Key + Copy + Owned>(sets: [NamedSet<Item>]) -> Map<Item, List<Int>> {
+  claim result.size == distinct_items(sets).size()
+  claim every item: Item {
+    result.has(item) == any set in sets { set.items.has(item) }
+  }
+
+  claim every item, owners in result {
+    every at, set in sets { owners.has(at) == set.items.has(item) }
+  }
+
   var sets_of = Map<Item, List<Int>>()
-  for set, items in sets {
-    for item in items {
+  for number, set in sets {
+    invariant every item: Item {
+      sets_of.has(item) == any at in 0..number { sets[at].items.has(item) }
+    }
+
+    invariant every item, owners in sets_of {
+      every at in 0..sets.size { owners.has(at) == (at < number and sets[at].items.has(item)) }
+    }
+
+    for done, item in set.items {
+      invariant every other: Item {
+        sets_of.has(other)
+          == (set.items[..done].has(other) or any at in 0..number { sets[at].items.has(other) })
+      }
+
+      invariant every other, owners in sets_of {
+        every at in 0..sets.size {
+          owners.has(at)
+            == if at == number {
+              set.items[..done].has(other)
+            } else {
+              at < number and sets[at].items.has(other)
+            }
+        }
+      }
+
       edit owners = sets_of.get_or_insert(item, [])
-      if owners.last() != set { owners.push(set) }
+      if owners.last() != number { owners.push(number) }
     }
   }
 
+  spec distinct = distinct_items(sets).keys()
+  prove every item: Item { distinct_items(sets).has(item) == sets_of.has(item) }
+  proof pigeonhole(sets_of.keys(), item => item, distinct)
+  proof pigeonhole(distinct, item => item, sets_of.keys())
   sets_of
 }

@@ -1,5 +1,8 @@
+import ../setbars { Name }
+
 fn grouped(sets: [List<Int>]) -> List<(List<Int>, List<Int>)> {
-  combinations(sets.map(items => items[..])).map(each => (each.sets, each.items))
+  name = Name { text: "", width: 0, height: 0 }
+  combinations(sets.map(items => NamedSet { name, items })).map(each => (each.sets, each.items))
 }
 
 test "items with the same sets go together, largest combination first" {

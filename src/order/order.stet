@@ -10,6 +10,8 @@ import ./unbroken
 // The searches only propose a rank for each column. The rules that users rely on are kept here, so
 // no change to a search can lose a column or break the focus.
 pub fn arrange<Item: Owned>(edit columns: [Combination<Item>], focus: Int?) {
+  claim is_permutation(columns, old columns)
+
   var ranks = Map<List<Int>, Int>()
   for rank, at in propose(columns.map(column => column.sets[..]), focus) {
     ranks[columns[at].sets] = rank
