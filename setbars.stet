@@ -8,7 +8,7 @@ pub module
 
 import ./src/grouping
 import ./src/order/order
-import ./src/rules { distinct_items, is_combination }
+import ./src/rules { are_bars_of, covers, distinct_items, is_combination, run_left_to_right }
 import ./src/tracks
 import ./src/widths { Ruler }
 
@@ -109,6 +109,29 @@ pub fn layout<Item: Key + Copy + Owned>(
     result.shown_count() + result.omitted_count() == distinct_items(sets).size()
   }
 
+  // A set's bars cover a column exactly when its items belong to the set, and a set that has items
+  // in a column isn't left out.
+  claim if succeeds { run_left_to_right(result.columns) }
+  claim if succeeds {
+    every track in result.tracks {
+      0 <= track.set < sets.size
+        and are_bars_of(track.set, track.bars, result.columns)
+        and every at, column in result.columns {
+          every item in column.items { covers(track.bars, at) == sets[track.set].items.has(item) }
+        }
+    }
+  }
+
+  claim if succeeds {
+    every set in 0..sets.size {
+      every column in result.columns {
+        if column.sets.has(set) {
+          any track in result.tracks { track.set == set }
+        }
+      }
+    }
+  }
+
   if options.focus is some(focus) and not 0 <= focus < sets.size { fail :no_such_focus(focus) }
   needed = least_width(sets, options)
   if width < needed { fail :too_narrow(needed) }
@@ -173,7 +196,7 @@ fn columns_for<Item: Owned>(
   take combinations: List<Combination<Item>>,
   ruler: Ruler,
 ) -> List<Column<Item>> {
-  claim result.size == old combinations.size
+  claim result.size == old combinations.size and run_left_to_right(result)
   claim result.sum(each => each.items.size) == (old combinations).sum(each => each.items.size)
   claim every at, each in old combinations {
     result[at].sets == each.sets and identical(result[at].items, each.items)

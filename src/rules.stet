@@ -1,6 +1,6 @@
 // The terms in which the package's claims are written. None of this is compiled.
 
-import ../setbars { NamedSet }
+import ../setbars { Bar, Column, NamedSet }
 
 pub spec fn distinct_items<Item: Key + Owned>(sets: [NamedSet<Item>]) -> SpecSet<Item> {
   SpecSet.of(sets.flat_map(set => set.items))
@@ -15,4 +15,33 @@ pub spec fn is_combination<Item: Key + Owned>(
   items.size > 0 and every item in items {
     every at, set in sets { owners.has(at) == set.items.has(item) }
   }
+}
+
+pub spec fn covers(bars: [Bar], column: Int) -> Bool {
+  any bar in bars { bar.first_column <= column <= bar.last_column }
+}
+
+// Each column has some width, and starts after all the earlier ones end.
+pub spec fn run_left_to_right<Item: Owned>(columns: [Column<Item>]) -> Bool {
+  every at, column in columns {
+    column.width > 0
+      and every before in 0..at { columns[before].x + columns[before].width <= column.x }
+  }
+}
+
+// The bar runs from the left edge of its first column to the right edge of its last.
+pub spec fn is_aligned<Item: Owned>(bar: Bar, columns: [Column<Item>]) -> Bool {
+  0 <= bar.first_column <= bar.last_column < columns.size
+    and bar.x == columns[bar.first_column].x
+    and bar.x + bar.width == columns[bar.last_column].x + columns[bar.last_column].width
+}
+
+// The bars cover just the columns that name the set, and there's a column between any two of them.
+pub spec fn are_bars_of<Item: Owned>(set: Int, bars: [Bar], columns: [Column<Item>]) -> Bool {
+  bars.size > 0
+    and (every bar in bars { is_aligned(bar, columns) })
+    and (every at, column in columns { covers(bars, at) == column.sets.has(set) })
+    and every at, bar in bars {
+      every before in 0..at { bars[before].last_column + 1 < bar.first_column }
+    }
 }

@@ -2,6 +2,7 @@
 
 import ../setbars { Bar, Column, Label, Name, Options, Problem, Track }
 import ./rows { Footprint }
+import ./rules { are_bars_of }
 import ./runs { Run, runs_of }
 
 pub data Stack { tracks: List<Track>, row_count: Int, height: Int }
@@ -16,6 +17,22 @@ pub fn stack<Item: Owned>(
   height: Size,
   options: Options,
 ) -> Stack fails Problem {
+  claim if succeeds {
+    every track in result.tracks {
+      0 <= track.set < names.size and are_bars_of(track.set, track.bars, columns)
+    }
+  }
+
+  claim if succeeds {
+    every set in 0..names.size {
+      every column in columns {
+        if column.sets.has(set) {
+          any track in result.tracks { track.set == set }
+        }
+      }
+    }
+  }
+
   drafts = drafts_for(names, columns, width)
   row_of = rows.pack(drafts.map(draft => {
     footprint(draft, names[draft.set], combinations[draft.set], options.label_gap)
@@ -33,9 +50,33 @@ pub fn stack<Item: Owned>(
 type Draft { set: Int, bars: List<Bar>, label_x: Int }
 
 fn drafts_for<Item: Owned>(names: [Name], columns: [Column<Item>], width: Size) -> List<Draft> {
+  claim every draft in result {
+    0 <= draft.set < names.size and are_bars_of(draft.set, draft.bars, columns)
+  }
+
+  claim every set in 0..names.size {
+    every column in columns {
+      if column.sets.has(set) {
+        any draft in result { draft.set == set }
+      }
+    }
+  }
+
   memberships = columns.map(column => column.sets[..])
   var drafts = List<Draft>()
   for set, name in names {
+    invariant every draft in drafts {
+      0 <= draft.set < set and are_bars_of(draft.set, draft.bars, columns)
+    }
+
+    invariant every done in 0..set {
+      every column in columns {
+        if column.sets.has(done) {
+          any draft in drafts { draft.set == done }
+        }
+      }
+    }
+
     bars = runs_of(set, memberships).map(run => bar_over(run, columns))
     if not bars.is_empty() {
       drafts.push(Draft { set, label_x: label_x(bars, name, width), bars })

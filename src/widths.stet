@@ -31,6 +31,12 @@ pub data Slot { x: Int, width: Int, is_widened: Bool }
 // Shares the whole width among columns that fit, in proportion to their counts. A column that would
 // be too narrow is widened, at the expense of the others.
 pub fn Ruler.slots(self, counts: [Int]) -> List<Slot> {
+  claim result.size == counts.size
+  claim every at, slot in result {
+    slot.width >= @min_column_width
+      and every before in 0..at { result[before].x + result[before].width <= slot.x }
+  }
+
   scale = @scale_for(counts)
   var pitches = counts.map(count => max(scale.length(count), @min_pitch()))
 
@@ -40,10 +46,21 @@ pub fn Ruler.slots(self, counts: [Int]) -> List<Slot> {
     .filter(at => scale.length(counts[at]) >= @min_pitch())
     .sorted_by(at => -scale.remainder(counts[at]))
 
-  for at in to_scale.first_items(@room() - pitches.sum()) { pitches[at] += 1 }
+  for at in to_scale.first_items(@room() - pitches.sum()) {
+    invariant every pitch in pitches { pitch >= @min_pitch() }
+
+    pitches[at] += 1
+  }
 
   var slots = List<Slot>(), x = 0
   for at, pitch in pitches {
+    invariant slots.size == at
+    invariant every done, slot in slots {
+      slot.width >= @min_column_width
+        and slot.x + slot.width <= x
+        and every before in 0..done { slots[before].x + slots[before].width <= slot.x }
+    }
+
     is_widened = scale.length(counts[at]) < @min_pitch()
     slots.push(Slot { x, width: pitch - @column_gap, is_widened })
     x += pitch
