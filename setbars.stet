@@ -8,7 +8,9 @@ pub module
 
 import ./src/grouping
 import ./src/order/order
-import ./src/rules { are_bars_of, covers, distinct_items, is_combination, run_left_to_right }
+import ./src/rules {
+  are_bars_of, covers, distinct_items, is_combination, is_unbroken, run_left_to_right,
+}
 import ./src/tracks
 import ./src/widths { Ruler }
 
@@ -132,6 +134,11 @@ pub fn layout<Item: Key + Copy + Owned>(
     }
   }
 
+  // The focus is one bar.
+  claim if succeeds and options.focus is some(focus) and not sets[focus].items.is_empty() {
+    any track in result.tracks { track.set == focus and track.bars.size == 1 }
+  }
+
   if options.focus is some(focus) and not 0 <= focus < sets.size { fail :no_such_focus(focus) }
   needed = least_width(sets, options)
   if width < needed { fail :too_narrow(needed) }
@@ -153,6 +160,25 @@ pub fn layout<Item: Key + Copy + Owned>(
   prove shown.sum(each => each.items.size) == shown_count
   columns = columns_for(shown, ruler)
   stack = tracks.stack(sets.map(set => set.name), by_set, columns, width, height, options)
+  prove if options.focus is some(focus) and not sets[focus].items.is_empty() {
+    any column in columns { column.sets.has(focus) }
+  }
+
+  prove every track in stack.tracks {
+    if options.focus == track.set { track.bars.size == 1 }
+  } by {
+    if track.bars.size > 1 {
+      spec before = track.bars[0].last_column
+      spec after = track.bars[1].first_column
+      prove covers(track.bars, before)
+        and covers(track.bars, after)
+        and not covers(track.bars, before + 1)
+      prove columns[before].sets.has(track.set)
+        and columns[after].sets.has(track.set)
+        and not columns[before + 1].sets.has(track.set)
+    }
+  }
+
   Chart {
     columns,
     omitted,
@@ -180,6 +206,9 @@ fn by_priority<Item: Owned>(
   focus: Int?,
 ) -> List<Combination<Item>> {
   claim is_permutation(result, old largest_first)
+  claim if focus is some(set) and (old largest_first).any(each => each.sets.has(set)) {
+    result[0].sets.has(set)
+  }
 
   if focus is some(set) and largest_first.find_where(each => each.sets.has(set)) is some(at) {
     largest_first[..at + 1].rotate_right(1)

@@ -1,6 +1,6 @@
 // The terms in which the package's claims are written. None of this is compiled.
 
-import ../setbars { Bar, Column, NamedSet }
+import ../setbars { Bar, Column, Combination, NamedSet }
 
 pub spec fn distinct_items<Item: Key + Owned>(sets: [NamedSet<Item>]) -> SpecSet<Item> {
   SpecSet.of(sets.flat_map(set => set.items))
@@ -44,4 +44,17 @@ pub spec fn are_bars_of<Item: Owned>(set: Int, bars: [Bar], columns: [Column<Ite
     and every at, bar in bars {
       every before in 0..at { bars[before].last_column + 1 < bar.first_column }
     }
+}
+
+// Every column between two of the set's is the set's too.
+pub spec fn is_unbroken<Item: Owned>(set: Int, columns: [Combination<Item>]) -> Bool {
+  every first in 0..columns.size {
+    every last in first..columns.size {
+      every at in first..last {
+        if columns[first].sets.has(set) and columns[last].sets.has(set) {
+          columns[at].sets.has(set)
+        }
+      }
+    }
+  }
 }

@@ -14,6 +14,8 @@ fn Ruler.min_pitch(self) -> Int { @min_column_width + @column_gap }
 // Returns how many columns fit, taking them in the order given. Each needs the least width, and
 // with `keep_scale` also half of its true share of the room.
 pub fn Ruler.fitting(self, counts: [Int], keep_scale: Bool) -> Int {
+  claim if counts.size > 0 and counts.all(count => count > 0) { result >= 1 }
+
   // Lengths here are multiplied by twice the total, which makes half of a share a whole number.
   scale = 2 * i128(counts.sum())
   var left = scale * @room()

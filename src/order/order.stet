@@ -2,6 +2,7 @@
 
 import graph { UnionFind }
 import /setbars { Combination }
+import ../rules { is_unbroken }
 import ./costs { Costs }
 import ./exact
 import ./search
@@ -11,6 +12,7 @@ import ./unbroken
 // no change to a search can lose a column or break the focus.
 pub fn arrange<Item: Owned>(edit columns: [Combination<Item>], focus: Int?) {
   claim is_permutation(columns, old columns)
+  claim if focus is some(set) { is_unbroken(set, columns) }
 
   var ranks = Map<List<Int>, Int>()
   for rank, at in propose(columns.map(column => column.sets[..]), focus) {
@@ -23,6 +25,8 @@ pub fn arrange<Item: Owned>(edit columns: [Combination<Item>], focus: Int?) {
 
 // Moves all of a set's columns up to its first one. If it's unbroken, this changes nothing.
 fn gather<Item: Owned>(edit columns: [Combination<Item>], set: Int) {
+  claim is_permutation(columns, old columns) and is_unbroken(set, columns)
+
   first = columns.find_where(column => column.sets.has(set)) else return
   columns[first..].sort_by(column => not column.sets.has(set))
 }
