@@ -9,7 +9,8 @@ pub module
 import ./src/grouping
 import ./src/order/order
 import ./src/rules {
-  are_bars_of, covers, distinct_items, is_combination, is_unbroken, run_left_to_right,
+  are_bars_of, are_disjoint, covers, distinct_items, is_combination, is_left_of, is_unbroken,
+  run_left_to_right,
 }
 import ./src/tracks
 import ./src/widths { Ruler }
@@ -139,6 +140,19 @@ pub fn layout<Item: Key + Copy + Owned>(
     any track in result.tracks { track.set == focus and track.bars.size == 1 }
   }
 
+  // A set has only one track. Sets that share a row never interleave, and have no item in common.
+  claim if succeeds {
+    every at, a in result.tracks {
+      every b in result.tracks[..at] {
+        b.set < a.set
+          and if a.row == b.row {
+            (is_left_of(a, b) or is_left_of(b, a))
+              and are_disjoint(sets[a.set].items, sets[b.set].items)
+          }
+      }
+    }
+  }
+
   if options.focus is some(focus) and not 0 <= focus < sets.size { fail :no_such_focus(focus) }
   needed = least_width(sets, options)
   if width < needed { fail :too_narrow(needed) }
@@ -151,6 +165,12 @@ pub fn layout<Item: Key + Copy + Owned>(
 
   all = grouping.combinations(sets)
   by_set = grouping.combinations_by_set(all, sets.size)
+  prove every a in 0..sets.size {
+    every b in 0..sets.size {
+      if are_disjoint(by_set[a], by_set[b]) { are_disjoint(sets[a].items, sets[b].items) }
+    }
+  }
+
   var shown = by_priority(all, options.focus)
   omitted = shown.split_off(ruler.fitting(counts(shown), options.keep_scale))
   prove shown.sum(each => each.items.size) + omitted.sum(each => each.items.size)

@@ -12,6 +12,12 @@ pub fn combinations<Item: Key + Copy + Owned>(sets: [NamedSet<Item>]) -> List<Co
     set.items.is_empty() or any each in result { each.sets.has(at) }
   }
 
+  claim every set in sets {
+    every item in set.items {
+      any each in result { each.items.has(item) }
+    }
+  }
+
   sets_of = memberships(sets)
   found = group(sets_of)
   prove every at, set in sets {
@@ -30,8 +36,8 @@ fn group<Item: Key + Copy + Owned>(sets_of: Map<Item, List<Int>>) -> List<Combin
       and every item in each.items { sets_of.has(item) and sets_of[item] == each.sets }
   }
 
-  claim every _, owners in sets_of {
-    any each in result { each.sets == owners }
+  claim every item, _ in sets_of {
+    any each in result { each.items.has(item) }
   }
 
   var groups = Map<List<Int>, List<Item>>()
@@ -41,14 +47,16 @@ fn group<Item: Key + Copy + Owned>(sets_of: Map<Item, List<Int>>) -> List<Combin
       items.size > 0 and every item in items { sets_of.has(item) and sets_of[item] == owners }
     }
 
-    invariant every done in 0..at { groups.has(sets_of.value_at(done)) }
+    invariant every done in 0..at {
+      groups.get(sets_of.value_at(done)) is some(items) and items.has(sets_of.key_at(done))
+    }
 
     groups.get_or_insert(sets_of.value_at(at), []).push(sets_of.key_at(at))
   }
 
   found = groups.map((owners, items) => Combination { sets: owners, items })
-  prove every _, owners in sets_of {
-    groups.position(owners) is some(at) and found[at].sets == owners
+  prove every item, owners in sets_of {
+    groups.position(owners) is some(at) and found[at].items.has(item)
   }
 
   found
@@ -59,6 +67,13 @@ pub fn combinations_by_set<Item: Owned>(
   all: [Combination<Item>],
   set_count: Size,
 ) -> List<List<Size>> {
+  claim result.size == set_count
+  claim every at, combination in all {
+    every set in 0..set_count {
+      if combination.sets.has(set) { result[set].has(at) }
+    }
+  }
+
   var by_set = List.filled(set_count, List<Size>())
   for at, combination in all {
     for set in combination.sets { by_set[set].push(at) }

@@ -1,6 +1,7 @@
 // Packs sets into shared rows.
 
 import bitset { BitSet }
+import ./rules { are_disjoint }
 
 // What a set needs of a row: the stretch from its left up to its right. The combinations are all
 // those that it's in, by number, including the omitted ones.
@@ -13,6 +14,11 @@ fn Row.has_room_for(self, set: Footprint) -> Bool {
 }
 
 fn Row.add(edit self, set: Footprint) {
+  claim @holds(set) and @right >= old @right
+  claim every number: Size {
+    if (old self).combinations.has(number) { @combinations.has(number) }
+  }
+
   @right = max(@right, set.right)
   for number in set.combinations { @combinations.add(number) }
 }
@@ -21,8 +27,27 @@ fn Row.add(edit self, set: Footprint) {
 // That uses the fewest rows, unless sets that are apart on the chart meet in an omitted
 // combination.
 pub fn pack(sets: [Footprint]) -> List<Int> {
+  claim result.size == sets.size
+  claim every a in 0..sets.size {
+    every b in 0..sets.size {
+      if a != b and result[a] == result[b] { can_share(sets[a], sets[b]) }
+    }
+  }
+
   var rows = List<Row>(), row_of = List.filled(sets.size, 0)
-  for at in sets.sorted_indexes((a, b) => a.left < b.left) {
+  order = sets.sorted_indexes((a, b) => a.left < b.left)
+  for done, at in order {
+    invariant row_of.size == sets.size
+    invariant every step in 0..done {
+      0 <= row_of[order[step]] < rows.size and rows[row_of[order[step]]].holds(sets[order[step]])
+    }
+
+    invariant every a in 0..done {
+      every b in 0..a {
+        if row_of[order[a]] == row_of[order[b]] { can_share(sets[order[a]], sets[order[b]]) }
+      }
+    }
+
     set = sets[at]
     row = rows.find_where(each => each.has_room_for(set)) else rows.size
     if row == rows.size {
@@ -34,4 +59,12 @@ pub fn pack(sets: [Footprint]) -> List<Int> {
   }
 
   row_of
+}
+
+pub spec fn can_share(a: Footprint, b: Footprint) -> Bool {
+  (a.right <= b.left or b.right <= a.left) and are_disjoint(a.combinations, b.combinations)
+}
+
+spec fn Row.holds(self, set: Footprint) -> Bool {
+  set.right <= @right and every number in set.combinations { @combinations.has(number) }
 }

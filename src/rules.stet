@@ -1,6 +1,6 @@
 // The terms in which the package's claims are written. None of this is compiled.
 
-import ../setbars { Bar, Column, Combination, NamedSet }
+import ../setbars { Bar, Column, Combination, NamedSet, Track }
 
 pub spec fn distinct_items<Item: Key + Owned>(sets: [NamedSet<Item>]) -> SpecSet<Item> {
   SpecSet.of(sets.flat_map(set => set.items))
@@ -57,4 +57,15 @@ pub spec fn is_unbroken<Item: Owned>(set: Int, columns: [Combination<Item>]) -> 
       }
     }
   }
+}
+
+// All of one track's bars come before all of the other's, and so does its label.
+pub spec fn is_left_of(a: Track, b: Track) -> Bool {
+  a.label.x + a.label.width <= b.label.x and every left in a.bars {
+    every right in b.bars { left.last_column < right.first_column }
+  }
+}
+
+pub spec fn are_disjoint<T: Key>(a: [T], b: [T]) -> Bool {
+  every item in a { not b.has(item) }
 }

@@ -2,7 +2,7 @@
 
 import ../setbars { Bar, Column, Label, Name, Options, Problem, Track }
 import ./rows { Footprint }
-import ./rules { are_bars_of }
+import ./rules { are_bars_of, are_disjoint, is_left_of, run_left_to_right }
 import ./runs { Run, runs_of }
 
 pub data Stack { tracks: List<Track>, row_count: Int, height: Int }
@@ -29,6 +29,18 @@ pub fn stack<Item: Owned>(
         if column.sets.has(set) {
           any track in result.tracks { track.set == set }
         }
+      }
+    }
+  }
+
+  claim if succeeds and run_left_to_right(columns) {
+    every at, a in result.tracks {
+      every b in result.tracks[..at] {
+        b.set < a.set
+          and if a.row == b.row {
+            (is_left_of(a, b) or is_left_of(b, a))
+              and are_disjoint(combinations[a.set], combinations[b.set])
+          }
       }
     }
   }
@@ -62,9 +74,17 @@ fn drafts_for<Item: Owned>(names: [Name], columns: [Column<Item>], width: Size) 
     }
   }
 
+  claim every at, draft in result {
+    every before in 0..at { result[before].set < draft.set }
+  }
+
   memberships = columns.map(column => column.sets[..])
   var drafts = List<Draft>()
   for set, name in names {
+    invariant every at, draft in drafts {
+      every before in 0..at { drafts[before].set < draft.set }
+    }
+
     invariant every draft in drafts {
       0 <= draft.set < set and are_bars_of(draft.set, draft.bars, columns)
     }
