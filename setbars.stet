@@ -6,11 +6,11 @@
 
 pub module
 
+import ./src/columns { Selection, place, select }
 import ./src/grouping
-import ./src/order/order
 import ./src/rules {
-  are_bars_of, are_disjoint, covers, distinct_items, is_combination, is_left_of, is_unbroken,
-  run_left_to_right,
+  has_tracks_for, unbroken_set_has_one_bar, are_bars_of, are_disjoint, covers, distinct_items,
+  is_combination, is_left_of, run_left_to_right,
 }
 import ./src/tracks
 import ./src/widths { Ruler }
@@ -125,15 +125,7 @@ pub fn layout<Item: Key + Copy + Owned>(
     }
   }
 
-  claim if succeeds {
-    every set in 0..sets.size {
-      every column in result.columns {
-        if column.sets.has(set) {
-          any track in result.tracks { track.set == set }
-        }
-      }
-    }
-  }
+  claim if succeeds { has_tracks_for(sets.size, result.tracks, result.columns) }
 
   // The focus is one bar.
   claim if succeeds and options.focus is some(focus) and not sets[focus].items.is_empty() {
@@ -171,32 +163,14 @@ pub fn layout<Item: Key + Copy + Owned>(
     }
   }
 
-  var shown = by_priority(all, options.focus)
-  omitted = shown.split_off(ruler.fitting(counts(shown), options.keep_scale))
-  prove shown.sum(each => each.items.size) + omitted.sum(each => each.items.size)
-    == distinct_items(sets).size()
-  spec shown_count = shown.sum(each => each.items.size)
-  order.arrange(edit shown, options.focus)
-  prove shown.sum(each => each.items.size) == shown_count
-  columns = columns_for(shown, ruler)
+  Selection { shown, omitted } = take select(all, ruler, options)
+  spec in_order = shown
+  columns = place(shown, ruler)
   stack = tracks.stack(sets.map(set => set.name), by_set, columns, width, height, options)
-  prove if options.focus is some(focus) and not sets[focus].items.is_empty() {
-    any column in columns { column.sets.has(focus) }
-  }
-
   prove every track in stack.tracks {
     if options.focus == track.set { track.bars.size == 1 }
   } by {
-    if track.bars.size > 1 {
-      spec before = track.bars[0].last_column
-      spec after = track.bars[1].first_column
-      prove covers(track.bars, before)
-        and covers(track.bars, after)
-        and not covers(track.bars, before + 1)
-      prove columns[before].sets.has(track.set)
-        and columns[after].sets.has(track.set)
-        and not columns[before + 1].sets.has(track.set)
-    }
+    if options.focus == track.set { unbroken_set_has_one_bar(track, in_order, columns) }
   }
 
   Chart {
@@ -217,49 +191,6 @@ fn least_width<Item: Owned>(sets: [NamedSet<Item>], options: Options) -> Size {
   }
 
   least
-}
-
-// Moves the focus's largest combination to the front, so that the focus is never left without a
-// bar.
-fn by_priority<Item: Owned>(
-  take largest_first: List<Combination<Item>>,
-  focus: Int?,
-) -> List<Combination<Item>> {
-  claim is_permutation(result, old largest_first)
-  claim if focus is some(set) and (old largest_first).any(each => each.sets.has(set)) {
-    result[0].sets.has(set)
-  }
-
-  if focus is some(set) and largest_first.find_where(each => each.sets.has(set)) is some(at) {
-    largest_first[..at + 1].rotate_right(1)
-  }
-
-  largest_first
-}
-
-fn counts<Item: Owned>(combinations: [Combination<Item>]) -> List<Int> {
-  combinations.map(combination => combination.items.size)
-}
-
-fn columns_for<Item: Owned>(
-  take combinations: List<Combination<Item>>,
-  ruler: Ruler,
-) -> List<Column<Item>> {
-  claim result.size == old combinations.size and run_left_to_right(result)
-  claim result.sum(each => each.items.size) == (old combinations).sum(each => each.items.size)
-  claim every at, each in old combinations {
-    result[at].sets == each.sets and identical(result[at].items, each.items)
-  }
-
-  slots = ruler.slots(counts(combinations))
-  var columns = List<Column<Item>>()
-  for at, combination in take combinations {
-    Combination { sets, items } = take combination
-    slot = slots[at]
-    columns.push(Column { sets, items, x: slot.x, width: slot.width, is_widened: slot.is_widened })
-  }
-
-  columns
 }
 
 fn undrawn(set_count: Size, drawn: [Track]) -> List<Int> {

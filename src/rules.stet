@@ -46,6 +46,21 @@ pub spec fn are_bars_of<Item: Owned>(set: Int, bars: [Bar], columns: [Column<Ite
     }
 }
 
+// Each set that a column names has a track.
+pub spec fn has_tracks_for<Item: Owned>(
+  set_count: Int,
+  tracks: [Track],
+  columns: [Column<Item>],
+) -> Bool {
+  every set in 0..set_count {
+    every column in columns {
+      if column.sets.has(set) {
+        any track in tracks { track.set == set }
+      }
+    }
+  }
+}
+
 // Every column between two of the set's is the set's too.
 pub spec fn is_unbroken<Item: Owned>(set: Int, columns: [Combination<Item>]) -> Bool {
   every first in 0..columns.size {
@@ -56,6 +71,26 @@ pub spec fn is_unbroken<Item: Owned>(set: Int, columns: [Combination<Item>]) -> 
         }
       }
     }
+  }
+}
+
+pub proof fn unbroken_set_has_one_bar<Item: Owned>(
+  track: Track,
+  shown: [Combination<Item>],
+  columns: [Column<Item>],
+) {
+  require columns.size == shown.size, every at, each in shown { columns[at].sets == each.sets }
+  require is_unbroken(track.set, shown), are_bars_of(track.set, track.bars, columns)
+  claim track.bars.size == 1
+
+  // With two bars, the column after the first would be between two of the set's.
+  if track.bars.size > 1 {
+    gap = track.bars[0].last_column + 1
+    next = track.bars[1].first_column
+    prove covers(track.bars, gap - 1) and covers(track.bars, next) and not covers(track.bars, gap)
+    prove shown[gap - 1].sets.has(track.set)
+      and shown[next].sets.has(track.set)
+      and not shown[gap].sets.has(track.set)
   }
 }
 

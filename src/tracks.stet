@@ -2,7 +2,7 @@
 
 import ../setbars { Bar, Column, Label, Name, Options, Problem, Track }
 import ./rows { Footprint }
-import ./rules { are_bars_of, are_disjoint, is_left_of, run_left_to_right }
+import ./rules { are_bars_of, are_disjoint, has_tracks_for, is_left_of, run_left_to_right }
 import ./runs { Run, runs_of }
 
 pub data Stack { tracks: List<Track>, row_count: Int, height: Int }
@@ -23,16 +23,7 @@ pub fn stack<Item: Owned>(
     }
   }
 
-  claim if succeeds {
-    every set in 0..names.size {
-      every column in columns {
-        if column.sets.has(set) {
-          any track in result.tracks { track.set == set }
-        }
-      }
-    }
-  }
-
+  claim if succeeds { has_tracks_for(names.size, result.tracks, columns) }
   claim if succeeds and run_left_to_right(columns) {
     every at, a in result.tracks {
       every b in result.tracks[..at] {

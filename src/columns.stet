@@ -1,0 +1,74 @@
+// Chooses the combinations to show, and makes columns of them.
+
+import ../setbars { Column, Combination, Options }
+import ./order/order
+import ./rules { is_unbroken, run_left_to_right }
+import ./widths { Ruler }
+
+pub data Selection<Item: Owned> { shown: List<Combination<Item>>, omitted: List<Combination<Item>> }
+
+// Shows as many combinations as fit, largest first, and puts them in the order for the chart.
+pub fn select<Item: Owned>(
+  take largest_first: List<Combination<Item>>,
+  ruler: Ruler,
+  options: Options,
+) -> Selection<Item> {
+  proved require every each in largest_first { each.items.size > 0 }
+  claim is_permutation(result.shown + result.omitted, old largest_first)
+  claim result.shown.is_empty() == (old largest_first).is_empty()
+  claim if options.focus is some(set) {
+    is_unbroken(set, result.shown)
+      and if (old largest_first).any(each => each.sets.has(set)) {
+        result.shown.any(each => each.sets.has(set))
+      }
+  }
+
+  var shown = by_priority(largest_first, options.focus)
+  omitted = shown.split_off(ruler.fitting(counts(shown), options.keep_scale))
+  order.arrange(edit shown, options.focus)
+  Selection { shown, omitted }
+}
+
+// Moves the focus's largest combination to the front, so that the focus is never left without a
+// bar.
+fn by_priority<Item: Owned>(
+  take largest_first: List<Combination<Item>>,
+  focus: Int?,
+) -> List<Combination<Item>> {
+  claim is_permutation(result, old largest_first)
+  claim if focus is some(set) and (old largest_first).any(each => each.sets.has(set)) {
+    result[0].sets.has(set)
+  }
+
+  if focus is some(set) and largest_first.find_where(each => each.sets.has(set)) is some(at) {
+    largest_first[..at + 1].rotate_right(1)
+  }
+
+  largest_first
+}
+
+fn counts<Item: Owned>(combinations: [Combination<Item>]) -> List<Int> {
+  combinations.map(combination => combination.items.size)
+}
+
+// Shares the width among combinations that fit, keeping their order.
+pub fn place<Item: Owned>(
+  take combinations: List<Combination<Item>>,
+  ruler: Ruler,
+) -> List<Column<Item>> {
+  claim result.size == old combinations.size and run_left_to_right(result)
+  claim result.sum(each => each.items.size) == (old combinations).sum(each => each.items.size)
+  claim every at, each in old combinations {
+    result[at].sets == each.sets and identical(result[at].items, each.items)
+  }
+
+  slots = ruler.slots(counts(combinations))
+  var columns = List<Column<Item>>()
+  for at, combination in take combinations {
+    Combination { sets, items } = take combination
+    slot = slots[at]
+    columns.push(Column { sets, items, x: slot.x, width: slot.width, is_widened: slot.is_widened })
+  }
+
+  columns
+}
