@@ -9,8 +9,8 @@ pub module
 import ./src/columns { Selection, place, select }
 import ./src/grouping
 import ./src/rules {
-  has_tracks_for, unbroken_set_has_one_bar, are_bars_of, are_disjoint, covers, distinct_items,
-  is_combination, is_left_of, run_left_to_right,
+  has_focus, has_tracks_for, unbroken_set_has_one_bar, are_bars_of, are_disjoint, covers,
+  distinct_items, is_combination, is_left_of, run_left_to_right,
 }
 import ./src/tracks
 import ./src/widths { Ruler }
@@ -142,6 +142,15 @@ pub fn layout<Item: Key + Copy + Owned>(
               and are_disjoint(sets[a.set].items, sets[b.set].items)
           }
       }
+    }
+  }
+
+  // Something is always shown, and only the focus can keep a column ahead of a larger combination.
+  claim if succeeds and result.columns.is_empty() { result.omitted.is_empty() }
+  claim if succeeds {
+    every column in result.columns {
+      has_focus(column.sets, options.focus)
+        or every each in result.omitted { each.items.size <= column.items.size }
     }
   }
 

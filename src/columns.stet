@@ -2,7 +2,7 @@
 
 import ../setbars { Column, Combination, Options }
 import ./order/order
-import ./rules { is_unbroken, run_left_to_right }
+import ./rules { has_focus, is_largest_first, is_unbroken, run_left_to_right }
 import ./widths { Ruler }
 
 pub data Selection<Item: Owned> { shown: List<Combination<Item>>, omitted: List<Combination<Item>> }
@@ -14,6 +14,7 @@ pub fn select<Item: Owned>(
   options: Options,
 ) -> Selection<Item> {
   proved require every each in largest_first { each.items.size > 0 }
+  proved require is_largest_first(largest_first)
   claim is_permutation(result.shown + result.omitted, old largest_first)
   claim result.shown.is_empty() == (old largest_first).is_empty()
   claim if options.focus is some(set) {
@@ -21,6 +22,11 @@ pub fn select<Item: Owned>(
       and if (old largest_first).any(each => each.sets.has(set)) {
         result.shown.any(each => each.sets.has(set))
       }
+  }
+
+  claim every kept in result.shown {
+    has_focus(kept.sets, options.focus)
+      or every lost in result.omitted { lost.items.size <= kept.items.size }
   }
 
   var shown = by_priority(largest_first, options.focus)
@@ -35,7 +41,13 @@ fn by_priority<Item: Owned>(
   take largest_first: List<Combination<Item>>,
   focus: Int?,
 ) -> List<Combination<Item>> {
+  proved require is_largest_first(largest_first)
   claim is_permutation(result, old largest_first)
+  claim every at, each in result {
+    has_focus(each.sets, focus)
+      or every later in at..result.size { result[later].items.size <= each.items.size }
+  }
+
   claim if focus is some(set) and (old largest_first).any(each => each.sets.has(set)) {
     result[0].sets.has(set)
   }

@@ -1,12 +1,13 @@
 // Groups items by the sets that they belong to.
 
 import ../setbars { Combination, NamedSet }
-import ./rules { distinct_items, is_combination }
+import ./rules { distinct_items, is_combination, is_largest_first }
 
 // Returns every combination that has an item, largest first. Ties go by their sets, so the order in
 // which items were listed has no effect on the chart.
 pub fn combinations<Item: Key + Copy + Owned>(sets: [NamedSet<Item>]) -> List<Combination<Item>> {
   claim every each in result { is_combination(each.sets, each.items, sets) }
+  claim is_largest_first(result)
   claim result.sum(each => each.items.size) == distinct_items(sets).size()
   claim every at, set in sets {
     set.items.is_empty() or any each in result { each.sets.has(at) }

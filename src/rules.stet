@@ -104,3 +104,11 @@ pub spec fn is_left_of(a: Track, b: Track) -> Bool {
 pub spec fn are_disjoint<T: Key>(a: [T], b: [T]) -> Bool {
   every item in a { not b.has(item) }
 }
+
+pub spec fn is_largest_first<Item: Owned>(combinations: [Combination<Item>]) -> Bool {
+  every at, each in combinations {
+    every before in 0..at { combinations[before].items.size >= each.items.size }
+  }
+}
+
+pub spec fn has_focus(owners: [Int], focus: Int?) -> Bool { focus is some(set) and owners.has(set) }
