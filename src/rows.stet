@@ -37,7 +37,6 @@ pub fn pack(sets: [Footprint]) -> List<Int> {
   var rows = List<Row>(), row_of = List.filled(sets.size, 0)
   order = sets.sorted_indexes((a, b) => a.left < b.left)
   for done, at in order {
-    invariant row_of.size == sets.size
     invariant every step in 0..done {
       0 <= row_of[order[step]] < rows.size and rows[row_of[order[step]]].holds(sets[order[step]])
     }

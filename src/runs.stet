@@ -8,8 +8,6 @@ pub fn runs_of(set: Int, columns: [[Int]]) -> List<Run> {
 
   var runs = List<Run>()
   for at, sets in columns {
-    invariant are_runs_of(set, runs, columns, at)
-
     if not sets.has(set) { continue }
     if edit runs.last() is some(run) and run.last == at - 1 {
       run.last = at

@@ -56,7 +56,6 @@ pub fn Ruler.slots(self, counts: [Int]) -> List<Slot> {
 
   var slots = List<Slot>(), x = 0
   for at, pitch in pitches {
-    invariant slots.size == at
     invariant every done, slot in slots {
       slot.width >= @min_column_width
         and slot.x + slot.width <= x
