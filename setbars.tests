@@ -126,3 +126,9 @@ test "a set isn't put in the gap of a broken one, although they never meet" {
   expect bar_counts(chart) == [2, 1, 1, 1, 1, 1]
   expect chart.tracks[5].bars[0].first_column == 1 and chart.tracks[5].row != chart.tracks[0].row
 }
+
+test "a refusal says what to change" {
+  expect "{Problem.no_such_focus(4)}" == "the focus is set 4, and there's no such set"
+  expect "{Problem.too_narrow(30)}" == "the chart needs a width of at least 30"
+  expect "{Problem.too_short(34)}" == "the chart needs a height of at least 34"
+}

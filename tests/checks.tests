@@ -12,6 +12,7 @@ pub fn check_rules(request: Request, chart: Chart<Int>) {
   check_shared_rows(request, chart)
   check_everything_fits(request, chart)
   check_omissions_are_small(request, chart)
+  check_widths_follow_counts(request, chart)
 }
 
 fn check_bars_cover_members(request: Request, chart: Chart<Int>) {
@@ -39,6 +40,7 @@ fn check_each_item_counts_once(request: Request, chart: Chart<Int>) {
 
   memberships = chart.columns.map(each => each.sets) + chart.omitted.map(each => each.sets)
   expect Set.of(memberships).size == memberships.size
+  expect memberships.all(sets => sets.is_sorted() and Set.of(sets).size == sets.size)
 }
 
 fn check_focus_is_one_bar(request: Request, chart: Chart<Int>) {
@@ -108,4 +110,23 @@ fn check_omissions_are_small(request: Request, chart: Chart<Int>) {
   // The one exception is a column without which the focus would have no bar.
   focus = request.options.focus else -1
   expect smaller == chart.columns.filter(column => column.sets.has(focus)) and smaller.size == 1
+}
+
+fn check_widths_follow_counts(request: Request, chart: Chart<Int>) {
+  last = chart.columns.last() else return
+  expect chart.columns[0].x == 0 and last.x + last.width == request.width
+
+  gap = request.options.column_gap
+  for a in chart.columns {
+    expect a.width >= request.options.min_column_width
+    if a.is_widened {
+      expect a.width == request.options.min_column_width
+      continue
+    }
+
+    // Each width is within one unit of being to scale.
+    for b in chart.columns.filter(column => not column.is_widened) {
+      expect (a.width + gap - 1) * b.items.size < (b.width + gap + 1) * a.items.size
+    }
+  }
 }

@@ -1,3 +1,4 @@
+import random
 import setbars { Name, NamedSet, Options }
 import ./checks { Request, check_rules }
 
@@ -47,4 +48,39 @@ test "every rule holds, at the size that a refusal asks for" (drawn: Drawn, spar
   }
 
   panic("the size that was asked for wasn't enough")
+}
+
+// Generated inputs are seldom large enough to need the search, or to have a long tail.
+fn survey(seed: Int) -> List<NamedSet<Int>> {
+  var rng = random.new(seed)
+  List.filled_by(14, at => {
+    name = Name { text: "answer {at}", width: 10 + rng.below(60), height: 12 }
+    NamedSet {
+      name,
+      items: List.filled_by(200, person => person).filter(_ => rng.below(2 + at * at / 2) == 0),
+    }
+  })
+}
+
+test "every rule holds for a survey with dozens of combinations" {
+  options = Options { focus: each(none, 2, 13), keep_scale: each(true, false) }
+  request = Request { sets: survey(each(0..2)), width: each(150, 600), height: 400, options }
+  chart = setbars.layout(request.sets, request.width, request.height, options)
+  expect chart.columns.size > 15
+  check_rules(request, chart)
+}
+
+test "the order in which items are listed doesn't move anything" {
+  sets = survey(0)
+  backward = sets.map(set => NamedSet { name: set.name, items: set.items.reversed() })
+  expect setbars.layout(backward, 300, 400).tracks == setbars.layout(sets, 300, 400).tracks
+}
+
+test "every rule holds at the largest size" {
+  most = 1 << 56
+  name = Name { text: "wide", width: most, height: most / 4 }
+  sets = [NamedSet<Int> { name, items: [1, 2] }, NamedSet<Int> { name, items: [2, 3] }]
+  options = Options { column_gap: each(0, most), max_bar_height: most, label_gap: most }
+  request = Request { sets: copy sets, width: most, height: most, options }
+  check_rules(request, setbars.layout(sets, most, most, options))
 }
