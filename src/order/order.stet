@@ -1,7 +1,7 @@
 // Orders columns so that the sets form few bars.
 
 import graph { UnionFind }
-import /setbars { Combination }
+import ../../setbars { Combination }
 import ../rules { is_unbroken }
 import ./costs { Costs }
 import ./exact
