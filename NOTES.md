@@ -18,4 +18,14 @@
 4. Sets that share a row have no item in common, and never interleave.
 5. Everything is inside the size that I gave, and no label runs into another label or a bar.
 6. Nothing is omitted while something smaller is shown, except to give the focus its bar.
-7. If some order of the columns leaves every set unbroken, then no set is broken.
+7. If some order of the shown columns leaves every set unbroken, then no set is broken.
+
+## Other rules
+- Among combinations of one size, the one whose sets come later in the caller's list is omitted first.
+- The focus's largest combination is always shown. Its others can be omitted like any other.
+- The name of every set that has items must fit in the width, even if that set ends up undrawn.
+  Names are never cut short.
+- A label sits on top of its set's widest bar, and slides left to stay over the set and in the chart.
+- A broken set keeps its row from its first bar to its last, so no other set goes in its gaps.
+- All rows are the same height, which allows for the tallest name that's drawn.
+- Columns always fill the width. Rows may leave some of the height unused.
