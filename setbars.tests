@@ -81,6 +81,13 @@ test "bars get thinner to fit the height, down to a limit" {
   expect layout(sets, 100, 33) fails :too_short(34)
 }
 
+test "rows have the caller's gap, and bars stop at the caller's limit" {
+  sets = [named("a", [1]), named("b", [1])]
+  chart = layout(sets, 100, 500, Options { row_gap: 25, max_bar_height: 7 })
+  expect chart.tracks.map(track => (track.bars[0].y, track.bars[0].height)) == [(10, 7), (52, 7)]
+  expect chart.height == 59
+}
+
 test "a height that no Size can hold is refused" {
   sets = List.filled(200, named("tall", [1], height: 1 << 56))
   expect layout(sets, 100, 1 << 56) fails :too_tall
@@ -91,6 +98,12 @@ fn rows_of(chart: Chart<Int>) -> List<Int> { chart.tracks.map(track => track.row
 test "sets that never meet share a row, if their labels leave room" {
   expect rows_of(layout([named("a", [1], width: 42), named("b", [2])], 98, 500)) == [0, 0]
   expect rows_of(layout([named("a", [1], width: 43), named("b", [2])], 98, 500)) == [0, 1]
+}
+
+test "a label is followed by the caller's gap" {
+  sets = [named("a", [1], width: 20), named("b", [2])]
+  expect rows_of(layout(sets, 98, 500, Options { label_gap: 30 })) == [0, 0]
+  expect rows_of(layout(sets, 98, 500, Options { label_gap: 31 })) == [0, 1]
 }
 
 test "sets that only meet in an omitted combination don't share a row" {

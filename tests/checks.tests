@@ -13,6 +13,9 @@ pub fn check_rules(request: Request, chart: Chart<Int>) {
   check_everything_fits(request, chart)
   check_omissions_are_small(request, chart)
   check_widths_follow_counts(request, chart)
+  check_row_spacing(request, chart)
+  check_label_gaps(request, chart)
+  check_rows_are_few(request, chart)
 }
 
 fn check_bars_cover_members(request: Request, chart: Chart<Int>) {
@@ -117,6 +120,11 @@ fn check_widths_follow_counts(request: Request, chart: Chart<Int>) {
   expect chart.columns[0].x == 0 and last.x + last.width == request.width
 
   gap = request.options.column_gap
+  for at in 1..chart.columns.size {
+    before = chart.columns[at - 1]
+    expect chart.columns[at].x == before.x + before.width + gap
+  }
+
   for a in chart.columns {
     expect a.width >= request.options.min_column_width
     if a.is_widened {
@@ -129,4 +137,70 @@ fn check_widths_follow_counts(request: Request, chart: Chart<Int>) {
       expect (a.width + gap - 1) * b.items.size < (b.width + gap + 1) * a.items.size
     }
   }
+}
+
+// Goes down the chart a row at a time.
+fn check_row_spacing(request: Request, chart: Chart<Int>) {
+  options = request.options
+  tallest = chart.tracks.map(track => request.sets[track.set].name.height).max() else {
+    expect chart.height == 0
+    return
+  }
+
+  thickness = chart.tracks[0].bars[0].height
+  expect options.min_bar_height <= thickness <= options.max_bar_height
+  expect thickness == options.max_bar_height or chart.height + chart.row_count > request.height
+
+  var bottom = 0
+  for row in 0..chart.row_count {
+    top = if row == 0 { 0 } else { bottom + options.row_gap }
+    for track in chart.tracks.filter(track => track.row == row) {
+      expect track.bars.all(bar => bar.y == top + tallest and bar.height == thickness)
+    }
+
+    bottom = top + tallest + thickness
+  }
+
+  expect chart.height == bottom
+}
+
+fn left_edge(track: Track) -> Int { min(track.label.x, track.bars[0].x) }
+
+// True if the next set in the track's row could start here.
+fn is_clear_at(track: Track, x: Int, options: Options) -> Bool {
+  track.label.x + track.label.width + options.label_gap <= x
+    and track.bars.all(bar => bar.x + bar.width <= x)
+}
+
+fn check_label_gaps(request: Request, chart: Chart<Int>) {
+  for a in chart.tracks {
+    for b in chart.tracks {
+      if a.row == b.row and a.bars[0].x < b.bars[0].x {
+        expect is_clear_at(a, left_edge(b), request.options)
+      }
+    }
+  }
+}
+
+fn check_rows_are_few(request: Request, chart: Chart<Int>) {
+  for track in chart.tracks {
+    x = left_edge(track)
+    in_the_way = chart.tracks.filter(other => {
+      (left_edge(other) <= x and not is_clear_at(other, x, request.options))
+        or request.sets[other.set].items.any(item => request.sets[track.set].items.has(item))
+    })
+
+    // No set is lower than it has to be.
+    for row in 0..track.row { expect in_the_way.any(other => other.row == row) }
+  }
+
+  if not chart.omitted.is_empty() { return }
+  crowds = chart.tracks.map(track => {
+    x = left_edge(track)
+    chart.tracks.count(
+      other => left_edge(other) <= x and not is_clear_at(other, x, request.options)
+    )
+  })
+
+  expect chart.row_count == (crowds.max() else 0)
 }

@@ -31,7 +31,10 @@ fn request_for(drawn: Drawn) -> Request {
 }
 
 test "every rule holds, at the size that a refusal asks for" (drawn: Drawn, spare_height: u8) {
-  var request = request_for(drawn)
+  check_at_size_asked_for(request_for(drawn), spare_height)
+}
+
+fn check_at_size_asked_for(take request: Request, spare_height: Size) {
   for _ in 0..3 {
     chart = setbars.layout(request.sets, request.width, request.height, request.options) catch e {
       match e {
@@ -68,6 +71,34 @@ test "every rule holds for a survey with dozens of combinations" {
   chart = setbars.layout(request.sets, request.width, request.height, options)
   expect chart.columns.size > 15
   check_rules(request, chart)
+}
+
+// Sets that mostly keep to themselves, so that many of them could share a row.
+fn clubs(edit rng: random.Rng) -> List<NamedSet<Int>> {
+  List.filled_by(2 + rng.below(9), at => {
+    name = Name { text: "club {at}", width: rng.below(80), height: rng.below(30) }
+    first = rng.below(60)
+    NamedSet { name, items: List.filled_by(rng.below(14), step => first + step) }
+  })
+}
+
+test "every rule holds with spacing that's far from the defaults" {
+  var rng = random.new(each(0..100))
+  sets = clubs(edit rng)
+  min_bar_height = 1 + rng.below(24)
+  options = Options {
+    focus: if rng.chance(0.5) { rng.below(sets.size) } else { none },
+    keep_scale: rng.chance(0.5),
+    min_column_width: 1 + rng.below(40),
+    column_gap: rng.below(20),
+    min_bar_height,
+    max_bar_height: min_bar_height + rng.below(24),
+    row_gap: rng.below(50),
+    label_gap: rng.below(100),
+  }
+
+  request = Request { sets, width: rng.below(600), height: 0, options }
+  check_at_size_asked_for(request, spare_height: rng.below(100))
 }
 
 test "the order in which items are listed doesn't move anything" {
