@@ -30,6 +30,13 @@ test "the smallest combinations are omitted when there's no room" {
   expect chart.shown_count() == 9 and chart.omitted_count() == 3
 }
 
+test "a long tail is cut where it would take half of a large column's room, or else where it ends" {
+  sets = [named("most", numbers(100, 10_000))] + List.filled_by(100, at => named("one", [at]))
+  expect layout(sets, 598, 500).columns.size == 51
+  expect layout(sets, 598, 500, Options { keep_scale: false }).columns.size == 100
+  expect layout(sets, 604, 500, Options { keep_scale: false }).omitted.is_empty()
+}
+
 test "the focus keeps a column, however small it is" {
   chart = layout(large_to_small(), 10, 500, Options { focus: 3 })
   expect chart.omitted.map(each => each.sets) == [[1], [2]]

@@ -45,6 +45,12 @@ fn timed(title: Str, sets: [NamedSet<Int>], width: Size) -> Chart<Int> {
 
   distinct = Set.of(sets.flat_map(set => set.items)).size
   if chart.shown_count() + chart.omitted_count() != distinct { panic("items were lost") }
+
+  // By default a column and its gap need 6, and keeping the scale takes at most half of the width.
+  if not chart.omitted.is_empty() and chart.columns.size < width / 12 {
+    panic("too much was omitted")
+  }
+
   if not chart.tracks.any(track => track.set == 1 and track.bars.size == 1) {
     panic("the focus is broken")
   }

@@ -12,6 +12,7 @@ pub fn check_rules(request: Request, chart: Chart<Int>) {
   check_shared_rows(request, chart)
   check_everything_fits(request, chart)
   check_omissions_are_small(request, chart)
+  check_omissions_are_needed(request, chart)
   check_widths_follow_counts(request, chart)
   check_row_spacing(request, chart)
   check_label_gaps(request, chart)
@@ -113,6 +114,35 @@ fn check_omissions_are_small(request: Request, chart: Chart<Int>) {
   // The one exception is a column without which the focus would have no bar.
   focus = request.options.focus else -1
   expect smaller == chart.columns.filter(column => column.sets.has(focus)) and smaller.size == 1
+}
+
+fn check_omissions_are_needed(request: Request, chart: Chart<Int>) {
+  shown = chart.columns.map(column => column.items.size)
+  omitted = chart.omitted.map(each => each.items.size)
+  total = shown.sum() + omitted.sum()
+  expect would_fit(request, shown, total)
+  if omitted.max() is some(next) { expect not would_fit(request, shown + [next], total) }
+
+  if not request.options.keep_scale { return }
+  gap = request.options.column_gap
+  for column in chart.columns {
+    true_share = (request.width + gap) * column.items.size / total
+    expect column.width + gap >= true_share / 2
+  }
+}
+
+// Gives each column the least that it may have, in parts that are small enough to need no rounding.
+fn would_fit(request: Request, counts: [Int], total: Int) -> Bool {
+  parts = 2 * i128(total)
+  gap = request.options.column_gap
+  var right = -parts * gap
+  for count in counts {
+    half_share = i128(request.width + gap) * count - parts * gap
+    least = parts * request.options.min_column_width
+    right += parts * gap + if request.options.keep_scale { max(least, half_share) } else { least }
+  }
+
+  right <= parts * request.width
 }
 
 fn check_widths_follow_counts(request: Request, chart: Chart<Int>) {
