@@ -1,5 +1,5 @@
 import random
-import setbars { Name, NamedSet, Options }
+import setbars { Chart, Name, NamedSet, Options }
 import ./checks { Request, check_rules }
 
 // Few items and small lengths make sets overlap, labels collide and columns run out of room.
@@ -30,27 +30,40 @@ fn request_for(drawn: Drawn) -> Request {
   Request { sets, width: drawn.width, height: 0, options }
 }
 
-test "every rule holds, at the size that a refusal asks for" (drawn: Drawn, spare_height: u8) {
+test "a refusal asks for the least size that would do, and every rule holds at that size" (
+  drawn: Drawn,
+  spare_height: u8,
+) {
   check_at_size_asked_for(request_for(drawn), spare_height)
 }
 
+// Starts from a size that may be too small, and takes each refusal at its word.
 fn check_at_size_asked_for(take request: Request, spare_height: Size) {
-  for _ in 0..3 {
-    chart = setbars.layout(request.sets, request.width, request.height, request.options) catch e {
-      match e {
-        :too_narrow(needed) => request.width = needed
-        :too_short(needed) => request.height = needed + spare_height
-        :no_such_focus(_) | :too_tall => fail e
-      }
-
-      continue
-    }
-
-    check_rules(request, chart)
-    return
+  names = request.sets.filter(set => not set.items.is_empty()).map(set => set.name.width)
+  least_width = max(request.options.min_column_width, names.max() else 0)
+  if request.width < least_width {
+    expect lay_out(request) fails :too_narrow(least_width)
+    request.width = least_width
   }
 
-  panic("the size that was asked for wasn't enough")
+  expect lay_out(Request { ..request, width: least_width - 1 }) fails :too_narrow(least_width)
+
+  // The height that's needed is what a chart with room to spare uses, if its bars can't grow.
+  thin = Options { ..request.options, max_bar_height: request.options.min_bar_height }
+  least_height = lay_out(Request { ..request, height: 1 << 56, options: thin }).height
+  if request.height < least_height {
+    expect lay_out(request) fails :too_short(least_height)
+    expect lay_out(Request { ..request, height: least_height - 1 }) fails :too_short(least_height)
+    request.height = least_height
+  }
+
+  check_rules(request, lay_out(request))
+  request.height += spare_height
+  check_rules(request, lay_out(request))
+}
+
+fn lay_out(request: Request) -> Chart<Int> {
+  setbars.layout(request.sets, request.width, request.height, request.options)
 }
 
 // Generated inputs are seldom large enough to need the search, or to have a long tail.
