@@ -2,6 +2,7 @@
 // own sets and at what would be drawn, and calls none of the package's code.
 
 import setbars { Chart, NamedSet, Options, Track }
+import ./fewest { fewest_bars }
 
 pub data Request { sets: List<NamedSet<Int>>, width: Size, height: Size, options: Options }
 
@@ -17,6 +18,7 @@ pub fn check_rules(request: Request, chart: Chart<Int>) {
   check_row_spacing(request, chart)
   check_label_gaps(request, chart)
   check_rows_are_few(request, chart)
+  check_bars_are_few(request, chart)
 }
 
 fn check_bars_cover_members(request: Request, chart: Chart<Int>) {
@@ -233,4 +235,11 @@ fn check_rows_are_few(request: Request, chart: Chart<Int>) {
   })
 
   expect chart.row_count == (crowds.max() else 0)
+}
+
+// The slow method's time doubles with each column, so ordering.tests has the larger charts.
+fn check_bars_are_few(request: Request, chart: Chart<Int>) {
+  if chart.columns.size > 10 { return }
+  expect chart.tracks.sum(track => track.bars.size)
+    == fewest_bars(chart.columns.map(column => column.sets), request.options.focus)
 }

@@ -1,0 +1,94 @@
+// How many bars `layout` itself draws, for columns whose best order is known.
+
+import random
+import setbars { Chart, Name, NamedSet, Options }
+import ../src/order/samples { every_combination, random_columns, shuffled_stretches }
+import ./fewest { fewest_bars }
+
+// Makes sets that have just these combinations. Each gets from two to four items, so that the order
+// by size is no help, and each of the `rare` ones gets a single item.
+fn sets_with(common: [List<Int>], rare: [List<Int>] = []) -> List<NamedSet<Int>> {
+  name = Name { text: "set", width: 0, height: 0 }
+  last_set = (common + rare).flatten().max() else 0
+  var sets = List.filled(last_set + 1, NamedSet<Int> { name, items: [] }), rng = random.new(0)
+  for at, owners in common + rare {
+    count = if at < common.size { 2 + rng.below(3) } else { 1 }
+    for set in owners {
+      sets[set].items.extend(List.filled_by(count, item => 4 * at + item))
+    }
+  }
+
+  sets
+}
+
+// Lays the sets out with room for just so many columns.
+fn chart_of(sets: [NamedSet<Int>], column_count: Int, focus: Int?) -> Chart<Int> {
+  options = Options { focus, keep_scale: false, min_column_width: 1, column_gap: 0 }
+  chart = setbars.layout(sets, column_count, 1_000_000, options)
+  expect chart.columns.size == column_count
+  chart
+}
+
+fn bars_drawn(columns: [List<Int>], focus: Int?) -> Int {
+  chart_of(sets_with(columns), columns.size, focus).tracks.sum(track => track.bars.size)
+}
+
+test "every chart of three sets has the fewest bars" {
+  chosen = each(1..128)
+  all = every_combination(3)
+  columns = List.filled_by(7, at => at).filter(at => ((chosen >> at) & 1) == 1).map(at => all[at])
+  for set in Set.of(columns.flatten()) {
+    expect bars_drawn(columns, set) == fewest_bars(columns, set)
+  }
+
+  expect bars_drawn(columns, none) == fewest_bars(columns, none)
+}
+
+test "a group of up to 15 columns has the fewest bars" {
+  columns = random_columns(seed: 1, count: each(9..=15), set_count: 12, chance: 0.4)
+  focus: Int? = each(none, 3)
+  expect bars_drawn(columns, focus) == fewest_bars(columns, focus)
+}
+
+test "each group has its fewest bars, however many columns there are in all" {
+  var columns = List<List<Int>>(), fewest = 0
+  for group in 0..6 {
+    own = random_columns(seed: group, count: 9, set_count: 8, chance: 0.4)
+      .map(sets => sets.map(set => 6 * set + group))
+    columns.extend(own)
+    fewest += fewest_bars(own, 8)
+  }
+
+  expect bars_drawn(columns, 8) == fewest
+}
+
+test "all the combinations of six sets take 32 bars, with or without a focus" {
+  expect bars_drawn(every_combination(6), each(none, 4)) == 32
+}
+
+test "no set is broken if some order breaks none" {
+  columns = shuffled_stretches(seed: each(0..6), length: 200, set_count: each(20, 150))
+  expect columns.size > 15
+  expect bars_drawn(columns, each(none, 7)) == Set.of(columns.flatten()).size
+}
+
+// The search alone joins all the sets of the test above. It fails on these, as a column with many
+// sets of its own looks unlike the neighbors that it belongs with.
+test "no set is broken if some order breaks none, even where the search would miss that order" {
+  var columns = shuffled_stretches(seed: each(0..3), length: 200, set_count: 100)
+  for at in 0..columns.size by 2 {
+    columns[at].extend(List.filled_by(20, own => 100 + 20 * at + own))
+  }
+
+  expect bars_drawn(columns, each(none, 7)) == Set.of(columns.flatten()).size
+}
+
+test "a combination that's omitted breaks no set" {
+  columns = shuffled_stretches(seed: each(0..3), length: 200, set_count: each(6, 150))
+  set_count = Set.of(columns.flatten()).size
+  rare =
+    random_columns(seed: 0, count: 20, set_count, chance: 0.5).filter(sets => not columns.has(sets))
+  sets = sets_with(columns, rare)
+  expect chart_of(sets, columns.size + rare.size, none).tracks.any(track => track.bars.size > 1)
+  expect chart_of(sets, columns.size, none).tracks.all(track => track.bars.size == 1)
+}
