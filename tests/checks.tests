@@ -19,6 +19,8 @@ pub fn check_rules(request: Request, chart: Chart<Int>) {
   check_label_gaps(request, chart)
   check_rows_are_few(request, chart)
   check_bars_are_few(request, chart)
+  check_labels_sit_on_widest_bars(request, chart)
+  check_lists_are_in_order(request, chart)
 }
 
 fn check_bars_cover_members(request: Request, chart: Chart<Int>) {
@@ -157,7 +159,12 @@ fn check_widths_follow_counts(request: Request, chart: Chart<Int>) {
     expect chart.columns[at].x == before.x + before.width + gap
   }
 
+  // A column is widened just when its share of the room that the others have is too small.
+  to_scale = chart.columns.filter(column => not column.is_widened)
+  room = to_scale.sum(column => column.width + gap)
+  items = to_scale.sum(column => column.items.size)
   for a in chart.columns {
+    expect a.is_widened == (room * a.items.size / items - gap < request.options.min_column_width)
     expect a.width >= request.options.min_column_width
     if a.is_widened {
       expect a.width == request.options.min_column_width
@@ -165,7 +172,7 @@ fn check_widths_follow_counts(request: Request, chart: Chart<Int>) {
     }
 
     // Each width is within one unit of being to scale.
-    for b in chart.columns.filter(column => not column.is_widened) {
+    for b in to_scale {
       expect (a.width + gap - 1) * b.items.size < (b.width + gap + 1) * a.items.size
     }
   }
@@ -242,4 +249,39 @@ fn check_bars_are_few(request: Request, chart: Chart<Int>) {
   if chart.columns.size > 10 { return }
   expect chart.tracks.sum(track => track.bars.size)
     == fewest_bars(chart.columns.map(column => column.sets), request.options.focus)
+}
+
+fn check_labels_sit_on_widest_bars(request: Request, chart: Chart<Int>) {
+  for track in chart.tracks {
+    label = track.label
+    widest = track.bars.first_where(bar => track.bars.all(other => other.width <= bar.width))
+    start = widest?.x else panic("a track has a bar")
+    last = track.bars[track.bars.size - 1]
+    (set_start, set_end) = (track.bars[0].x, last.x + last.width)
+
+    // It only slides left, and only as far as it must.
+    end = label.x + label.width
+    expect label.x <= start and (end <= set_end or label.x <= set_start)
+    expect label.x >= set_start or end == request.width
+    expect label.x == start or end >= set_end
+  }
+}
+
+fn check_lists_are_in_order(request: Request, chart: Chart<Int>) {
+  expect chart.tracks.map(track => track.set).is_sorted() and chart.undrawn_sets.is_sorted()
+  expect chart.tracks.size + chart.undrawn_sets.size == request.sets.size
+
+  given = Set.of(request.sets.flat_map(set => set.items))
+  for items in chart.columns.map(each => each.items) + chart.omitted.map(each => each.items) {
+    expect items == given.keys().filter(item => items.has(item))
+  }
+
+  // Among combinations of one size, those whose sets come later are omitted first.
+  omitted = chart.omitted.map(each => (-each.items.size, copy each.sets))
+  expect omitted.is_sorted()
+  first_omitted = omitted.first() else return
+  for column in chart.columns {
+    is_focus = request.options.focus is some(set) and column.sets.has(set)
+    expect is_focus or (-column.items.size, copy column.sets) < first_omitted
+  }
 }
