@@ -10,7 +10,7 @@ import ./src/columns { Selection, place, select }
 import ./src/grouping
 import ./src/rules {
   has_focus, has_tracks_for, unbroken_set_has_one_bar, are_bars_of, are_disjoint, covers,
-  distinct_items, is_combination, is_left_of, run_left_to_right,
+  distinct_items, is_combination, is_given, is_left_of, run_left_to_right,
 }
 import ./src/tracks
 import ./src/widths { Ruler }
@@ -110,6 +110,15 @@ pub fn layout<Item: Key + Copy + Owned>(
 
   claim if succeeds {
     result.shown_count() + result.omitted_count() == distinct_items(sets).size()
+  }
+
+  // Each item is listed exactly once, and nothing else is.
+  claim if succeeds {
+    every item: Item {
+      result.columns.sum(each => each.items.count_of(item))
+          + result.omitted.sum(each => each.items.count_of(item))
+        == Int(is_given(item, sets))
+    }
   }
 
   // A set's bars cover a column exactly when its items belong to the set, and a set that has items

@@ -70,6 +70,11 @@ pub fn place<Item: Owned>(
 ) -> List<Column<Item>> {
   claim result.size == old combinations.size and run_left_to_right(result)
   claim result.sum(each => each.items.size) == (old combinations).sum(each => each.items.size)
+  claim every item: Item {
+    result.sum(each => each.items.count_of(item))
+      == (old combinations).sum(each => each.items.count_of(item))
+  }
+
   claim every at, each in old combinations {
     result[at].sets == each.sets and identical(result[at].items, each.items)
   }

@@ -1,7 +1,7 @@
 // Groups items by the sets that they belong to.
 
 import ../setbars { Combination, NamedSet }
-import ./rules { distinct_items, is_combination, is_largest_first }
+import ./rules { distinct_items, is_combination, is_given, is_largest_first }
 
 // Returns every combination that has an item, largest first. Ties go by their sets, so the order in
 // which items were listed has no effect on the chart.
@@ -9,6 +9,10 @@ pub fn combinations<Item: Key + Copy + Owned>(sets: [NamedSet<Item>]) -> List<Co
   claim every each in result { is_combination(each.sets, each.items, sets) }
   claim is_largest_first(result)
   claim result.sum(each => each.items.size) == distinct_items(sets).size()
+  claim every item: Item {
+    result.sum(each => each.items.count_of(item)) == Int(is_given(item, sets))
+  }
+
   claim every at, set in sets {
     set.items.is_empty() or any each in result { each.sets.has(at) }
   }
@@ -32,6 +36,10 @@ pub fn combinations<Item: Key + Copy + Owned>(sets: [NamedSet<Item>]) -> List<Co
 
 fn group<Item: Key + Copy + Owned>(sets_of: Map<Item, List<Int>>) -> List<Combination<Item>> {
   claim result.sum(each => each.items.size) == sets_of.size
+  claim every item: Item {
+    result.sum(each => each.items.count_of(item)) == Int(sets_of.has(item))
+  }
+
   claim every each in result {
     each.items.size > 0
       and every item in each.items { sets_of.has(item) and sets_of[item] == each.sets }
@@ -44,6 +52,10 @@ fn group<Item: Key + Copy + Owned>(sets_of: Map<Item, List<Int>>) -> List<Combin
   var groups = Map<List<Int>, List<Item>>()
   for at in 0..sets_of.size {
     invariant groups.values().sum(items => items.size) == at
+    invariant every item: Item {
+      groups.values().sum(items => items.count_of(item)) == sets_of.keys()[..at].count_of(item)
+    }
+
     invariant every owners, items in groups {
       items.size > 0 and every item in items { sets_of.has(item) and sets_of[item] == owners }
     }

@@ -17,6 +17,10 @@ pub spec fn is_combination<Item: Key + Owned>(
   }
 }
 
+pub spec fn is_given<Item: Key + Owned>(item: Item, sets: [NamedSet<Item>]) -> Bool {
+  any set in sets { set.items.has(item) }
+}
+
 pub spec fn covers(bars: [Bar], column: Int) -> Bool {
   any bar in bars { bar.first_column <= column <= bar.last_column }
 }
