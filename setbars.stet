@@ -99,7 +99,8 @@ pub fn layout<Item: Key + Copy + Owned>(
   height: Size,
   options: Options = Options {},
 ) -> Chart<Item> fails Problem {
-  // A column's items are in the sets that it names and in no others, and so are omitted items.
+  // A column holds all the items that are in just the sets that it names, and no others. So does
+  // each omitted combination.
   claim if succeeds {
     every each in result.columns { is_combination(each.sets, each.items, sets) }
   }

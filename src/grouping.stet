@@ -1,7 +1,9 @@
 // Groups items by the sets that they belong to.
 
 import ../setbars { Combination, NamedSet }
-import ./rules { distinct_items, is_combination, is_given, is_largest_first }
+import ./rules {
+  are_set_numbers, is_in_just, distinct_items, is_combination, is_given, is_largest_first,
+}
 
 // Returns every combination that has an item, largest first. Ties go by their sets, so the order in
 // which items were listed has no effect on the chart.
@@ -31,6 +33,22 @@ pub fn combinations<Item: Key + Copy + Owned>(sets: [NamedSet<Item>]) -> List<Co
     if set.items.first() is some(item) { prove sets_of.has(item) and sets_of[item].has(at) }
   }
 
+  prove every each in found { is_combination(each.sets, each.items, sets) } by {
+    prove sets_of.has(each.items[0]) and sets_of[each.items[0]] == each.sets
+    prove every item: Item {
+      if is_in_just(item, each.sets, sets) { each.items.has(item) }
+    } by {
+      prove sets[each.sets[0]].items.has(item)
+      same_sets_same_list(item, sets_of[item], each.sets, sets)
+    }
+  }
+
+  largest_first(found)
+}
+
+fn largest_first<Item: Copy + Owned>(found: [Combination<Item>]) -> List<Combination<Item>> {
+  claim is_permutation(result, found) and is_largest_first(result)
+
   found.sorted_by(combination => (-combination.items.size, combination.sets[..]))
 }
 
@@ -43,6 +61,12 @@ fn group<Item: Key + Copy + Owned>(sets_of: Map<Item, List<Int>>) -> List<Combin
   claim every each in result {
     each.items.size > 0
       and every item in each.items { sets_of.has(item) and sets_of[item] == each.sets }
+  }
+
+  claim every each in result {
+    every item, owners in sets_of {
+      if owners == each.sets { each.items.has(item) }
+    }
   }
 
   claim every item, _ in sets_of {
@@ -102,6 +126,7 @@ fn memberships<Item: Key + Copy + Owned>(sets: [NamedSet<Item>]) -> Map<Item, Li
     result.has(item) == any set in sets { set.items.has(item) }
   }
 
+  claim every _, owners in result { owners.size > 0 and are_set_numbers(owners, sets.size) }
   claim every item, owners in result {
     every at, set in sets { owners.has(at) == set.items.has(item) }
   }
@@ -112,6 +137,7 @@ fn memberships<Item: Key + Copy + Owned>(sets: [NamedSet<Item>]) -> Map<Item, Li
       sets_of.has(item) == any at in 0..number { sets[at].items.has(item) }
     }
 
+    invariant every _, owners in sets_of { owners.size > 0 and are_set_numbers(owners, number) }
     invariant every item, owners in sets_of {
       every at in 0..sets.size { owners.has(at) == (at < number and sets[at].items.has(item)) }
     }
@@ -120,6 +146,10 @@ fn memberships<Item: Key + Copy + Owned>(sets: [NamedSet<Item>]) -> Map<Item, Li
       invariant every other: Item {
         sets_of.has(other)
           == (set.items[..done].has(other) or any at in 0..number { sets[at].items.has(other) })
+      }
+
+      invariant every _, owners in sets_of {
+        owners.size > 0 and are_set_numbers(owners, number + 1)
       }
 
       invariant every other, owners in sets_of {
@@ -143,4 +173,21 @@ fn memberships<Item: Key + Copy + Owned>(sets: [NamedSet<Item>]) -> Map<Item, Li
   proof pigeonhole(sets_of.keys(), item => item, distinct)
   proof pigeonhole(distinct, item => item, sets_of.keys())
   sets_of
+}
+
+// There's only one way to list an item's sets, so items that are in the same sets get the same key.
+proof fn same_sets_same_list<Item: Key + Owned>(
+  item: Item,
+  a: [Int],
+  b: [Int],
+  sets: [NamedSet<Item>],
+) {
+  require are_set_numbers(a, sets.size), is_in_just(item, a, sets)
+  require are_set_numbers(b, sets.size), is_in_just(item, b, sets)
+  claim a == b
+
+  prove every number in a { sets[number].items.has(item) and b.has(number) }
+  prove every number in b { sets[number].items.has(item) and a.has(number) }
+
+  same_members_sorted(a, b, (x, y) => x < y)
 }

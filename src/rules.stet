@@ -6,14 +6,33 @@ pub spec fn distinct_items<Item: Key + Owned>(sets: [NamedSet<Item>]) -> SpecSet
   SpecSet.of(sets.flat_map(set => set.items))
 }
 
-// There are some items, and each is in the sets that `owners` lists and in no others.
+// `owners` lists some of the sets, and `items` has all that's in just those sets, and nothing else.
 pub spec fn is_combination<Item: Key + Owned>(
   owners: [Int],
   items: [Item],
   sets: [NamedSet<Item>],
 ) -> Bool {
-  items.size > 0 and every item in items {
-    every at, set in sets { owners.has(at) == set.items.has(item) }
+  owners.size > 0
+    and are_set_numbers(owners, sets.size)
+    and items.size > 0
+    and (every item in items { is_in_just(item, owners, sets) })
+    and every item: Item {
+      if is_in_just(item, owners, sets) { items.has(item) }
+    }
+}
+
+pub spec fn is_in_just<Item: Key + Owned>(
+  item: Item,
+  owners: [Int],
+  sets: [NamedSet<Item>],
+) -> Bool {
+  every at, set in sets { owners.has(at) == set.items.has(item) }
+}
+
+// Each is the position of a set, and they're in ascending order with no repeats.
+pub spec fn are_set_numbers(numbers: [Int], set_count: Int) -> Bool {
+  every at, number in numbers {
+    0 <= number < set_count and every before in 0..at { numbers[before] < number }
   }
 }
 
