@@ -10,7 +10,7 @@ import ./src/columns { Selection, place, select }
 import ./src/grouping
 import ./src/rules {
   has_focus, has_tracks_for, unbroken_set_has_one_bar, are_bars_of, are_disjoint, covers,
-  distinct_items, is_combination, is_given, is_left_of, run_left_to_right,
+  distinct_items, is_combination, is_given, is_largest_first, is_left_of, run_left_to_right,
 }
 import ./src/tracks
 import ./src/widths { Ruler }
@@ -155,12 +155,19 @@ pub fn layout<Item: Key + Copy + Owned>(
     }
   }
 
-  // Something is always shown, and only the focus can keep a column ahead of a larger combination.
+  // Something is always shown. Only one column can be kept ahead of a larger combination: the
+  // focus's largest, when the focus has no other column.
   claim if succeeds and result.columns.is_empty() { result.omitted.is_empty() }
+  claim if succeeds { is_largest_first(result.omitted) }
   claim if succeeds {
     every column in result.columns {
-      has_focus(column.sets, options.focus)
-        or every each in result.omitted { each.items.size <= column.items.size }
+      every each in result.omitted {
+        if each.items.size > column.items.size {
+          has_focus(column.sets, options.focus)
+            and not has_focus(each.sets, options.focus)
+            and result.columns.count(other => has_focus(other.sets, options.focus)) == 1
+        }
+      }
     }
   }
 

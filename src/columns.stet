@@ -24,13 +24,13 @@ pub fn select<Item: Owned>(
       }
   }
 
-  claim every kept in result.shown {
-    has_focus(kept.sets, options.focus)
-      or every lost in result.omitted { lost.items.size <= kept.items.size }
-  }
+  claim is_largest_first(result.omitted)
+  claim are_omissions_small(result.shown, result.omitted, options.focus)
 
   var shown = by_priority(largest_first, options.focus)
   omitted = shown.split_off(ruler.fitting(counts(shown), options.keep_scale))
+  spec chosen = shown
+  prove are_omissions_small(chosen, omitted, options.focus)
   order.arrange(edit shown, options.focus)
   Selection { shown, omitted }
 }
@@ -43,11 +43,7 @@ fn by_priority<Item: Owned>(
 ) -> List<Combination<Item>> {
   proved require is_largest_first(largest_first)
   claim is_permutation(result, old largest_first)
-  claim every at, each in result {
-    has_focus(each.sets, focus)
-      or every later in at..result.size { result[later].items.size <= each.items.size }
-  }
-
+  claim is_by_priority(result, focus)
   claim if focus is some(set) and (old largest_first).any(each => each.sets.has(set)) {
     result[0].sets.has(set)
   }
@@ -70,6 +66,11 @@ pub fn place<Item: Owned>(
 ) -> List<Column<Item>> {
   claim result.size == old combinations.size and run_left_to_right(result)
   claim result.sum(each => each.items.size) == (old combinations).sum(each => each.items.size)
+  claim every focus: Int? {
+    result.count(each => has_focus(each.sets, focus))
+      == (old combinations).count(each => has_focus(each.sets, focus))
+  }
+
   claim every item: Item {
     result.sum(each => each.items.count_of(item))
       == (old combinations).sum(each => each.items.count_of(item))
@@ -88,4 +89,31 @@ pub fn place<Item: Owned>(
   }
 
   columns
+}
+
+// They're largest first, except that the focus's largest may come before larger ones.
+spec fn is_by_priority<Item: Owned>(all: [Combination<Item>], focus: Int?) -> Bool {
+  every at, each in all {
+    every later in at..all.size {
+      if all[later].items.size > each.items.size {
+        at == 0 and has_focus(each.sets, focus) and not has_focus(all[later].sets, focus)
+      }
+    }
+  }
+}
+
+spec fn are_omissions_small<Item: Owned>(
+  shown: [Combination<Item>],
+  omitted: [Combination<Item>],
+  focus: Int?,
+) -> Bool {
+  every kept in shown {
+    every lost in omitted {
+      if lost.items.size > kept.items.size {
+        has_focus(kept.sets, focus)
+          and not has_focus(lost.sets, focus)
+          and shown.count(each => has_focus(each.sets, focus)) == 1
+      }
+    }
+  }
 }
