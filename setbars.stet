@@ -10,7 +10,8 @@ import ./src/columns { Selection, place, select }
 import ./src/grouping
 import ./src/rules {
   has_focus, has_tracks_for, unbroken_set_has_one_bar, are_bars_of, are_disjoint, covers,
-  distinct_items, is_combination, is_given, is_largest_first, is_left_of, run_left_to_right,
+  distinct_items, is_combination, budget_for, is_given, is_largest_first, is_left_of,
+  run_left_to_right,
 }
 import ./src/tracks
 import ./src/widths { Ruler }
@@ -169,6 +170,12 @@ pub fn layout<Item: Key + Copy + Owned>(
         }
       }
     }
+  }
+
+  // The columns fit, and the largest omitted combination wouldn't fit beside them.
+  claim if succeeds {
+    budget_for(width, options, distinct_items(sets).size())
+      .is_spent(result.columns.map(column => column.items.size), result.omitted.first()?.items.size)
   }
 
   if options.focus is some(focus) and not 0 <= focus < sets.size { fail :no_such_focus(focus) }

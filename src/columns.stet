@@ -24,14 +24,31 @@ pub fn select<Item: Owned>(
       }
   }
 
+  spec budget = ruler.budget(options.keep_scale, (old largest_first).sum(each => each.items.size))
+  claim budget.is_spent(
+    result.shown.map(each => each.items.size),
+    result.omitted.first()?.items.size,
+  )
   claim is_largest_first(result.omitted)
   claim are_omissions_small(result.shown, result.omitted, options.focus)
 
   var shown = by_priority(largest_first, options.focus)
+  spec all = shown
+  spec all_counts = all.map(each => each.items.size)
+  prove all_counts.sum() == budget.total
   omitted = shown.split_off(ruler.fitting(counts(shown), options.keep_scale))
   spec chosen = shown
+  spec chosen_counts = chosen.map(each => each.items.size)
+  prove chosen_counts == all_counts[..chosen.size]
+  prove budget.is_spent(chosen_counts, omitted.first()?.items.size)
   prove are_omissions_small(chosen, omitted, options.focus)
   order.arrange(edit shown, options.focus)
+  proof permutation_map(shown, chosen, each => each.items.size)
+  proof permutation_sum(
+    shown.map(each => each.items.size),
+    chosen_counts,
+    count => budget.need(count),
+  )
   Selection { shown, omitted }
 }
 
@@ -56,6 +73,8 @@ fn by_priority<Item: Owned>(
 }
 
 fn counts<Item: Owned>(combinations: [Combination<Item>]) -> List<Int> {
+  claim result == combinations.map(each => each.items.size)
+
   combinations.map(combination => combination.items.size)
 }
 
@@ -71,6 +90,7 @@ pub fn place<Item: Owned>(
       == (old combinations).count(each => has_focus(each.sets, focus))
   }
 
+  claim result.map(each => each.items.size) == (old combinations).map(each => each.items.size)
   claim every item: Item {
     result.sum(each => each.items.count_of(item))
       == (old combinations).sum(each => each.items.count_of(item))

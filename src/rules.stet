@@ -1,6 +1,6 @@
 // The terms in which the package's claims are written. None of this is compiled.
 
-import ../setbars { Bar, Column, Combination, NamedSet, Track }
+import ../setbars { Bar, Column, Combination, NamedSet, Options, Track }
 
 pub spec fn distinct_items<Item: Key + Owned>(sets: [NamedSet<Item>]) -> SpecSet<Item> {
   SpecSet.of(sets.flat_map(set => set.items))
@@ -135,3 +135,43 @@ pub spec fn is_largest_first<Item: Owned>(combinations: [Combination<Item>]) -> 
 }
 
 pub spec fn has_focus(owners: [Int], focus: Int?) -> Bool { focus is some(set) and owners.has(set) }
+
+// What decides how many columns fit. A pitch is a column's width plus one gap, and the room is the
+// chart's width plus one gap. `total` counts all the items, whether they're shown or not.
+pub spec data Budget { room: Int, min_pitch: Int, keep_scale: Bool, total: Int }
+
+pub spec fn budget_for(width: Int, options: Options, total: Int) -> Budget {
+  Budget {
+    room: width + options.column_gap,
+    min_pitch: options.min_column_width + options.column_gap,
+    keep_scale: options.keep_scale,
+    total,
+  }
+}
+
+// The least pitch for a column of so many items. This and `limit` are multiplied by twice the
+// total, so that half of a share is a whole number.
+pub spec fn Budget.need(self, count: Int) -> Int {
+  opaque
+
+  max(2 * @total * @min_pitch, if @keep_scale { count * @room } else { 0 })
+}
+
+pub spec fn Budget.limit(self) -> Int { 2 * @total * @room }
+
+pub spec fn Budget.fits(self, counts: [Int]) -> Bool {
+  counts.sum(count => @need(count)) <= @limit()
+}
+
+// So many columns would take all the room at the least pitch, or with `keep_scale` half of it.
+pub spec fn Budget.is_crowded_by(self, column_count: Int) -> Bool {
+  column_count * @min_pitch * (if @keep_scale { 2 } else { 1 }) > @room
+}
+
+// The shown counts fit, and the next one wouldn't fit beside them.
+pub spec fn Budget.is_spent(self, shown: [Int], next: Int?) -> Bool {
+  @fits(shown)
+    and if next is some(count) {
+      not @fits(shown + [count]) and @is_crowded_by(shown.size + 1)
+    }
+}

@@ -3,6 +3,8 @@
 // The arithmetic is on pitches. A pitch is a column's width plus the gap after it, so a bar is to
 // scale however many gaps it crosses.
 
+import ./rules { Budget }
+
 pub data Ruler { width: Size, min_column_width: Size, column_gap: Size }
   where 1 <= min_column_width <= width
 
@@ -11,17 +13,52 @@ fn Ruler.room(self) -> Int { @width + @column_gap }
 
 fn Ruler.min_pitch(self) -> Int { @min_column_width + @column_gap }
 
+pub spec fn Ruler.budget(self, keep_scale: Bool, total: Int) -> Budget {
+  Budget {
+    room: @width + @column_gap,
+    min_pitch: @min_column_width + @column_gap,
+    keep_scale,
+    total,
+  }
+}
+
 // Returns how many columns fit, taking them in the order given. Each needs the least width, and
 // with `keep_scale` also half of its true share of the room.
 pub fn Ruler.fitting(self, counts: [Int], keep_scale: Bool) -> Int {
-  claim if counts.size > 0 and counts.all(count => count > 0) { result >= 1 }
+  proved require every count in counts { count > 0 }
+  spec budget = @budget(keep_scale, counts.sum())
+  claim 0 <= result <= counts.size
+  claim if counts.size > 0 { result >= 1 }
+  claim budget.is_spent(counts[..result], counts.get(result))
 
   // Lengths here are multiplied by twice the total, which makes half of a share a whole number.
   scale = 2 * i128(counts.sum())
   var left = scale * @room()
   for at, count in counts {
+    invariant left >= 0 and left == budget.limit() - counts[..at].sum(each => budget.need(each))
+    invariant left
+      >= budget.limit()
+        - scale * at * budget.min_pitch
+        - if keep_scale { counts[..at].sum() * budget.room } else { 0 }
+
     half_share = if keep_scale { i128(count) * @room() } else { 0 }
     left -= max(scale * @min_pitch(), half_share)
+    prove left == budget.limit() - counts[..at + 1].sum(each => budget.need(each))
+    prove counts[..at + 1] == counts[..at] + [count]
+    prove counts[..at + 1].sum() <= counts.sum()
+    prove counts[..at + 1].sum() * budget.room <= counts.sum() * budget.room
+    prove left
+      >= budget.limit()
+        - scale * (at + 1) * budget.min_pitch
+        - if keep_scale { counts[..at + 1].sum() * budget.room } else { 0 }
+    prove if left < 0 { budget.is_crowded_by(at + 1) } by {
+      scaling_keeps_order(
+        (at + 1) * budget.min_pitch * (if keep_scale { 2 } else { 1 }),
+        budget.room,
+        counts.sum(),
+      )
+    }
+
     if left < 0 { return at }
   }
 
