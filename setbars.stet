@@ -10,7 +10,7 @@ import ./src/columns { Selection, place, select }
 import ./src/grouping
 import ./src/rules {
   has_focus, has_tracks_for, unbroken_set_has_one_bar, are_bars_of, are_disjoint, covers,
-  distinct_items, is_combination, budget_for, is_given, is_largest_first, is_left_of,
+  distinct_items, is_combination, budget_for, fill_width, is_given, is_largest_first, is_left_of,
   run_left_to_right,
 }
 import ./src/tracks
@@ -121,6 +121,11 @@ pub fn layout<Item: Key + Copy + Owned>(
           + result.omitted.sum(each => each.items.count_of(item))
         == Int(is_given(item, sets))
     }
+  }
+
+  // The columns fill the width, with the caller's gap between them, and none is too narrow.
+  claim if succeeds {
+    fill_width(result.columns, width, options.min_column_width, options.column_gap)
   }
 
   // A set's bars cover a column exactly when its items belong to the set, and a set that has items

@@ -2,7 +2,7 @@
 
 import ../setbars { Column, Combination, Options }
 import ./order/order
-import ./rules { has_focus, is_largest_first, is_unbroken, run_left_to_right }
+import ./rules { fill_width, has_focus, is_largest_first, is_unbroken, run_left_to_right }
 import ./widths { Ruler }
 
 pub data Selection<Item: Owned> { shown: List<Combination<Item>>, omitted: List<Combination<Item>> }
@@ -29,6 +29,7 @@ pub fn select<Item: Owned>(
     result.shown.map(each => each.items.size),
     result.omitted.first()?.items.size,
   )
+  claim ruler.has_room_for(result.shown.map(each => each.items.size))
   claim is_largest_first(result.omitted)
   claim are_omissions_small(result.shown, result.omitted, options.focus)
 
@@ -43,6 +44,8 @@ pub fn select<Item: Owned>(
   prove budget.is_spent(chosen_counts, omitted.first()?.items.size)
   prove are_omissions_small(chosen, omitted, options.focus)
   order.arrange(edit shown, options.focus)
+  prove is_permutation(shown + omitted, all) by { prove identical(chosen + omitted, all) }
+  proof permutation_transitive(shown + omitted, all, old largest_first)
   proof permutation_map(shown, chosen, each => each.items.size)
   proof permutation_sum(
     shown.map(each => each.items.size),
@@ -83,7 +86,9 @@ pub fn place<Item: Owned>(
   take combinations: List<Combination<Item>>,
   ruler: Ruler,
 ) -> List<Column<Item>> {
+  proved require ruler.has_room_for(combinations.map(each => each.items.size))
   claim result.size == old combinations.size and run_left_to_right(result)
+  claim fill_width(result, ruler.width, ruler.min_column_width, ruler.column_gap)
   claim result.sum(each => each.items.size) == (old combinations).sum(each => each.items.size)
   claim every focus: Int? {
     result.count(each => has_focus(each.sets, focus))

@@ -52,6 +52,19 @@ pub spec fn run_left_to_right<Item: Owned>(columns: [Column<Item>]) -> Bool {
   }
 }
 
+pub spec fn fill_width<Item: Owned>(
+  columns: [Column<Item>],
+  width: Int,
+  min_width: Int,
+  gap: Int,
+) -> Bool {
+  every at, column in columns {
+    column.width >= min_width
+      and column.x == (if at == 0 { 0 } else { columns[at - 1].x + columns[at - 1].width + gap })
+      and if at == columns.size - 1 { column.x + column.width == width }
+  }
+}
+
 // The bar runs from the left edge of its first column to the right edge of its last.
 pub spec fn is_aligned<Item: Owned>(bar: Bar, columns: [Column<Item>]) -> Bool {
   0 <= bar.first_column <= bar.last_column < columns.size

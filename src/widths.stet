@@ -3,6 +3,8 @@
 // The arithmetic is on pitches. A pitch is a column's width plus the gap after it, so a bar is to
 // scale however many gaps it crosses.
 
+part proofs/widths
+
 import ./rules { Budget }
 
 pub data Ruler { width: Size, min_column_width: Size, column_gap: Size }
@@ -29,12 +31,15 @@ pub fn Ruler.fitting(self, counts: [Int], keep_scale: Bool) -> Int {
   spec budget = @budget(keep_scale, counts.sum())
   claim 0 <= result <= counts.size
   claim if counts.size > 0 { result >= 1 }
+  claim result * budget.min_pitch <= budget.room
   claim budget.is_spent(counts[..result], counts.get(result))
 
   // Lengths here are multiplied by twice the total, which makes half of a share a whole number.
   scale = 2 * i128(counts.sum())
   var left = scale * @room()
   for at, count in counts {
+    invariant at * budget.min_pitch <= budget.room
+    invariant left <= budget.limit() - scale * at * budget.min_pitch
     invariant left >= 0 and left == budget.limit() - counts[..at].sum(each => budget.need(each))
     invariant left
       >= budget.limit()
@@ -60,6 +65,9 @@ pub fn Ruler.fitting(self, counts: [Int], keep_scale: Bool) -> Int {
     }
 
     if left < 0 { return at }
+    prove (at + 1) * budget.min_pitch <= budget.room by {
+      scaling_keeps_order((at + 1) * budget.min_pitch, budget.room, scale)
+    }
   }
 
   counts.size
@@ -70,7 +78,13 @@ pub data Slot { x: Int, width: Int, is_widened: Bool }
 // Shares the whole width among columns that fit, in proportion to their counts. A column that would
 // be too narrow is widened, at the expense of the others.
 pub fn Ruler.slots(self, counts: [Int]) -> List<Slot> {
+  proved require @has_room_for(counts)
   claim result.size == counts.size
+  claim every at, slot in result {
+    slot.x == (if at == 0 { 0 } else { result[at - 1].x + result[at - 1].width + @column_gap })
+  }
+
+  claim if result.last() is some(last) { last.x + last.width == @width }
   claim every at, slot in result {
     slot.width >= @min_column_width
       and every before in 0..at { result[before].x + result[before].width <= slot.x }
@@ -79,20 +93,53 @@ pub fn Ruler.slots(self, counts: [Int]) -> List<Slot> {
   scale = @scale_for(counts)
   var pitches = counts.map(count => max(scale.length(count), @min_pitch()))
 
+  spec rounded = pitches
+  spec p = @min_pitch()
+  prove if counts.size > 0 {
+    every at, count in counts { pitches[at] == scale.pitch(count, p) }
+  }
+
+  prove if counts.size > 0 { pitches == counts.map(count => scale.pitch(count, p)) }
+  prove if counts.size > 0 {
+    0 <= @room() - pitches.sum() <= counts.count(count => not scale.widens(count, p))
+  } by {
+    rounding_loses_little(counts, scale, p)
+    scaling_keeps_order(pitches.sum(), @room(), scale.items)
+    scaling_keeps_order(
+      @room(),
+      pitches.sum() + counts.count(count => not scale.widens(count, p)),
+      scale.items,
+    )
+  }
+
   // What rounding left over goes to the columns that lost the most by it.
   to_scale = List
     .filled_by(counts.size, at => at)
     .filter(at => scale.length(counts[at]) >= @min_pitch())
     .sorted_by(at => -scale.remainder(counts[at]))
 
-  for at in to_scale.first_items(@room() - pitches.sum()) {
+  spec positions = range_list(0, counts.size)
+  prove every count in counts { (scale.length(count) >= p) == not scale.widens(count, p) }
+  prove to_scale.size == positions.count(at => not scale.widens(counts[at], p))
+  prove positions.map(at => counts[at]) == counts
+  prove to_scale.size == counts.count(count => not scale.widens(count, p))
+  for done, at in to_scale.first_items(@room() - pitches.sum()) {
+    invariant pitches.size == counts.size and pitches.sum() == rounded.sum() + done
     invariant every pitch in pitches { pitch >= @min_pitch() }
 
     pitches[at] += 1
   }
 
+  prove if counts.size > 0 { pitches.sum() == @room() }
   var slots = List<Slot>(), x = 0
   for at, pitch in pitches {
+    invariant x == pitches[..at].sum()
+    invariant x == if slots.last() is some(last) { last.x + last.width + @column_gap } else { 0 }
+    invariant every done, slot in slots {
+      slot.x
+        == (if done == 0 { 0 } else { slots[done - 1].x + slots[done - 1].width + @column_gap })
+    }
+
     invariant every done, slot in slots {
       slot.width >= @min_column_width
         and slot.x + slot.width <= x
@@ -116,11 +163,45 @@ fn Scale.remainder(self, count: Int) -> Int { Int(i128(count) * @room % @items) 
 
 // Returns the scale that's left for the other columns once the smallest have been widened.
 fn Ruler.scale_for(self, counts: [Int]) -> Scale {
+  proved require @has_room_for(counts)
+  claim if counts.size > 0 {
+    result.items > 0
+      and result.room > 0
+      and counts.sum(count => result.exact_pitch(count, @min_pitch())) == @room() * result.items
+  }
+
   var scale = Scale { room: @room(), items: counts.sum() }
-  for count in counts.sorted() {
+  spec p = @min_pitch()
+  smallest_first = counts.sorted()
+  spec var widened = 0
+  for at, count in smallest_first {
+    invariant widened == at and (counts.size == 0 or at < counts.size)
+    invariant scale.room == @room() - at * p and scale.items == smallest_first[at..].sum()
+    invariant at == 0 or scale.widens(smallest_first[at - 1], p)
+
+    prove scale.items == count + smallest_first[at + 1..].sum() and scale.items >= count
+    prove scale.room >= p by { scaling_keeps_order(at, counts.size, p) }
     if scale.length(count) >= @min_pitch() { break }
+    prove scale.widens(count, p)
+    prove at + 1 < counts.size
     scale = Scale { room: scale.room - @min_pitch(), items: scale.items - count }
+    spec widened += 1
+  }
+
+  prove if counts.size > 0 {
+    scale.items > 0
+      and scale.room > 0
+      and smallest_first.sum(count => scale.exact_pitch(count, p)) == @room() * scale.items
+  } by {
+    prove scale.room >= p by { scaling_keeps_order(widened, counts.size, p) }
+    prove not scale.widens(smallest_first[widened], p)
+    exact_pitches_add_up(smallest_first, widened, scale, p)
   }
 
   scale
+}
+
+pub spec fn Ruler.has_room_for(self, counts: [Int]) -> Bool {
+  (every count in counts { count > 0 })
+    and counts.size * (@min_column_width + @column_gap) <= @width + @column_gap
 }
