@@ -10,8 +10,8 @@ import ./src/columns { Selection, place, select }
 import ./src/grouping
 import ./src/rules {
   has_focus, has_tracks_for, unbroken_set_has_one_bar, are_bars_of, are_disjoint, covers,
-  distinct_items, is_combination, budget_for, fill_width, is_given, is_largest_first, is_left_of,
-  run_left_to_right,
+  distinct_items, is_combination, are_to_scale, budget_for, fill_width, is_given, is_largest_first,
+  is_left_of, run_left_to_right,
 }
 import ./src/tracks
 import ./src/widths { Ruler }
@@ -128,6 +128,18 @@ pub fn layout<Item: Key + Copy + Owned>(
     fill_width(result.columns, width, options.min_column_width, options.column_gap)
   }
 
+  // Widths follow counts, and `keep_scale` leaves each column half of its true share.
+  spec budget = budget_for(width, options, distinct_items(sets).size())
+  claim if succeeds {
+    are_to_scale(result.columns, options.min_column_width, options.column_gap)
+  }
+
+  claim if succeeds and options.keep_scale {
+    every column in result.columns {
+      budget.has_half_share(column.width + options.column_gap, column.items.size)
+    }
+  }
+
   // A set's bars cover a column exactly when its items belong to the set, and a set that has items
   // in a column isn't left out.
   claim if succeeds { run_left_to_right(result.columns) }
@@ -179,8 +191,10 @@ pub fn layout<Item: Key + Copy + Owned>(
 
   // The columns fit, and the largest omitted combination wouldn't fit beside them.
   claim if succeeds {
-    budget_for(width, options, distinct_items(sets).size())
-      .is_spent(result.columns.map(column => column.items.size), result.omitted.first()?.items.size)
+    budget.is_spent(
+      result.columns.map(column => column.items.size),
+      result.omitted.first()?.items.size,
+    )
   }
 
   if options.focus is some(focus) and not 0 <= focus < sets.size { fail :no_such_focus(focus) }

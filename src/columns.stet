@@ -2,7 +2,9 @@
 
 import ../setbars { Column, Combination, Options }
 import ./order/order
-import ./rules { fill_width, has_focus, is_largest_first, is_unbroken, run_left_to_right }
+import ./rules {
+  Budget, are_to_scale, fill_width, has_focus, is_largest_first, is_unbroken, run_left_to_right,
+}
 import ./widths { Ruler }
 
 pub data Selection<Item: Owned> { shown: List<Combination<Item>>, omitted: List<Combination<Item>> }
@@ -89,6 +91,17 @@ pub fn place<Item: Owned>(
   proved require ruler.has_room_for(combinations.map(each => each.items.size))
   claim result.size == old combinations.size and run_left_to_right(result)
   claim fill_width(result, ruler.width, ruler.min_column_width, ruler.column_gap)
+  claim are_to_scale(result, ruler.min_column_width, ruler.column_gap)
+  claim every budget: Budget {
+    if budget == ruler.budget(true, budget.total)
+        and budget.total > 0
+        and budget.fits(result.map(each => each.items.size)) {
+      every each in result {
+        budget.has_half_share(each.width + ruler.column_gap, each.items.size)
+      }
+    }
+  }
+
   claim result.sum(each => each.items.size) == (old combinations).sum(each => each.items.size)
   claim every focus: Int? {
     result.count(each => has_focus(each.sets, focus))

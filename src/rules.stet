@@ -188,3 +188,25 @@ pub spec fn Budget.is_spent(self, shown: [Int], next: Int?) -> Bool {
       not @fits(shown + [count]) and @is_crowded_by(shown.size + 1)
     }
 }
+
+// The pitch is at least half of the column's true share of the room, rounded down.
+pub spec fn Budget.has_half_share(self, pitch: Int, count: Int) -> Bool {
+  count * @room < 2 * @total * (pitch + 1)
+}
+
+// The first column has no more pitch for each item than the other, give or take a unit of each.
+pub spec fn is_within_scale(pitch: Int, count: Int, other_pitch: Int, other_count: Int) -> Bool {
+  (pitch - 1) * other_count < (other_pitch + 1) * count
+}
+
+pub spec fn are_to_scale<Item: Owned>(columns: [Column<Item>], min_width: Int, gap: Int) -> Bool {
+  every column in columns {
+    if column.is_widened {
+      column.width == min_width
+    } else {
+      every other in columns {
+        is_within_scale(column.width + gap, column.items.size, other.width + gap, other.items.size)
+      }
+    }
+  }
+}

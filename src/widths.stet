@@ -5,7 +5,7 @@
 
 part proofs/widths
 
-import ./rules { Budget }
+import ./rules { Budget, is_within_scale }
 
 pub data Ruler { width: Size, min_column_width: Size, column_gap: Size }
   where 1 <= min_column_width <= width
@@ -90,6 +90,27 @@ pub fn Ruler.slots(self, counts: [Int]) -> List<Slot> {
       and every before in 0..at { result[before].x + result[before].width <= slot.x }
   }
 
+  claim every at, slot in result {
+    if slot.is_widened {
+      slot.width == @min_column_width
+    } else {
+      every other in 0..counts.size {
+        is_within_scale(
+          slot.width + @column_gap,
+          counts[at],
+          result[other].width + @column_gap,
+          counts[other],
+        )
+      }
+    }
+  }
+
+  claim every budget: Budget {
+    if budget == @budget(true, budget.total) and budget.total > 0 and budget.fits(counts) {
+      every at, slot in result { budget.has_half_share(slot.width + @column_gap, counts[at]) }
+    }
+  }
+
   scale = @scale_for(counts)
   var pitches = counts.map(count => max(scale.length(count), @min_pitch()))
 
@@ -123,7 +144,10 @@ pub fn Ruler.slots(self, counts: [Int]) -> List<Slot> {
   prove to_scale.size == positions.count(at => not scale.widens(counts[at], p))
   prove positions.map(at => counts[at]) == counts
   prove to_scale.size == counts.count(count => not scale.widens(count, p))
+  prove to_scale.all_distinct(at => at)
+  prove every at in to_scale { 0 <= at < counts.size and not scale.widens(counts[at], p) }
   for done, at in to_scale.first_items(@room() - pitches.sum()) {
+    invariant every i in 0..counts.size { pitches[i] == rounded[i] + Int(to_scale[..done].has(i)) }
     invariant pitches.size == counts.size and pitches.sum() == rounded.sum() + done
     invariant every pitch in pitches { pitch >= @min_pitch() }
 
@@ -131,8 +155,31 @@ pub fn Ruler.slots(self, counts: [Int]) -> List<Slot> {
   }
 
   prove if counts.size > 0 { pitches.sum() == @room() }
+  prove every at, count in counts { scale.is_rounded(pitches[at], count, p) }
+  prove every a in 0..counts.size {
+    every b in 0..counts.size {
+      if not scale.widens(counts[a], p) {
+        is_within_scale(pitches[a], counts[a], pitches[b], counts[b])
+      }
+    }
+  } by {
+    rounded_pitches_are_to_scale(scale, p, pitches[a], counts[a], pitches[b], counts[b])
+  }
+
+  prove every budget: Budget {
+    if budget == @budget(true, budget.total) and budget.total > 0 and budget.fits(counts) {
+      every at, count in counts { budget.has_half_share(pitches[at], count) }
+    }
+  } by {
+    if counts.size > 0 { columns_keep_half_share(counts, pitches, scale, budget) }
+  }
+
   var slots = List<Slot>(), x = 0
   for at, pitch in pitches {
+    invariant slots.size == at and every done, slot in slots {
+      slot.width + @column_gap == pitches[done] and slot.is_widened == scale.widens(counts[done], p)
+    }
+
     invariant x == pitches[..at].sum()
     invariant x == if slots.last() is some(last) { last.x + last.width + @column_gap } else { 0 }
     invariant every done, slot in slots {
@@ -170,6 +217,8 @@ fn Ruler.scale_for(self, counts: [Int]) -> Scale {
       and counts.sum(count => result.exact_pitch(count, @min_pitch())) == @room() * result.items
   }
 
+  claim counts.size == 0 or any count in counts { not result.widens(count, @min_pitch()) }
+
   var scale = Scale { room: @room(), items: counts.sum() }
   spec p = @min_pitch()
   smallest_first = counts.sorted()
@@ -198,6 +247,8 @@ fn Ruler.scale_for(self, counts: [Int]) -> Scale {
     exact_pitches_add_up(smallest_first, widened, scale, p)
   }
 
+  prove counts.size == 0
+    or (counts.has(smallest_first[widened]) and not scale.widens(smallest_first[widened], p))
   scale
 }
 

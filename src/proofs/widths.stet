@@ -64,3 +64,83 @@ proof fn rounding_loses_little(counts: [Int], scale: Scale, min_pitch: Int) {
     scaling_keeps_order(last * scale.room / scale.items, min_pitch, scale.items)
   }
 }
+
+// The pitch is rounded down, or else up by one unit if the column is to scale.
+spec fn Scale.is_rounded(self, pitch: Int, count: Int, min_pitch: Int) -> Bool {
+  low = @pitch(count, min_pitch)
+  if @widens(count, min_pitch) {
+    pitch == min_pitch and low == min_pitch
+  } else {
+    low <= pitch <= low + 1
+  }
+}
+
+proof fn rounded_pitches_are_to_scale(
+  scale: Scale,
+  min_pitch: Int,
+  pitch: Int,
+  count: Int,
+  other_pitch: Int,
+  other_count: Int,
+) {
+  require scale.items > 0, scale.room > 0, count > 0, other_count > 0
+  require scale.is_rounded(pitch, count, min_pitch), not scale.widens(count, min_pitch)
+  require scale.is_rounded(other_pitch, other_count, min_pitch)
+  claim is_within_scale(pitch, count, other_pitch, other_count)
+
+  prove (pitch - 1) * scale.items <= count * scale.room
+  prove other_count * scale.room < (other_pitch + 1) * scale.items
+
+  scaling_keeps_order((pitch - 1) * scale.items, count * scale.room, other_count)
+  scaling_keeps_order(other_count * scale.room, (other_pitch + 1) * scale.items, count)
+  scaling_keeps_order((pitch - 1) * other_count, (other_pitch + 1) * count, scale.items)
+}
+
+proof fn columns_keep_half_share(counts: [Int], pitches: [Int], scale: Scale, budget: Budget) {
+  require scale.items > 0, scale.room > 0, budget.total > 0, budget.keep_scale, budget.fits(counts)
+  require pitches.size == counts.size
+  require every at, count in counts {
+    count > 0 and scale.is_rounded(pitches[at], count, budget.min_pitch)
+  }
+
+  require any count in counts { not scale.widens(count, budget.min_pitch) }
+  require counts.sum(count => scale.exact_pitch(count, budget.min_pitch))
+    == budget.room * scale.items
+  claim every at, count in counts { budget.has_half_share(pitches[at], count) }
+
+  // At less than half of the true scale, the pitches would add up to less than what fits.
+  twice = 2 * budget.total
+  if twice * scale.room < budget.room * scale.items {
+    smaller_scale_takes_less(counts, scale, budget)
+    scaling_keeps_order(counts.sum(count => budget.need(count)), budget.limit(), scale.items)
+  }
+
+  prove budget.room * scale.items <= twice * scale.room
+  prove every at, count in counts { budget.has_half_share(pitches[at], count) } by {
+    prove count * scale.room < (pitches[at] + 1) * scale.items
+    scaling_keeps_order(count * scale.room, (pitches[at] + 1) * scale.items, twice)
+    scaling_keeps_order(budget.room * scale.items, twice * scale.room, count)
+    scaling_keeps_order(count * budget.room, twice * (pitches[at] + 1), scale.items)
+  }
+}
+
+proof fn smaller_scale_takes_less(counts: [Int], scale: Scale, budget: Budget) {
+  require scale.items > 0, budget.total > 0, budget.keep_scale, every count in counts { count > 0 }
+  require 2 * budget.total * scale.room < budget.room * scale.items
+
+  spec taken = 2 * budget.total * counts.sum(count => scale.exact_pitch(count, budget.min_pitch))
+  spec needed = scale.items * counts.sum(count => budget.need(count))
+  claim taken + counts.count(count => not scale.widens(count, budget.min_pitch)) <= needed
+
+  if counts.last() is some(last) {
+    smaller_scale_takes_less(counts[..counts.size - 1], scale, budget)
+    prove budget.need(last) >= last * budget.room
+      and budget.need(last) >= 2 * budget.total * budget.min_pitch
+    scaling_keeps_order(last * budget.room, budget.need(last), scale.items)
+    scaling_keeps_order(2 * budget.total * budget.min_pitch, budget.need(last), scale.items)
+    scaling_keeps_order(2 * budget.total * scale.room, budget.room * scale.items, last)
+    prove 2 * budget.total * scale.exact_pitch(last, budget.min_pitch)
+        + Int(not scale.widens(last, budget.min_pitch))
+      <= scale.items * budget.need(last)
+  }
+}
