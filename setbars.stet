@@ -10,8 +10,8 @@ import ./src/columns { Selection, place, select }
 import ./src/grouping
 import ./src/rules {
   has_focus, has_tracks_for, unbroken_set_has_one_bar, are_bars_of, are_disjoint, covers,
-  distinct_items, is_combination, are_to_scale, budget_for, fill_width, is_given, is_largest_first,
-  is_left_of, run_left_to_right,
+  distinct_items, is_combination, are_to_scale, budget_for, is_label_for, measure_rows, fill_width,
+  is_given, is_largest_first, is_left_of, run_left_to_right,
 }
 import ./src/tracks
 import ./src/widths { Ruler }
@@ -171,6 +171,19 @@ pub fn layout<Item: Key + Copy + Owned>(
           }
       }
     }
+  }
+
+  // A track's `row` decides its `y`. Rows are `row_gap` apart, and bars are as thick as they may
+  // be.
+  claim if succeeds {
+    rows = measure_rows(result.tracks, result.row_count, options.row_gap)
+    rows.are_filled_by(result.tracks)
+      and rows.suit(height, options)
+      and result.height == rows.height()
+  }
+
+  claim if succeeds {
+    every track in result.tracks { is_label_for(track.label, sets[track.set].name) }
   }
 
   // Something is always shown. Only one column can be kept ahead of a larger combination: the

@@ -28,6 +28,10 @@ fn Row.add(edit self, set: Footprint) {
 // combination.
 pub fn pack(sets: [Footprint]) -> List<Int> {
   claim result.size == sets.size
+  claim every row in result {
+    row >= 0 and every above in 0..row { result.has(above) }
+  }
+
   claim every a in 0..sets.size {
     every b in 0..sets.size {
       if a != b and result[a] == result[b] { can_share(sets[a], sets[b]) }
@@ -39,6 +43,10 @@ pub fn pack(sets: [Footprint]) -> List<Int> {
   for done, at in order {
     invariant every step in 0..done {
       0 <= row_of[order[step]] < rows.size and rows[row_of[order[step]]].holds(sets[order[step]])
+    }
+
+    invariant every row in 0..rows.size {
+      any step in 0..done { row_of[order[step]] == row }
     }
 
     invariant every a in 0..done {

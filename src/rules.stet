@@ -1,6 +1,6 @@
 // The terms in which the package's claims are written. None of this is compiled.
 
-import ../setbars { Bar, Column, Combination, NamedSet, Options, Track }
+import ../setbars { Bar, Column, Combination, Label, Name, NamedSet, Options, Track }
 
 pub spec fn distinct_items<Item: Key + Owned>(sets: [NamedSet<Item>]) -> SpecSet<Item> {
   SpecSet.of(sets.flat_map(set => set.items))
@@ -135,6 +135,60 @@ pub spec fn is_left_of(a: Track, b: Track) -> Bool {
   a.label.x + a.label.width <= b.label.x and every left in a.bars {
     every right in b.bars { left.last_column < right.first_column }
   }
+}
+
+pub spec fn tallest_label(tracks: [Track]) -> Int {
+  claim every track in tracks { track.label.height <= result }
+  claim result >= 0 and (result == 0 or any track in tracks { track.label.height == result })
+
+  last = tracks.last() else return 0
+  max(tallest_label(tracks[..tracks.size - 1]), last.label.height)
+}
+
+// The height of the first bar, which all the others share.
+pub spec fn bar_height(tracks: [Track]) -> Int {
+  if tracks.size > 0 and tracks[0].bars.size > 0 { tracks[0].bars[0].height } else { 0 }
+}
+
+// Each row is a strip for labels, and under it a strip for bars.
+pub spec data Rows { count: Int, label_height: Int, bar_height: Int, gap: Int }
+
+pub spec fn measure_rows(tracks: [Track], count: Int, gap: Int) -> Rows {
+  Rows { count, label_height: tallest_label(tracks), bar_height: bar_height(tracks), gap }
+}
+
+pub spec fn Rows.top(self, row: Int) -> Int { row * (@label_height + @bar_height + @gap) }
+
+pub spec fn Rows.height(self) -> Int {
+  if @count == 0 { 0 } else { @top(@count) - @gap }
+}
+
+// The track's bars are in its row's strip for bars, and its label stands on that strip.
+pub spec fn Rows.holds(self, track: Track) -> Bool {
+  y = @top(track.row) + @label_height
+  0 <= track.row < @count
+    and track.label.y + track.label.height == y
+    and every bar in track.bars { bar.y == y and bar.height == @bar_height }
+}
+
+// The rows hold all the tracks, and none of them is empty.
+pub spec fn Rows.are_filled_by(self, tracks: [Track]) -> Bool {
+  @count >= 0 and (every track in tracks { @holds(track) }) and every row in 0..@count {
+    any track in tracks { track.row == row }
+  }
+}
+
+// The rows fit in the height, and their bars are as thick as that and the caller's limits allow.
+pub spec fn Rows.suit(self, height: Int, options: Options) -> Bool {
+  @height() <= height
+    and if @count > 0 {
+      options.min_bar_height <= @bar_height <= options.max_bar_height
+        and (@bar_height == options.max_bar_height or @height() + @count > height)
+    }
+}
+
+pub spec fn is_label_for(label: Label, name: Name) -> Bool {
+  label.text == name.text and label.width == name.width and label.height == name.height
 }
 
 pub spec fn are_disjoint<T: Key>(a: [T], b: [T]) -> Bool {

@@ -2,7 +2,10 @@
 
 import ../setbars { Bar, Column, Label, Name, Options, Problem, Track }
 import ./rows { Footprint }
-import ./rules { are_bars_of, are_disjoint, has_tracks_for, is_left_of, run_left_to_right }
+import ./rules {
+  Rows, is_label_for, measure_rows, are_bars_of, are_disjoint, has_tracks_for, is_left_of,
+  run_left_to_right,
+}
 import ./runs { Run, runs_of }
 
 pub data Stack { tracks: List<Track>, row_count: Int, height: Int }
@@ -24,6 +27,17 @@ pub fn stack<Item: Owned>(
   }
 
   claim if succeeds { has_tracks_for(names.size, result.tracks, columns) }
+  claim if succeeds {
+    every track in result.tracks { is_label_for(track.label, names[track.set]) }
+  }
+
+  claim if succeeds {
+    laid_out = measure_rows(result.tracks, result.row_count, options.row_gap)
+    laid_out.are_filled_by(result.tracks)
+      and laid_out.suit(height, options)
+      and result.height == laid_out.height()
+  }
+
   claim if succeeds and run_left_to_right(columns) {
     every at, a in result.tracks {
       every b in result.tracks[..at] {
@@ -46,6 +60,21 @@ pub fn stack<Item: Owned>(
   grid = fit_rows(row_count, label_height, height, options)
   tracks =
     List.filled_by(drafts.size, at => finish(drafts[at], names[drafts[at].set], row_of[at], grid))
+  spec planned = Rows {
+    count: row_count,
+    label_height,
+    bar_height: grid.bar_height,
+    gap: options.row_gap,
+  }
+
+  prove every at, track in tracks {
+    track.row == row_of[at] and track.label.height == names[drafts[at].set].height
+  }
+
+  prove (row_count == 0) == (tracks.size == 0)
+  prove measure_rows(tracks, row_count, options.row_gap).label_height == label_height
+  prove measure_rows(tracks, row_count, options.row_gap) == planned
+  prove planned.are_filled_by(tracks)
   Stack { tracks, row_count, height: grid.height }
 }
 
@@ -127,6 +156,15 @@ type Grid { label_height: Int, bar_height: Int, row_gap: Int, height: Int }
 
 // Makes the bars as thick as the height allows.
 fn fit_rows(count: Int, label_height: Size, height: Size, options: Options) -> Grid fails Problem {
+  proved require count >= 0
+  claim if succeeds {
+    fitted = Rows { count, label_height, bar_height: result.bar_height, gap: options.row_gap }
+    fitted.suit(height, options)
+      and result.height == fitted.height()
+      and result.label_height == label_height
+      and if count == 0 { result.bar_height == 0 } else { result.row_gap == options.row_gap }
+  }
+
   if count == 0 {
     return Grid { label_height, bar_height: 0, row_gap: 0, height: 0 }
   }
