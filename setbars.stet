@@ -9,9 +9,9 @@ pub module
 import ./src/columns { Selection, place, select }
 import ./src/grouping
 import ./src/rules {
-  has_focus, has_tracks_for, unbroken_set_has_one_bar, are_bars_of, are_disjoint, covers,
-  distinct_items, is_combination, are_to_scale, budget_for, is_label_for, measure_rows, fill_width,
-  is_given, is_largest_first, is_left_of, run_left_to_right,
+  are_bars_of, are_disjoint, are_to_scale, budget_for, covers, distinct_items, fill_width,
+  has_focus, has_tracks_for, is_combination, is_given, is_label_for, is_largest_first, is_left_of,
+  keep_label_gap, measure_rows, run_left_to_right, unbroken_set_has_one_bar,
 }
 import ./src/tracks
 import ./src/widths { Ruler }
@@ -172,6 +172,9 @@ pub fn layout<Item: Key + Copy + Owned>(
       }
     }
   }
+
+  // A label is at least `label_gap` from the next set in its row.
+  claim if succeeds { keep_label_gap(result.tracks, options.label_gap) }
 
   // A track's `row` decides its `y`. Rows are `row_gap` apart, and bars are as thick as they may
   // be.

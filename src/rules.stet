@@ -191,6 +191,26 @@ pub spec fn is_label_for(label: Label, name: Name) -> Bool {
   label.text == name.text and label.width == name.width and label.height == name.height
 }
 
+// All of one track ends before any of the other starts, and its label ends a gap before that.
+pub spec fn ends_before(a: Track, b: Track, label_gap: Int) -> Bool {
+  is_clear_at(a, b.label.x, label_gap) and every bar in b.bars { is_clear_at(a, bar.x, label_gap) }
+}
+
+pub spec fn is_clear_at(track: Track, x: Int, label_gap: Int) -> Bool {
+  track.label.x + track.label.width + label_gap <= x
+    and every bar in track.bars { bar.x + bar.width <= x }
+}
+
+pub spec fn keep_label_gap(tracks: [Track], label_gap: Int) -> Bool {
+  every at, a in tracks {
+    every other, b in tracks {
+      if at != other and a.row == b.row {
+        ends_before(a, b, label_gap) or ends_before(b, a, label_gap)
+      }
+    }
+  }
+}
+
 pub spec fn are_disjoint<T: Key>(a: [T], b: [T]) -> Bool {
   every item in a { not b.has(item) }
 }

@@ -1,10 +1,12 @@
 // Positions each set's bars and label.
 
+part proofs/tracks
+
 import ../setbars { Bar, Column, Label, Name, Options, Problem, Track }
 import ./rows { Footprint }
 import ./rules {
-  Rows, is_label_for, measure_rows, are_bars_of, are_disjoint, has_tracks_for, is_left_of,
-  run_left_to_right,
+  Rows, are_bars_of, are_disjoint, ends_before, has_tracks_for, is_clear_at, is_label_for,
+  is_left_of, keep_label_gap, measure_rows, run_left_to_right,
 }
 import ./runs { Run, runs_of }
 
@@ -50,11 +52,16 @@ pub fn stack<Item: Owned>(
     }
   }
 
-  drafts = drafts_for(names, columns, width)
-  row_of = rows.pack(drafts.map(draft => {
-    footprint(draft, names[draft.set], combinations[draft.set], options.label_gap)
-  }))
+  claim if succeeds and run_left_to_right(columns) {
+    keep_label_gap(result.tracks, options.label_gap)
+  }
 
+  drafts = drafts_for(names, columns, width)
+  footprints = drafts.map(draft => {
+    footprint(draft, names[draft.set], combinations[draft.set], options.label_gap)
+  })
+
+  row_of = rows.pack(footprints)
   row_count = if row_of.max() is some(last) { last + 1 } else { 0 }
   label_height = drafts.map(draft => names[draft.set].height).max() else 0
   grid = fit_rows(row_count, label_height, height, options)
@@ -75,6 +82,16 @@ pub fn stack<Item: Owned>(
   prove measure_rows(tracks, row_count, options.row_gap).label_height == label_height
   prove measure_rows(tracks, row_count, options.row_gap) == planned
   prove planned.are_filled_by(tracks)
+  prove every at, track in tracks {
+    if run_left_to_right(columns) { stays_within(track, footprints[at], options.label_gap) }
+  } by {
+    outer_bars_bound_the_rest(track.set, drafts[at].bars, columns)
+  }
+
+  prove if run_left_to_right(columns) { keep_label_gap(tracks, options.label_gap) } by {
+    footprints_keep_label_gap(tracks, footprints, options.label_gap)
+  }
+
   Stack { tracks, row_count, height: grid.height }
 }
 
