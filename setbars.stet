@@ -6,12 +6,15 @@
 
 pub module
 
+part src/proofs/setbars
+
 import ./src/columns { Selection, place, select }
 import ./src/grouping
 import ./src/rules {
-  are_bars_of, are_disjoint, are_to_scale, budget_for, covers, distinct_items, fill_width,
-  has_focus, has_tracks_for, is_combination, is_given, is_label_for, is_largest_first, is_left_of,
-  keep_label_gap, measure_rows, run_left_to_right, unbroken_set_has_one_bar,
+  are_bars_of, are_disjoint, are_inside, are_to_scale, budget_for, covers, distinct_items,
+  fill_width, has_focus, has_tracks_for, is_combination, is_given, is_in_just, is_label_for,
+  is_largest_first, is_left_of, keep_label_gap, lie_within, measure_rows, nothing_collides,
+  run_left_to_right, unbroken_set_has_one_bar,
 }
 import ./src/tracks
 import ./src/widths { Ruler }
@@ -189,6 +192,14 @@ pub fn layout<Item: Key + Copy + Owned>(
     every track in result.tracks { is_label_for(track.label, sets[track.set].name) }
   }
 
+  // Everything is inside the size that was given, and nothing is drawn on top of anything else.
+  claim if succeeds {
+    lie_within(result.columns, width) and result.height <= height
+  }
+
+  claim if succeeds { are_inside(result.tracks, width, result.height) }
+  claim if succeeds { nothing_collides(result.tracks) }
+
   // Something is always shown. Only one column can be kept ahead of a larger combination: the
   // focus's largest, when the focus has no other column.
   claim if succeeds and result.columns.is_empty() { result.omitted.is_empty() }
@@ -225,20 +236,33 @@ pub fn layout<Item: Key + Copy + Owned>(
 
   all = grouping.combinations(sets)
   by_set = grouping.combinations_by_set(all, sets.size)
-  prove every a in 0..sets.size {
-    every b in 0..sets.size {
-      if are_disjoint(by_set[a], by_set[b]) { are_disjoint(sets[a].items, sets[b].items) }
-    }
-  }
+  spec grouped = all
+  proof sets_meet_in_combinations(sets, all, by_set)
 
   Selection { shown, omitted } = take select(all, ruler, options)
   spec in_order = shown
+  prove every each in in_order + omitted { is_combination(each.sets, each.items, sets) } by {
+    permutation_all(
+      in_order + omitted,
+      grouped,
+      other => is_combination(other.sets, other.items, sets),
+    )
+  }
+
   columns = place(shown, ruler)
+  prove every at, each in columns { is_combination(each.sets, each.items, sets) } by {
+    prove is_combination(in_order[at].sets, in_order[at].items, sets)
+  }
+
   stack = tracks.stack(sets.map(set => set.name), by_set, columns, width, height, options)
   prove every track in stack.tracks {
     if options.focus == track.set { track.bars.size == 1 }
   } by {
     if options.focus == track.set { unbroken_set_has_one_bar(track, in_order, columns) }
+  }
+
+  prove every track in stack.tracks { track.label.width <= width } by {
+    drawn_set_has_items(track, columns, sets)
   }
 
   Chart {
@@ -253,6 +277,9 @@ pub fn layout<Item: Key + Copy + Owned>(
 
 // There has to be room for one column, and for the name of any set that might be drawn.
 fn least_width<Item: Owned>(sets: [NamedSet<Item>], options: Options) -> Size {
+  claim result >= options.min_column_width
+  claim every set in sets { set.items.is_empty() or set.name.width <= result }
+
   var least = options.min_column_width
   for set in sets {
     if not set.items.is_empty() { least = max(least, set.name.width) }

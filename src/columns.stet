@@ -3,7 +3,8 @@
 import ../setbars { Column, Combination, Options }
 import ./order/order
 import ./rules {
-  Budget, are_to_scale, fill_width, has_focus, is_largest_first, is_unbroken, run_left_to_right,
+  Budget, are_to_scale, fill_width, has_focus, is_largest_first, is_unbroken, lie_within,
+  run_left_to_right,
 }
 import ./widths { Ruler }
 
@@ -91,6 +92,7 @@ pub fn place<Item: Owned>(
   proved require ruler.has_room_for(combinations.map(each => each.items.size))
   claim result.size == old combinations.size and run_left_to_right(result)
   claim fill_width(result, ruler.width, ruler.min_column_width, ruler.column_gap)
+  claim lie_within(result, ruler.width)
   claim are_to_scale(result, ruler.min_column_width, ruler.column_gap)
   claim every budget: Budget {
     if budget == ruler.budget(true, budget.total)

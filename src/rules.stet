@@ -12,6 +12,8 @@ pub spec fn is_combination<Item: Key + Owned>(
   items: [Item],
   sets: [NamedSet<Item>],
 ) -> Bool {
+  opaque
+
   owners.size > 0
     and are_set_numbers(owners, sets.size)
     and items.size > 0
@@ -63,6 +65,10 @@ pub spec fn fill_width<Item: Owned>(
       and column.x == (if at == 0 { 0 } else { columns[at - 1].x + columns[at - 1].width + gap })
       and if at == columns.size - 1 { column.x + column.width == width }
   }
+}
+
+pub spec fn lie_within<Item: Owned>(columns: [Column<Item>], width: Int) -> Bool {
+  every column in columns { 0 <= column.x and column.x + column.width <= width }
 }
 
 // The bar runs from the left edge of its first column to the right edge of its last.
@@ -207,6 +213,45 @@ pub spec fn keep_label_gap(tracks: [Track], label_gap: Int) -> Bool {
       if at != other and a.row == b.row {
         ends_before(a, b, label_gap) or ends_before(b, a, label_gap)
       }
+    }
+  }
+}
+
+pub spec data Area { left: Int, top: Int, right: Int, bottom: Int }
+
+pub spec fn label_area(label: Label) -> Area {
+  Area { left: label.x, top: label.y, right: label.x + label.width, bottom: label.y + label.height }
+}
+
+pub spec fn bar_area(bar: Bar) -> Area {
+  Area { left: bar.x, top: bar.y, right: bar.x + bar.width, bottom: bar.y + bar.height }
+}
+
+pub spec fn Area.is_inside(self, width: Int, height: Int) -> Bool {
+  0 <= @left <= @right <= width and 0 <= @top <= @bottom <= height
+}
+
+pub spec fn Area.misses(self, other: Area) -> Bool {
+  @right <= other.left or other.right <= @left or @bottom <= other.top or other.bottom <= @top
+}
+
+pub spec fn are_inside(tracks: [Track], width: Int, height: Int) -> Bool {
+  every track in tracks {
+    label_area(track.label).is_inside(width, height)
+      and every bar in track.bars { bar_area(bar).is_inside(width, height) }
+  }
+}
+
+// No label runs into another label or any bar, and no set's bar runs into another set's.
+pub spec fn nothing_collides(tracks: [Track]) -> Bool {
+  every at, a in tracks {
+    every other, b in tracks {
+      (every bar in b.bars { label_area(a.label).misses(bar_area(bar)) })
+        and if at != other {
+          label_area(a.label).misses(label_area(b.label)) and every own in a.bars {
+            every bar in b.bars { bar_area(own).misses(bar_area(bar)) }
+          }
+        }
     }
   }
 }

@@ -5,8 +5,9 @@ part proofs/tracks
 import ../setbars { Bar, Column, Label, Name, Options, Problem, Track }
 import ./rows { Footprint }
 import ./rules {
-  Rows, are_bars_of, are_disjoint, ends_before, has_tracks_for, is_clear_at, is_label_for,
-  is_left_of, keep_label_gap, measure_rows, run_left_to_right,
+  Rows, are_bars_of, are_disjoint, are_inside, bar_area, ends_before, has_tracks_for, is_clear_at,
+  is_label_for, is_left_of, keep_label_gap, label_area, lie_within, measure_rows, nothing_collides,
+  run_left_to_right,
 }
 import ./runs { Run, runs_of }
 
@@ -56,6 +57,14 @@ pub fn stack<Item: Owned>(
     keep_label_gap(result.tracks, options.label_gap)
   }
 
+  claim if succeeds and run_left_to_right(columns) { nothing_collides(result.tracks) }
+  claim if succeeds
+      and run_left_to_right(columns)
+      and lie_within(columns, width)
+      and every track in result.tracks { track.label.width <= width } {
+    are_inside(result.tracks, width, result.height)
+  }
+
   drafts = drafts_for(names, columns, width)
   footprints = drafts.map(draft => {
     footprint(draft, names[draft.set], combinations[draft.set], options.label_gap)
@@ -92,6 +101,22 @@ pub fn stack<Item: Owned>(
     footprints_keep_label_gap(tracks, footprints, options.label_gap)
   }
 
+  prove every track in tracks { 0 <= track.label.height <= planned.label_height }
+  prove if run_left_to_right(columns) { nothing_collides(tracks) } by {
+    rows_keep_tracks_apart(tracks, planned, options.label_gap)
+  }
+
+  prove every at, track in tracks {
+    if run_left_to_right(columns) and lie_within(columns, width) and track.label.width <= width {
+      label_area(track.label).is_inside(width, grid.height)
+        and every bar in track.bars { bar_area(bar).is_inside(width, grid.height) }
+    }
+  } by {
+    rows_are_in_order(planned, 0, track.row)
+    rows_are_in_order(planned, track.row, row_count)
+    prove track.label.x == drafts[at].label_x
+  }
+
   Stack { tracks, row_count, height: grid.height }
 }
 
@@ -103,6 +128,7 @@ fn drafts_for<Item: Owned>(names: [Name], columns: [Column<Item>], width: Size) 
     0 <= draft.set < names.size and are_bars_of(draft.set, draft.bars, columns)
   }
 
+  claim every draft in result { draft.has_label_in(names[draft.set], width) }
   claim every set in 0..names.size {
     every column in columns {
       if column.sets.has(set) {
@@ -126,6 +152,7 @@ fn drafts_for<Item: Owned>(names: [Name], columns: [Column<Item>], width: Size) 
       0 <= draft.set < set and are_bars_of(draft.set, draft.bars, columns)
     }
 
+    invariant every draft in drafts { draft.has_label_in(names[draft.set], width) }
     invariant every done in 0..set {
       every column in columns {
         if column.sets.has(done) {

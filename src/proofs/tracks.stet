@@ -28,3 +28,36 @@ proof fn footprints_keep_label_gap(tracks: [Track], footprints: [Footprint], lab
 
   claim keep_label_gap(tracks, label_gap)
 }
+
+// The label only sticks out on the left if the set's bars do, or if it's wider than the chart.
+spec fn Draft.has_label_in(self, name: Name, width: Int) -> Bool {
+  @bars.size > 0 and min(@bars[0].x, width - name.width) <= @label_x <= width - name.width
+}
+
+proof fn rows_are_in_order(laid_out: Rows, upper: Int, lower: Int) {
+  require laid_out.label_height >= 0, laid_out.bar_height >= 0, laid_out.gap >= 0
+
+  spec pitch = laid_out.label_height + laid_out.bar_height + laid_out.gap
+  claim if upper < lower { laid_out.top(upper) + pitch <= laid_out.top(lower) }
+
+  scaling_keeps_order(upper, lower, pitch)
+}
+
+proof fn rows_keep_tracks_apart(tracks: [Track], laid_out: Rows, label_gap: Int) {
+  require laid_out.label_height >= 0, laid_out.bar_height >= 0, laid_out.gap >= 0, label_gap >= 0
+  require every track in tracks {
+    laid_out.holds(track) and track.label.height <= laid_out.label_height
+  }
+
+  require keep_label_gap(tracks, label_gap)
+  claim nothing_collides(tracks)
+
+  pitch = laid_out.label_height + laid_out.bar_height + laid_out.gap
+  prove every a in tracks {
+    every b in tracks {
+      if a.row < b.row { laid_out.top(a.row) + pitch <= laid_out.top(b.row) }
+    }
+  } by {
+    rows_are_in_order(laid_out, a.row, b.row)
+  }
+}
