@@ -11,10 +11,10 @@ part src/proofs/setbars
 import ./src/columns { Selection, place, select }
 import ./src/grouping
 import ./src/rules {
-  are_bars_of, are_disjoint, are_inside, are_to_scale, budget_for, covers, distinct_items,
-  fill_width, has_focus, has_tracks_for, is_combination, is_given, is_in_just, is_label_for,
-  is_largest_first, is_left_of, keep_label_gap, lie_within, measure_rows, nothing_collides,
-  run_left_to_right, unbroken_set_has_one_bar,
+  are_bars_of, are_disjoint, are_inside, are_set_numbers, are_to_scale, budget_for, covers,
+  distinct_items, fill_width, has_focus, has_tracks_for, is_combination, is_given, is_in_just,
+  is_label_for, is_largest_first, is_left_of, keep_label_gap, lie_within, measure_rows,
+  nothing_collides, run_left_to_right, unbroken_set_has_one_bar,
 }
 import ./src/tracks
 import ./src/widths { Ruler }
@@ -158,6 +158,15 @@ pub fn layout<Item: Key + Copy + Owned>(
 
   claim if succeeds { has_tracks_for(sets.size, result.tracks, result.columns) }
 
+  // The undrawn sets are those with no track, and those with no item in a column.
+  claim if succeeds {
+    are_set_numbers(result.undrawn_sets, sets.size) and every number, set in sets {
+      is_undrawn = result.undrawn_sets.has(number)
+      is_undrawn == (every track in result.tracks { track.set != number })
+        and is_undrawn == every column in result.columns { are_disjoint(column.items, set.items) }
+    }
+  }
+
   // The focus is one bar.
   claim if succeeds and options.focus is some(focus) and not sets[focus].items.is_empty() {
     any track in result.tracks { track.set == focus and track.bars.size == 1 }
@@ -265,6 +274,8 @@ pub fn layout<Item: Key + Copy + Owned>(
     drawn_set_has_items(track, columns, sets)
   }
 
+  proof tracks_are_for_shown_sets(stack.tracks, columns, sets)
+
   Chart {
     columns,
     omitted,
@@ -289,6 +300,11 @@ fn least_width<Item: Owned>(sets: [NamedSet<Item>], options: Options) -> Size {
 }
 
 fn undrawn(set_count: Size, drawn: [Track]) -> List<Int> {
+  claim are_set_numbers(result, set_count)
+  claim every set in 0..set_count {
+    result.has(set) == every track in drawn { track.set != set }
+  }
+
   drawn_sets = Set.of(drawn.map(track => track.set))
   List.filled_by(set_count, set => set).filter(set => not drawn_sets.has(set))
 }

@@ -48,3 +48,28 @@ proof fn drawn_set_has_items<Item: Key + Owned>(
   prove covers(track.bars, at) and columns[at].sets.has(track.set)
   prove is_in_just(columns[at].items[0], columns[at].sets, sets)
 }
+
+proof fn tracks_are_for_shown_sets<Item: Key + Owned>(
+  drawn: [Track],
+  columns: [Column<Item>],
+  sets: [NamedSet<Item>],
+) {
+  require every track in drawn { are_bars_of(track.set, track.bars, columns) }
+  require every each in columns { is_combination(each.sets, each.items, sets) }
+  require has_tracks_for(sets.size, drawn, columns)
+  claim every number, set in sets {
+    (every track in drawn { track.set != number })
+      == every column in columns { are_disjoint(column.items, set.items) }
+  } by {
+    prove every column in columns {
+      column.sets.has(number) == not are_disjoint(column.items, set.items)
+    } by {
+      prove is_in_just(column.items[0], column.sets, sets)
+    }
+
+    if drawn.first_where(track => track.set == number) is some(track) {
+      at = track.bars[0].first_column
+      prove covers(track.bars, at) and columns[at].sets.has(number)
+    }
+  }
+}
