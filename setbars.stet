@@ -12,9 +12,10 @@ import ./src/columns { Selection, place, select }
 import ./src/grouping
 import ./src/rules {
   are_bars_of, are_disjoint, are_inside, are_set_numbers, are_to_scale, budget_for, covers,
-  distinct_items, fill_width, has_focus, has_tracks_for, is_combination, is_given, is_in_just,
-  is_label_for, is_largest_first, is_left_of, keep_label_gap, lie_within, measure_rows,
-  nothing_collides, run_left_to_right, unbroken_set_has_one_bar,
+  distinct_items, fill_width, has_focus, has_row_for_each, has_tracks_for, is_combination, is_given,
+  is_in_just, is_label_for, is_largest_first, is_left_of, is_valid_focus, is_wide_enough,
+  keep_label_gap, lie_within, measure_rows, nothing_collides, run_left_to_right,
+  unbroken_set_has_one_bar,
 }
 import ./src/tracks
 import ./src/widths { Ruler }
@@ -233,6 +234,22 @@ pub fn layout<Item: Key + Copy + Owned>(
     )
   }
 
+  // A bad focus is refused first, and then a width that's too small, with the least that would do.
+  spec has_valid_focus = is_valid_focus(options.focus, sets.size)
+  claim (fails :no_such_focus(_)) == not has_valid_focus
+  claim if fails :no_such_focus(set) { options.focus == set }
+  claim (fails :too_narrow(_)) == (has_valid_focus and not is_wide_enough(width, sets, options))
+  claim if fails :too_narrow(least) {
+    every other: Size { is_wide_enough(other, sets, options) == (other >= least) }
+  }
+
+  // Any other request is accepted if each set could have a row to itself.
+  claim if has_valid_focus
+      and is_wide_enough(width, sets, options)
+      and has_row_for_each(height, sets.map(set => set.name), options) {
+    succeeds
+  }
+
   if options.focus is some(focus) and not 0 <= focus < sets.size { fail :no_such_focus(focus) }
   needed = least_width(sets, options)
   if width < needed { fail :too_narrow(needed) }
@@ -288,11 +305,14 @@ pub fn layout<Item: Key + Copy + Owned>(
 
 // There has to be room for one column, and for the name of any set that might be drawn.
 fn least_width<Item: Owned>(sets: [NamedSet<Item>], options: Options) -> Size {
-  claim result >= options.min_column_width
-  claim every set in sets { set.items.is_empty() or set.name.width <= result }
+  claim every width: Size { is_wide_enough(width, sets, options) == (width >= result) }
 
   var least = options.min_column_width
-  for set in sets {
+  for at, set in sets {
+    invariant every width: Size {
+      is_wide_enough(width, sets[..at], options) == (width >= least)
+    }
+
     if not set.items.is_empty() { least = max(least, set.name.width) }
   }
 

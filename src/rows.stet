@@ -29,7 +29,7 @@ fn Row.add(edit self, set: Footprint) {
 pub fn pack(sets: [Footprint]) -> List<Int> {
   claim result.size == sets.size
   claim every row in result {
-    row >= 0 and every above in 0..row { result.has(above) }
+    0 <= row < sets.size and every above in 0..row { result.has(above) }
   }
 
   claim every a in 0..sets.size {
@@ -45,6 +45,7 @@ pub fn pack(sets: [Footprint]) -> List<Int> {
       0 <= row_of[order[step]] < rows.size and rows[row_of[order[step]]].holds(sets[order[step]])
     }
 
+    invariant rows.size <= done
     invariant every row in 0..rows.size {
       any step in 0..done { row_of[order[step]] == row }
     }

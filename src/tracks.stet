@@ -5,9 +5,9 @@ part proofs/tracks
 import ../setbars { Bar, Column, Label, Name, Options, Problem, Track }
 import ./rows { Footprint }
 import ./rules {
-  Rows, are_bars_of, are_disjoint, are_inside, bar_area, ends_before, has_tracks_for, is_clear_at,
-  is_label_for, is_left_of, keep_label_gap, label_area, lie_within, measure_rows, nothing_collides,
-  run_left_to_right,
+  Rows, are_bars_of, are_disjoint, are_inside, bar_area, ends_before, has_row_for_each,
+  has_tracks_for, is_clear_at, is_label_for, is_left_of, keep_label_gap, label_area, lie_within,
+  measure_rows, nothing_collides, run_left_to_right,
 }
 import ./runs { Run, runs_of }
 
@@ -65,6 +65,9 @@ pub fn stack<Item: Owned>(
     are_inside(result.tracks, width, result.height)
   }
 
+  claim if fails { fails :too_short(_) or fails :too_tall }
+  claim if has_row_for_each(height, names, options) { succeeds }
+
   drafts = drafts_for(names, columns, width)
   footprints = drafts.map(draft => {
     footprint(draft, names[draft.set], combinations[draft.set], options.label_gap)
@@ -73,6 +76,15 @@ pub fn stack<Item: Owned>(
   row_of = rows.pack(footprints)
   row_count = if row_of.max() is some(last) { last + 1 } else { 0 }
   label_height = drafts.map(draft => names[draft.set].height).max() else 0
+  prove row_count <= drafts.size <= names.size
+  spec least_pitch = label_height + options.min_bar_height + options.row_gap
+  prove if row_count > 0 and has_row_for_each(height, names, options) {
+    row_count * least_pitch - options.row_gap <= height
+  } by {
+    prove any name in names { name.height == label_height }
+    scaling_keeps_order(row_count, names.size, least_pitch)
+  }
+
   grid = fit_rows(row_count, label_height, height, options)
   tracks =
     List.filled_by(drafts.size, at => finish(drafts[at], names[drafts[at].set], row_of[at], grid))
@@ -128,6 +140,7 @@ fn drafts_for<Item: Owned>(names: [Name], columns: [Column<Item>], width: Size) 
     0 <= draft.set < names.size and are_bars_of(draft.set, draft.bars, columns)
   }
 
+  claim result.size <= names.size
   claim every draft in result { draft.has_label_in(names[draft.set], width) }
   claim every set in 0..names.size {
     every column in columns {
@@ -201,6 +214,13 @@ type Grid { label_height: Int, bar_height: Int, row_gap: Int, height: Int }
 // Makes the bars as thick as the height allows.
 fn fit_rows(count: Int, label_height: Size, height: Size, options: Options) -> Grid fails Problem {
   proved require count >= 0
+  spec least =
+    Rows { count, label_height, bar_height: options.min_bar_height, gap: options.row_gap }.height()
+  claim succeeds == (least <= height)
+  claim if fails {
+    if least <= 1 << 56 { fails :too_short(asked) and asked == least } else { fails :too_tall }
+  }
+
   claim if succeeds {
     fitted = Rows { count, label_height, bar_height: result.bar_height, gap: options.row_gap }
     fitted.suit(height, options)
