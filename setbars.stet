@@ -243,7 +243,8 @@ pub fn layout<Item: Key + Copy + Owned>(
     every other: Size { is_wide_enough(other, sets, options) == (other >= least) }
   }
 
-  // Any other request is accepted if each set could have a row to itself.
+  // Any other request is accepted if each set could have a row to itself. proved.stet says just
+  // which heights are refused.
   claim if has_valid_focus
       and is_wide_enough(width, sets, options)
       and has_row_for_each(height, sets.map(set => set.name), options) {

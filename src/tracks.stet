@@ -65,17 +65,17 @@ pub fn stack<Item: Owned>(
     are_inside(result.tracks, width, result.height)
   }
 
-  claim if fails { fails :too_short(_) or fails :too_tall }
   claim if has_row_for_each(height, names, options) { succeeds }
 
-  drafts = drafts_for(names, columns, width)
-  footprints = drafts.map(draft => {
-    footprint(draft, names[draft.set], combinations[draft.set], options.label_gap)
-  })
+  // The height that's needed doesn't depend on the height that's given.
+  spec least = plan(names, combinations, columns, width, options.label_gap).least_height(options)
+  claim succeeds == (least <= height)
+  claim if fails {
+    if least <= 1 << 56 { fails :too_short(asked) and asked == least } else { fails :too_tall }
+  }
 
-  row_of = rows.pack(footprints)
-  row_count = if row_of.max() is some(last) { last + 1 } else { 0 }
-  label_height = drafts.map(draft => names[draft.set].height).max() else 0
+  Plan { drafts, footprints, row_of, row_count, label_height } =
+    take plan(names, combinations, columns, width, options.label_gap)
   prove row_count <= drafts.size <= names.size
   spec least_pitch = label_height + options.min_bar_height + options.row_gap
   prove if row_count > 0 and has_row_for_each(height, names, options) {
@@ -113,6 +113,32 @@ pub fn stack<Item: Owned>(
     footprints_keep_label_gap(tracks, footprints, options.label_gap)
   }
 
+  prove every at, track in tracks {
+    track.set == drafts[at].set and are_bars_of(track.set, track.bars, columns)
+  }
+
+  prove every at in 0..drafts.size {
+    every before in 0..at { drafts[before].set < drafts[at].set }
+  }
+
+  prove every at, a in tracks {
+    every before in 0..at {
+      b = tracks[before]
+      b.set < a.set
+        and if run_left_to_right(columns) and a.row == b.row {
+          (is_left_of(a, b) or is_left_of(b, a))
+            and are_disjoint(combinations[a.set], combinations[b.set])
+        }
+    }
+  } by {
+    prove a.set == drafts[at].set and tracks[before].set == drafts[before].set
+    if run_left_to_right(columns) and a.row == tracks[before].row {
+      prove rows.can_share(footprints[at], footprints[before])
+      ending_before_is_left_of(a, tracks[before], columns, options.label_gap)
+      ending_before_is_left_of(tracks[before], a, columns, options.label_gap)
+    }
+  }
+
   prove every track in tracks { 0 <= track.label.height <= planned.label_height }
   prove if run_left_to_right(columns) { nothing_collides(tracks) } by {
     rows_keep_tracks_apart(tracks, planned, options.label_gap)
@@ -130,6 +156,41 @@ pub fn stack<Item: Owned>(
   }
 
   Stack { tracks, row_count, height: grid.height }
+}
+
+// All that can be settled without knowing the height.
+type Plan {
+  drafts: List<Draft>,
+  footprints: List<Footprint>,
+  row_of: List<Int>,
+  row_count: Int,
+  label_height: Size,
+}
+
+fn plan<Item: Owned>(
+  names: [Name],
+  combinations: [List<Size>],
+  columns: [Column<Item>],
+  width: Size,
+  label_gap: Size,
+) -> Plan {
+  drafts = drafts_for(names, columns, width)
+  footprints =
+    drafts.map(draft => footprint(draft, names[draft.set], combinations[draft.set], label_gap))
+  row_of = rows.pack(footprints)
+  row_count = if row_of.max() is some(last) { last + 1 } else { 0 }
+  label_height = drafts.map(draft => names[draft.set].height).max() else 0
+  Plan { drafts, footprints, row_of, row_count, label_height }
+}
+
+// The height of the rows when their bars are at their thinnest.
+spec fn Plan.least_height(self, options: Options) -> Int {
+  Rows {
+    count: @row_count,
+    label_height: @label_height,
+    bar_height: options.min_bar_height,
+    gap: options.row_gap,
+  }.height()
 }
 
 // A track that doesn't have a row yet, so its bars have no y and no height.

@@ -61,3 +61,14 @@ proof fn rows_keep_tracks_apart(tracks: [Track], laid_out: Rows, label_gap: Int)
     rows_are_in_order(laid_out, a.row, b.row)
   }
 }
+
+proof fn ending_before_is_left_of<Item: Owned>(
+  a: Track,
+  b: Track,
+  columns: [Column<Item>],
+  label_gap: Int,
+) {
+  require run_left_to_right(columns), label_gap >= 0
+  require are_bars_of(a.set, a.bars, columns), are_bars_of(b.set, b.bars, columns)
+  claim if ends_before(a, b, label_gap) { is_left_of(a, b) }
+}
