@@ -86,6 +86,18 @@ test "every rule holds for a survey with dozens of combinations" {
   check_rules(request, chart)
 }
 
+test "every rule holds for any survey" (seed: u16, width: u8, focus: u8, keep_scale: Bool) {
+  sets = survey(seed)
+  options = Options {
+    focus: Int(focus) % sets.size,
+    keep_scale,
+    min_column_width: 2,
+    column_gap: 1,
+  }
+
+  check_at_size_asked_for(Request { sets, width, height: 0, options }, spare_height: 30)
+}
+
 // Sets that mostly keep to themselves, so that many of them could share a row.
 fn clubs(edit rng: random.Rng) -> List<NamedSet<Int>> {
   List.filled_by(2 + rng.below(9), at => {
@@ -127,4 +139,29 @@ test "every rule holds at the largest size" {
   options = Options { column_gap: each(0, most), max_bar_height: most, label_gap: most }
   request = Request { sets: copy sets, width: most, height: most, options }
   check_rules(request, setbars.layout(sets, most, most, options))
+}
+
+// The claims say nothing of a call that panics, as one would if its arithmetic overflowed.
+test "no mix of the least and the greatest lengths panics" {
+  most = 1 << 56
+  name = Name { text: "name", width: each(0, most), height: each(0, most) }
+  memberships: List<List<Int>> = [[1, 2, 3], [3, 4], [5]]
+  options = Options {
+    keep_scale: each(true, false),
+    min_column_width: each(1, most),
+    column_gap: each(0, most),
+    min_bar_height: each(1, most),
+    max_bar_height: most,
+    row_gap: each(0, most),
+    label_gap: each(0, most),
+  }
+
+  sets = memberships.map(items => NamedSet { name, items })
+  request = Request { sets, width: most, height: most, options }
+  chart = lay_out(request) catch e {
+    expect e == :too_tall and max(name.height, max(options.min_bar_height, options.row_gap)) == most
+    return
+  }
+
+  check_rules(request, chart)
 }
