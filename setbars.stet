@@ -263,24 +263,13 @@ pub fn layout<Item: Key + Copy + Owned>(
 
   all = grouping.combinations(sets)
   by_set = grouping.combinations_by_set(all, sets.size)
-  spec grouped = all
   proof sets_meet_in_combinations(sets, all, by_set)
 
   Selection { shown, omitted } = take select(all, ruler, options)
   spec in_order = shown
-  prove every each in in_order + omitted { is_combination(each.sets, each.items, sets) } by {
-    permutation_all(
-      in_order + omitted,
-      grouped,
-      other => is_combination(other.sets, other.items, sets),
-    )
-  }
+  prove every each in in_order + omitted { is_combination(each.sets, each.items, sets) }
 
   columns = place(shown, ruler)
-  prove every at, each in columns { is_combination(each.sets, each.items, sets) } by {
-    prove is_combination(in_order[at].sets, in_order[at].items, sets)
-  }
-
   stack = tracks.stack(sets.map(set => set.name), by_set, columns, width, height, options)
   prove every track in stack.tracks {
     if options.focus == track.set { track.bars.size == 1 }
@@ -292,6 +281,7 @@ pub fn layout<Item: Key + Copy + Owned>(
     drawn_set_has_items(track, columns, sets)
   }
 
+  proof bars_cover_members(stack.tracks, columns, sets)
   proof tracks_are_for_shown_sets(stack.tracks, columns, sets)
 
   Chart {
@@ -309,11 +299,7 @@ fn least_width<Item: Owned>(sets: [NamedSet<Item>], options: Options) -> Size {
   claim every width: Size { is_wide_enough(width, sets, options) == (width >= result) }
 
   var least = options.min_column_width
-  for at, set in sets {
-    invariant every width: Size {
-      is_wide_enough(width, sets[..at], options) == (width >= least)
-    }
-
+  for set in sets {
     if not set.items.is_empty() { least = max(least, set.name.width) }
   }
 

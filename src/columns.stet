@@ -37,19 +37,11 @@ pub fn select<Item: Owned>(
   claim are_omissions_small(result.shown, result.omitted, options.focus)
 
   var shown = by_priority(largest_first, options.focus)
-  spec all = shown
-  spec all_counts = all.map(each => each.items.size)
-  prove all_counts.sum() == budget.total
   omitted = shown.split_off(ruler.fitting(counts(shown), options.keep_scale))
   spec chosen = shown
   spec chosen_counts = chosen.map(each => each.items.size)
-  prove chosen_counts == all_counts[..chosen.size]
-  prove budget.is_spent(chosen_counts, omitted.first()?.items.size)
   prove are_omissions_small(chosen, omitted, options.focus)
   order.arrange(edit shown, options.focus)
-  prove is_permutation(shown + omitted, all) by { prove identical(chosen + omitted, all) }
-  proof permutation_transitive(shown + omitted, all, old largest_first)
-  proof permutation_map(shown, chosen, each => each.items.size)
   proof permutation_sum(
     shown.map(each => each.items.size),
     chosen_counts,

@@ -38,7 +38,6 @@ pub fn combinations<Item: Key + Copy + Owned>(sets: [NamedSet<Item>]) -> List<Co
     prove every item: Item {
       if is_in_just(item, each.sets, sets) { each.items.has(item) }
     } by {
-      prove sets[each.sets[0]].items.has(item)
       same_sets_same_list(item, sets_of[item], each.sets, sets)
     }
   }

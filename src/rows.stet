@@ -45,7 +45,6 @@ pub fn pack(sets: [Footprint]) -> List<Int> {
       0 <= row_of[order[step]] < rows.size and rows[row_of[order[step]]].holds(sets[order[step]])
     }
 
-    invariant rows.size <= done
     invariant every row in 0..rows.size {
       any step in 0..done { row_of[order[step]] == row }
     }

@@ -300,7 +300,8 @@ pub spec fn Budget.is_crowded_by(self, column_count: Int) -> Bool {
   column_count * @min_pitch * (if @keep_scale { 2 } else { 1 }) > @room
 }
 
-// The shown counts fit, and the next one wouldn't fit beside them.
+// The shown counts fit, and the next one wouldn't fit beside them. The last part doesn't rely on
+// `need`, so that a mistake there can't excuse showing just a few columns.
 pub spec fn Budget.is_spent(self, shown: [Int], next: Int?) -> Bool {
   @fits(shown)
     and if next is some(count) {

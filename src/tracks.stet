@@ -77,13 +77,6 @@ pub fn stack<Item: Owned>(
   Plan { drafts, footprints, row_of, row_count, label_height } =
     take plan(names, combinations, columns, width, options.label_gap)
   prove row_count <= drafts.size <= names.size
-  spec least_pitch = label_height + options.min_bar_height + options.row_gap
-  prove if row_count > 0 and has_row_for_each(height, names, options) {
-    row_count * least_pitch - options.row_gap <= height
-  } by {
-    prove any name in names { name.height == label_height }
-    scaling_keeps_order(row_count, names.size, least_pitch)
-  }
 
   grid = fit_rows(row_count, label_height, height, options)
   tracks =
@@ -100,8 +93,6 @@ pub fn stack<Item: Owned>(
   }
 
   prove (row_count == 0) == (tracks.size == 0)
-  prove measure_rows(tracks, row_count, options.row_gap).label_height == label_height
-  prove measure_rows(tracks, row_count, options.row_gap) == planned
   prove planned.are_filled_by(tracks)
   prove every at, track in tracks {
     if run_left_to_right(columns) { stays_within(track, footprints[at], options.label_gap) }
@@ -109,16 +100,8 @@ pub fn stack<Item: Owned>(
     outer_bars_bound_the_rest(track.set, drafts[at].bars, columns)
   }
 
-  prove if run_left_to_right(columns) { keep_label_gap(tracks, options.label_gap) } by {
-    footprints_keep_label_gap(tracks, footprints, options.label_gap)
-  }
-
   prove every at, track in tracks {
     track.set == drafts[at].set and are_bars_of(track.set, track.bars, columns)
-  }
-
-  prove every at in 0..drafts.size {
-    every before in 0..at { drafts[before].set < drafts[at].set }
   }
 
   prove every at, a in tracks {
@@ -131,15 +114,12 @@ pub fn stack<Item: Owned>(
         }
     }
   } by {
-    prove a.set == drafts[at].set and tracks[before].set == drafts[before].set
     if run_left_to_right(columns) and a.row == tracks[before].row {
-      prove rows.can_share(footprints[at], footprints[before])
       ending_before_is_left_of(a, tracks[before], columns, options.label_gap)
       ending_before_is_left_of(tracks[before], a, columns, options.label_gap)
     }
   }
 
-  prove every track in tracks { 0 <= track.label.height <= planned.label_height }
   prove if run_left_to_right(columns) { nothing_collides(tracks) } by {
     rows_keep_tracks_apart(tracks, planned, options.label_gap)
   }
@@ -218,23 +198,6 @@ fn drafts_for<Item: Owned>(names: [Name], columns: [Column<Item>], width: Size) 
   memberships = columns.map(column => column.sets[..])
   var drafts = List<Draft>()
   for set, name in names {
-    invariant every at, draft in drafts {
-      every before in 0..at { drafts[before].set < draft.set }
-    }
-
-    invariant every draft in drafts {
-      0 <= draft.set < set and are_bars_of(draft.set, draft.bars, columns)
-    }
-
-    invariant every draft in drafts { draft.has_label_in(names[draft.set], width) }
-    invariant every done in 0..set {
-      every column in columns {
-        if column.sets.has(done) {
-          any draft in drafts { draft.set == done }
-        }
-      }
-    }
-
     bars = runs_of(set, memberships).map(run => bar_over(run, columns))
     if not bars.is_empty() {
       drafts.push(Draft { set, label_x: label_x(bars, name, width), bars })

@@ -38,7 +38,6 @@ pub fn Ruler.fitting(self, counts: [Int], keep_scale: Bool) -> Int {
   scale = 2 * i128(counts.sum())
   var left = scale * @room()
   for at, count in counts {
-    invariant at * budget.min_pitch <= budget.room
     invariant left <= budget.limit() - scale * at * budget.min_pitch
     invariant left >= 0 and left == budget.limit() - counts[..at].sum(each => budget.need(each))
     invariant left
@@ -49,13 +48,7 @@ pub fn Ruler.fitting(self, counts: [Int], keep_scale: Bool) -> Int {
     half_share = if keep_scale { i128(count) * @room() } else { 0 }
     left -= max(scale * @min_pitch(), half_share)
     prove left == budget.limit() - counts[..at + 1].sum(each => budget.need(each))
-    prove counts[..at + 1] == counts[..at] + [count]
-    prove counts[..at + 1].sum() <= counts.sum()
     prove counts[..at + 1].sum() * budget.room <= counts.sum() * budget.room
-    prove left
-      >= budget.limit()
-        - scale * (at + 1) * budget.min_pitch
-        - if keep_scale { counts[..at + 1].sum() * budget.room } else { 0 }
     prove if left < 0 { budget.is_crowded_by(at + 1) } by {
       scaling_keeps_order(
         (at + 1) * budget.min_pitch * (if keep_scale { 2 } else { 1 }),
@@ -65,9 +58,6 @@ pub fn Ruler.fitting(self, counts: [Int], keep_scale: Bool) -> Int {
     }
 
     if left < 0 { return at }
-    prove (at + 1) * budget.min_pitch <= budget.room by {
-      scaling_keeps_order((at + 1) * budget.min_pitch, budget.room, scale)
-    }
   }
 
   counts.size
@@ -115,20 +105,16 @@ pub fn Ruler.slots(self, counts: [Int]) -> List<Slot> {
   var pitches = counts.map(count => max(scale.length(count), @min_pitch()))
 
   spec rounded = pitches
-  spec p = @min_pitch()
-  prove if counts.size > 0 {
-    every at, count in counts { pitches[at] == scale.pitch(count, p) }
-  }
+  spec min_pitch = @min_pitch()
 
-  prove if counts.size > 0 { pitches == counts.map(count => scale.pitch(count, p)) }
   prove if counts.size > 0 {
-    0 <= @room() - pitches.sum() <= counts.count(count => not scale.widens(count, p))
+    0 <= @room() - pitches.sum() <= counts.count(count => not scale.widens(count, min_pitch))
   } by {
-    rounding_loses_little(counts, scale, p)
+    rounding_loses_little(counts, scale, min_pitch)
     scaling_keeps_order(pitches.sum(), @room(), scale.items)
     scaling_keeps_order(
       @room(),
-      pitches.sum() + counts.count(count => not scale.widens(count, p)),
+      pitches.sum() + counts.count(count => not scale.widens(count, min_pitch)),
       scale.items,
     )
   }
@@ -139,31 +125,29 @@ pub fn Ruler.slots(self, counts: [Int]) -> List<Slot> {
     .filter(at => scale.length(counts[at]) >= @min_pitch())
     .sorted_by(at => -scale.remainder(counts[at]))
 
-  spec positions = range_list(0, counts.size)
-  prove every count in counts { (scale.length(count) >= p) == not scale.widens(count, p) }
-  prove to_scale.size == positions.count(at => not scale.widens(counts[at], p))
-  prove positions.map(at => counts[at]) == counts
-  prove to_scale.size == counts.count(count => not scale.widens(count, p))
+  prove every count in counts {
+    (scale.length(count) >= min_pitch) == not scale.widens(count, min_pitch)
+  }
+
+  prove to_scale.size == counts.count(count => not scale.widens(count, min_pitch))
   prove to_scale.all_distinct(at => at)
-  prove every at in to_scale { 0 <= at < counts.size and not scale.widens(counts[at], p) }
+
   for done, at in to_scale.first_items(@room() - pitches.sum()) {
     invariant every i in 0..counts.size { pitches[i] == rounded[i] + Int(to_scale[..done].has(i)) }
     invariant pitches.size == counts.size and pitches.sum() == rounded.sum() + done
-    invariant every pitch in pitches { pitch >= @min_pitch() }
 
     pitches[at] += 1
   }
 
-  prove if counts.size > 0 { pitches.sum() == @room() }
-  prove every at, count in counts { scale.is_rounded(pitches[at], count, p) }
+  prove every at, count in counts { scale.is_rounded(pitches[at], count, min_pitch) }
   prove every a in 0..counts.size {
     every b in 0..counts.size {
-      if not scale.widens(counts[a], p) {
+      if not scale.widens(counts[a], min_pitch) {
         is_within_scale(pitches[a], counts[a], pitches[b], counts[b])
       }
     }
   } by {
-    rounded_pitches_are_to_scale(scale, p, pitches[a], counts[a], pitches[b], counts[b])
+    rounded_pitches_are_to_scale(scale, min_pitch, pitches[a], counts[a], pitches[b], counts[b])
   }
 
   prove every budget: Budget {
@@ -177,20 +161,8 @@ pub fn Ruler.slots(self, counts: [Int]) -> List<Slot> {
   var slots = List<Slot>(), x = 0
   for at, pitch in pitches {
     invariant slots.size == at and every done, slot in slots {
-      slot.width + @column_gap == pitches[done] and slot.is_widened == scale.widens(counts[done], p)
-    }
-
-    invariant x == pitches[..at].sum()
-    invariant x == if slots.last() is some(last) { last.x + last.width + @column_gap } else { 0 }
-    invariant every done, slot in slots {
-      slot.x
-        == (if done == 0 { 0 } else { slots[done - 1].x + slots[done - 1].width + @column_gap })
-    }
-
-    invariant every done, slot in slots {
-      slot.width >= @min_column_width
-        and slot.x + slot.width <= x
-        and every before in 0..done { slots[before].x + slots[before].width <= slot.x }
+      slot.width + @column_gap == pitches[done]
+        and slot.is_widened == scale.widens(counts[done], min_pitch)
     }
 
     is_widened = scale.length(counts[at]) < @min_pitch()
@@ -220,19 +192,13 @@ fn Ruler.scale_for(self, counts: [Int]) -> Scale {
   claim counts.size == 0 or any count in counts { not result.widens(count, @min_pitch()) }
 
   var scale = Scale { room: @room(), items: counts.sum() }
-  spec p = @min_pitch()
+  spec min_pitch = @min_pitch()
   smallest_first = counts.sorted()
   spec var widened = 0
   for at, count in smallest_first {
-    invariant widened == at and (counts.size == 0 or at < counts.size)
-    invariant scale.room == @room() - at * p and scale.items == smallest_first[at..].sum()
-    invariant at == 0 or scale.widens(smallest_first[at - 1], p)
+    invariant scale.room == @room() - at * min_pitch and scale.items == smallest_first[at..].sum()
 
-    prove scale.items == count + smallest_first[at + 1..].sum() and scale.items >= count
-    prove scale.room >= p by { scaling_keeps_order(at, counts.size, p) }
     if scale.length(count) >= @min_pitch() { break }
-    prove scale.widens(count, p)
-    prove at + 1 < counts.size
     scale = Scale { room: scale.room - @min_pitch(), items: scale.items - count }
     spec widened += 1
   }
@@ -240,15 +206,11 @@ fn Ruler.scale_for(self, counts: [Int]) -> Scale {
   prove if counts.size > 0 {
     scale.items > 0
       and scale.room > 0
-      and smallest_first.sum(count => scale.exact_pitch(count, p)) == @room() * scale.items
+      and smallest_first.sum(count => scale.exact_pitch(count, min_pitch)) == @room() * scale.items
   } by {
-    prove scale.room >= p by { scaling_keeps_order(widened, counts.size, p) }
-    prove not scale.widens(smallest_first[widened], p)
-    exact_pitches_add_up(smallest_first, widened, scale, p)
+    exact_pitches_add_up(smallest_first, widened, scale, min_pitch)
   }
 
-  prove counts.size == 0
-    or (counts.has(smallest_first[widened]) and not scale.widens(smallest_first[widened], p))
   scale
 }
 

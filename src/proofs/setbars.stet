@@ -25,13 +25,6 @@ proof fn sets_meet_in_combinations<Item: Key + Owned>(
     every b in 0..sets.size {
       if are_disjoint(by_set[a], by_set[b]) { are_disjoint(sets[a].items, sets[b].items) }
     }
-  } by {
-    prove every item in sets[a].items { not sets[b].items.has(item) } by {
-      if all.find_where(each => each.items.has(item)) is some(at) {
-        prove is_in_just(item, all[at].sets, sets)
-        prove by_set[a].has(at) and not by_set[b].has(at)
-      }
-    }
   }
 }
 
@@ -46,7 +39,23 @@ proof fn drawn_set_has_items<Item: Key + Owned>(
 
   at = track.bars[0].first_column
   prove covers(track.bars, at) and columns[at].sets.has(track.set)
-  prove is_in_just(columns[at].items[0], columns[at].sets, sets)
+}
+
+proof fn bars_cover_members<Item: Key + Owned>(
+  drawn: [Track],
+  columns: [Column<Item>],
+  sets: [NamedSet<Item>],
+) {
+  require every track in drawn {
+    0 <= track.set < sets.size and are_bars_of(track.set, track.bars, columns)
+  }
+
+  require every each in columns { is_combination(each.sets, each.items, sets) }
+  claim every track in drawn {
+    every at, column in columns {
+      every item in column.items { covers(track.bars, at) == sets[track.set].items.has(item) }
+    }
+  }
 }
 
 proof fn tracks_are_for_shown_sets<Item: Key + Owned>(
@@ -60,16 +69,5 @@ proof fn tracks_are_for_shown_sets<Item: Key + Owned>(
   claim every number, set in sets {
     (every track in drawn { track.set != number })
       == every column in columns { are_disjoint(column.items, set.items) }
-  } by {
-    prove every column in columns {
-      column.sets.has(number) == not are_disjoint(column.items, set.items)
-    } by {
-      prove is_in_just(column.items[0], column.sets, sets)
-    }
-
-    if drawn.first_where(track => track.set == number) is some(track) {
-      at = track.bars[0].first_column
-      prove covers(track.bars, at) and columns[at].sets.has(number)
-    }
   }
 }

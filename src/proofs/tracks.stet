@@ -17,18 +17,6 @@ proof fn outer_bars_bound_the_rest<Item: Owned>(set: Int, bars: [Bar], columns: 
   }
 }
 
-proof fn footprints_keep_label_gap(tracks: [Track], footprints: [Footprint], label_gap: Int) {
-  require footprints.size == tracks.size
-  require every at, track in tracks { stays_within(track, footprints[at], label_gap) }
-  require every at, a in tracks {
-    every other, b in tracks {
-      if at != other and a.row == b.row { rows.can_share(footprints[at], footprints[other]) }
-    }
-  }
-
-  claim keep_label_gap(tracks, label_gap)
-}
-
 // The label only sticks out on the left if the set's bars do, or if it's wider than the chart.
 spec fn Draft.has_label_in(self, name: Name, width: Int) -> Bool {
   @bars.size > 0 and min(@bars[0].x, width - name.width) <= @label_x <= width - name.width
@@ -39,8 +27,6 @@ proof fn rows_are_in_order(laid_out: Rows, upper: Int, lower: Int) {
 
   spec pitch = laid_out.label_height + laid_out.bar_height + laid_out.gap
   claim if upper < lower { laid_out.top(upper) + pitch <= laid_out.top(lower) }
-
-  scaling_keeps_order(upper, lower, pitch)
 }
 
 proof fn rows_keep_tracks_apart(tracks: [Track], laid_out: Rows, label_gap: Int) {
@@ -51,15 +37,6 @@ proof fn rows_keep_tracks_apart(tracks: [Track], laid_out: Rows, label_gap: Int)
 
   require keep_label_gap(tracks, label_gap)
   claim nothing_collides(tracks)
-
-  pitch = laid_out.label_height + laid_out.bar_height + laid_out.gap
-  prove every a in tracks {
-    every b in tracks {
-      if a.row < b.row { laid_out.top(a.row) + pitch <= laid_out.top(b.row) }
-    }
-  } by {
-    rows_are_in_order(laid_out, a.row, b.row)
-  }
 }
 
 proof fn ending_before_is_left_of<Item: Owned>(

@@ -23,18 +23,6 @@ proof fn exact_pitches_add_up(counts: [Int], widened: Int, scale: Scale, min_pit
   claim counts.sum(count => scale.exact_pitch(count, min_pitch))
     == (scale.room + widened * min_pitch) * scale.items
 
-  prove every count in counts[..widened] {
-    scale.exact_pitch(count, min_pitch) == min_pitch * scale.items
-  } by {
-    scaling_keeps_order(count, counts[widened - 1], scale.room)
-  }
-
-  prove every count in counts[widened..] {
-    scale.exact_pitch(count, min_pitch) == scale.room * count
-  } by {
-    scaling_keeps_order(counts[widened], count, scale.room)
-  }
-
   sum_bounds(
     counts[..widened],
     count => scale.exact_pitch(count, min_pitch),
@@ -47,7 +35,6 @@ proof fn exact_pitches_add_up(counts: [Int], widened: Int, scale: Scale, min_pit
     count => count,
     count => scale.exact_pitch(count, min_pitch),
   )
-  sum_join(counts[..widened], counts[widened..], count => scale.exact_pitch(count, min_pitch))
 }
 
 // Rounding takes less than one unit from each column that's to scale, and nothing from the others.
@@ -61,7 +48,6 @@ proof fn rounding_loses_little(counts: [Int], scale: Scale, min_pitch: Int) {
 
   if counts.last() is some(last) {
     rounding_loses_little(counts[..counts.size - 1], scale, min_pitch)
-    scaling_keeps_order(last * scale.room / scale.items, min_pitch, scale.items)
   }
 }
 
@@ -89,11 +75,6 @@ proof fn rounded_pitches_are_to_scale(
   claim is_within_scale(pitch, count, other_pitch, other_count)
 
   prove (pitch - 1) * scale.items <= count * scale.room
-  prove other_count * scale.room < (other_pitch + 1) * scale.items
-
-  scaling_keeps_order((pitch - 1) * scale.items, count * scale.room, other_count)
-  scaling_keeps_order(other_count * scale.room, (other_pitch + 1) * scale.items, count)
-  scaling_keeps_order((pitch - 1) * other_count, (other_pitch + 1) * count, scale.items)
 }
 
 proof fn columns_keep_half_share(counts: [Int], pitches: [Int], scale: Scale, budget: Budget) {
@@ -112,16 +93,9 @@ proof fn columns_keep_half_share(counts: [Int], pitches: [Int], scale: Scale, bu
   twice = 2 * budget.total
   if twice * scale.room < budget.room * scale.items {
     smaller_scale_takes_less(counts, scale, budget)
-    scaling_keeps_order(counts.sum(count => budget.need(count)), budget.limit(), scale.items)
   }
 
   prove budget.room * scale.items <= twice * scale.room
-  prove every at, count in counts { budget.has_half_share(pitches[at], count) } by {
-    prove count * scale.room < (pitches[at] + 1) * scale.items
-    scaling_keeps_order(count * scale.room, (pitches[at] + 1) * scale.items, twice)
-    scaling_keeps_order(budget.room * scale.items, twice * scale.room, count)
-    scaling_keeps_order(count * budget.room, twice * (pitches[at] + 1), scale.items)
-  }
 }
 
 proof fn smaller_scale_takes_less(counts: [Int], scale: Scale, budget: Budget) {
@@ -134,11 +108,6 @@ proof fn smaller_scale_takes_less(counts: [Int], scale: Scale, budget: Budget) {
 
   if counts.last() is some(last) {
     smaller_scale_takes_less(counts[..counts.size - 1], scale, budget)
-    prove budget.need(last) >= last * budget.room
-      and budget.need(last) >= 2 * budget.total * budget.min_pitch
-    scaling_keeps_order(last * budget.room, budget.need(last), scale.items)
-    scaling_keeps_order(2 * budget.total * budget.min_pitch, budget.need(last), scale.items)
-    scaling_keeps_order(2 * budget.total * scale.room, budget.room * scale.items, last)
     prove 2 * budget.total * scale.exact_pitch(last, budget.min_pitch)
         + Int(not scale.widens(last, budget.min_pitch))
       <= scale.items * budget.need(last)
