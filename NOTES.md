@@ -19,12 +19,18 @@
 5. Everything is inside the size that I gave, and no label runs into another label or a bar.
 6. Nothing is omitted while something smaller is shown, except to give the focus its bar.
 7. If some order of the shown columns leaves every set unbroken, then no set is broken.
+8. Items with identical memberships are in one column, or are omitted together.
+9. Nothing is omitted unless the largest omitted combination wouldn't fit.
+10. The caller's gaps, and limits on columns and bars, are kept.
+11. A refusal asks for the least width or height that would do, and that one is then enough.
 
 ## Other rules
 - Among combinations of one size, the one whose sets come later in the caller's list is omitted first.
 - The focus's largest combination is always shown. Its others can be omitted like any other.
 - The name of every set that has items must fit in the width, even if that set ends up undrawn.
   Names are never cut short.
+- Even a chart with no items needs the width of one column.
+- A request with several faults is refused for its focus first, then its width, then its height.
 - A label sits on top of its set's widest bar, and slides left to stay over the set and in the chart.
 - A broken set keeps its row from its first bar to its last, so no other set goes in its gaps.
 - All rows are the same height, which allows for the tallest name that's drawn.

@@ -90,21 +90,52 @@ takes under a second. Time grows with the square of the number of columns that a
 of them take between two and three seconds.
 
 ## What's proved
-For every chart that `layout` returns, with items that are Ints or Texts:
+These hold for every call of `layout` that ends without a panic, with items that are Ints or Texts.
+
+Items and sets:
+- Each item is listed exactly once, in a column or an omitted combination, along with all the items
+  that are in the same sets and no others. So the shown and omitted counts add up to the number of
+  distinct items.
 - A set's bars cover a column exactly when that column's items belong to the set, and they start and
-  end at the edges of columns. A set that has items in a column is always drawn.
-- The shown and omitted counts add up to the number of distinct items.
+  end at the edges of columns.
+- A set that has items in a column is drawn, and `undrawn_sets` lists just the others.
 - The focus is exactly one bar, unless it has no items.
 - Sets with the same `row` have no item in common, even an omitted one. All of one's bars come before
   all of the other's, and so does its label.
-- If there are any items, some are shown. No omitted combination is larger than a column that's
-  shown, unless that column is one of the focus's.
+
+What's omitted:
+- If there are any items, some are shown. `omitted` is largest first, and its first wouldn't fit
+  beside the columns, given `min_column_width`, `column_gap` and `keep_scale`.
+- No omitted combination is larger than a column, with one exception: the focus's largest
+  combination, when that's the focus's only column.
+
+Positions:
+- Every column, bar and label is inside the size that you gave. No label overlaps another label or a
+  bar, and no set's bar overlaps another set's. A label has its name's text and size.
+- The columns fill the width, `column_gap` apart, and none is narrower than `min_column_width`. One
+  that's widened has just that width, and the others are to scale within one unit. With `keep_scale`,
+  each has at least half of its true share, rounded down. Scale and share count a column with one gap.
+- A track's `row` decides the `y` of its bars and its label. Rows are `row_gap` apart, none is empty,
+  and `height` is where the last one ends. Bars are as thick as the height and your limits allow.
+- A label ends at least `label_gap` before the next set in its row.
+
+Refusals:
+- `:no_such_focus` comes just when the focus isn't one of the sets. Otherwise `:too_narrow` comes just
+  when the width can't hold one column or the name of a set that has items, and it asks for the least
+  width that can.
+- Any other request is accepted if there's height for each set to have a row to itself.
+- After `:too_short(needed)`, the same request is accepted at every height from `needed` up, and
+  refused at every height below. After `:too_tall`, no height is accepted. These two are proved only
+  for items that are Ints.
 
 ## What's only tested
-- How few bars there are. The exact method is compared with trying every order, and the other two
-  with the exact method and with inputs whose best order is known.
-- That everything stays inside the available size, that nothing is drawn on top of anything else, and
-  all that's vertical.
-- That widths follow counts, that no more is omitted than has to be, and how few rows are used.
-- That `layout` fails only for the reasons above, and doesn't panic. Indexes and arithmetic that
-  aren't proved safe are checked at run time, as are the options' ranges.
+- How few bars there are, and that no set is broken if some order breaks none. `layout` is compared
+  with a slow method for groups of up to 15 columns, and with larger inputs whose best order is known.
+- How few rows are used, and so how small the height that's needed is. The proofs would allow a row
+  for each set.
+- That a label sits over its set's widest bar, and that `is_widened` marks no column that's to scale.
+- The order of the items in a column, and which of two combinations of one size is omitted first.
+- That `layout` ends, and doesn't panic. Indexes and arithmetic that aren't proved safe are checked
+  at run time, as are the options' ranges.
+- That the package compiles once it's added to another project, and that the example above prints
+  what's shown.
