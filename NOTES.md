@@ -22,7 +22,7 @@
 8. Items with identical memberships are in one column, or are omitted together.
 9. Nothing is omitted unless the largest omitted combination wouldn't fit.
 10. The caller's gaps, and limits on columns and bars, are kept.
-11. A refusal asks for the least width or height that would do, and that one is then enough.
+11. A refusal asks for the least width or height that would do.
 
 ## Other rules
 - Among combinations of one size, the one whose sets come later in the caller's list is omitted first.
