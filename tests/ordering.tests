@@ -92,3 +92,15 @@ test "a combination that's omitted breaks no set" {
   expect chart_of(sets, columns.size + rare.size, none).tracks.any(track => track.bars.size > 1)
   expect chart_of(sets, columns.size, none).tracks.all(track => track.bars.size == 1)
 }
+
+// The same columns, but one more set is in two of them, so no order may be left that breaks none.
+test "one stray set costs at most one break, though some columns have many sets of their own" {
+  var columns = shuffled_stretches(seed: each(0..3), length: 200, set_count: 100)
+  for at in 0..2 { columns[at].push(100) }
+  for at in 0..columns.size by 2 {
+    columns[at].extend(List.filled_by(20, own => 101 + 20 * at + own))
+  }
+
+  breaks = bars_drawn(columns, none) - Set.of(columns.flatten()).size
+  expect breaks <= 1
+}
