@@ -5,12 +5,15 @@ import setbars { Chart, Name, NamedSet, Options }
 import ../src/order/samples { every_combination, random_columns, shuffled_stretches }
 import ./fewest { fewest_bars }
 
+fn set_of(items: [Int]) -> NamedSet<Int> {
+  NamedSet { name: Name { text: "set", width: 0, height: 0 }, items: copy items }
+}
+
 // Makes sets that have just these combinations. Each gets from two to four items, so that the order
 // by size is no help, and each of the `rare` ones gets a single item.
 fn sets_with(common: [List<Int>], rare: [List<Int>] = []) -> List<NamedSet<Int>> {
-  name = Name { text: "set", width: 0, height: 0 }
   last_set = (common + rare).flatten().max() else 0
-  var sets = List.filled(last_set + 1, NamedSet<Int> { name, items: [] }), rng = random.new(0)
+  var sets = List.filled(last_set + 1, set_of([])), rng = random.new(0)
   for at, owners in common + rare {
     count = if at < common.size { 2 + rng.below(3) } else { 1 }
     for set in owners {
@@ -102,5 +105,45 @@ test "one stray set costs at most one break, though some columns have many sets 
   }
 
   breaks = bars_drawn(columns, none) - Set.of(columns.flatten()).size
+  expect breaks <= 1
+}
+
+// A set that's in just one column is one bar in any order. Each column has its own count, so that
+// the added sets decide no tie.
+test "sets that are in just one column don't move any column" (seed: u16, focus: u8?) {
+  plain = random_columns(seed, count: 16 + Int(seed) % 16, set_count: 12, chance: 0.3)
+  var rng = random.new(seed), sets = List.filled(12, set_of([]))
+  var own = List<NamedSet<Int>>()
+  for at, owners in plain {
+    items = List.filled_by(at + 1, item => 100 * at + item)
+    for set in owners { sets[set].items.extend(items) }
+    own.grow_by(rng.below(10), set_of(items))
+  }
+
+  chosen = focus.map(pick => Int(pick) % 12)
+  expect chart_of(sets + own, plain.size, chosen).columns.map(column => column.items[0])
+    == chart_of(sets, plain.size, chosen).columns.map(column => column.items[0])
+}
+
+// Every other column becomes a family of columns, which have many sets that no others are in. Side
+// by side, where that column was, they'd break nothing.
+test "one stray set costs at most one break, whatever sets a few columns keep to themselves" {
+  var line = shuffled_stretches(seed: each(0..4), length: 120, set_count: 60)
+  for at in 0..2 { line[at].push(60) }
+
+  family_size = each(1..=3)
+  var columns = List<List<Int>>()
+  for at, sets in line {
+    if at % 2 == 1 {
+      columns.push(sets)
+      continue
+    }
+
+    first = 61 + 30 * at
+    shared = List.filled_by(20, set => first + set)
+    for member in 0..family_size { columns.push(sets + shared + [first + 20 + member]) }
+  }
+
+  breaks = bars_drawn(columns, each(none, 7)) - Set.of(columns.flatten()).size
   expect breaks <= 1
 }
