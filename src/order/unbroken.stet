@@ -1,57 +1,30 @@
 // Finds an order that breaks no set, whenever there is one. A search can miss it, and a reader
-// would notice. This is the consecutive ones problem, solved as Fulkerson and Gross do.
-//
-// Two sets cross if they share a column and neither contains the other. Sets that are linked by
-// crossings leave only one way to line up their columns, apart from reversing it. Any two such
-// lineups are either apart, or one lies within a single block of the other.
+// would notice. This is the consecutive ones problem, solved as Fulkerson and Gross do: a tangle
+// leaves only one way to line up its blocks, apart from reversing it.
 
 import bitset { BitSet }
+import ./tangles { Tangle }
 
 // Each column is given as the list of its sets. Returns their positions, from left to right.
 pub fn order(columns: [[Int]]) -> List<Int>? {
-  var waiting = columns_by_set(columns), lineups = List<Lineup>()
-  while waiting.pop() is some(first) { lineups.push(try line_up(first, edit waiting)) }
-
-  // A column's address is the block that it's in, in each lineup from the outermost inward.
-  lineups.sort_by(lineup => -lineup.columns.count())
-  var addresses = List.filled(columns.size, List<(Int, Int)>())
-  for number, lineup in lineups {
-    for place, block in lineup.blocks {
-      for column in block.iter() { addresses[column].push((number, place)) }
-    }
-  }
-
-  addresses.sorted_indexes((a, b) => a < b)
+  var lineups = List<List<BitSet>>()
+  for tangle in tangles.find(columns) { lineups.push(try line_up(tangle)) }
+  tangles.nest(lineups, columns.size)
 }
 
-fn columns_by_set(columns: [[Int]]) -> List<BitSet> {
-  var by_set = Map<Int, BitSet>()
-  for at, sets in columns {
-    for set in sets { by_set.get_or_insert(set, BitSet.new()).add(at) }
+// Returns the tangle's blocks from left to right, or none if one of its sets has to break.
+pub fn line_up(tangle: Tangle) -> List<BitSet>? {
+  first = tangle.members[0].columns
+  var lineup = Lineup { blocks: [first], columns: first }
+  for member in tangle.members[1..] {
+    if not lineup.add(member.columns) { return none }
   }
 
-  by_set.values()
+  lineup.blocks
 }
-
-fn crosses(a: BitSet, b: BitSet) -> Bool { a.has_any(b) and not a.has_all(b) and not b.has_all(a) }
 
 // Blocks of columns, from left to right. The order within a block is still free.
 type Lineup { blocks: List<BitSet>, columns: BitSet }
-
-// Lines up a set with all the waiting sets that it's linked to, and removes those from the list.
-fn line_up(first: BitSet, edit waiting: List<BitSet>) -> Lineup? {
-  var lineup = Lineup { blocks: [first], columns: first }, added: List<BitSet> = [first]
-  while added.pop() is some(known) {
-    for at in reverse 0..waiting.size {
-      if not crosses(known, waiting[at]) { continue }
-      set = waiting.swap_remove(at)
-      if not lineup.add(set) { return none }
-      added.push(set)
-    }
-  }
-
-  lineup
-}
 
 // Adds a set that crosses one that's here. Returns false if it can't be unbroken.
 fn Lineup.add(edit self, set: BitSet) -> Bool {

@@ -1,0 +1,64 @@
+// Splits the ordering of columns into smaller problems, at no cost in bars.
+//
+// Two sets cross if they share a column and neither contains the other. A tangle is some sets that
+// are linked by crossings, and a block is the columns that are in just the same sets of a tangle.
+// Any two tangles are either apart, or one lies within a single block of the other. So each
+// tangle's blocks can be put in order by themselves, and no tangle need break another's sets.
+
+import bitset { BitSet }
+
+pub data Member { set: Int, columns: BitSet }
+
+// Each set after the first crosses an earlier one.
+pub data Tangle { members: List<Member>, columns: BitSet }
+
+// Each column is given as the list of its sets. A tangle comes before any that lie within it.
+pub fn find(columns: [[Int]]) -> List<Tangle> {
+  var waiting = members(columns), found = List<Tangle>()
+  while waiting.pop() is some(first) { found.push(tangle_of(first, edit waiting)) }
+
+  found.sort_by(tangle => -tangle.columns.count())
+  found
+}
+
+fn members(columns: [[Int]]) -> List<Member> {
+  var by_set = Map<Int, BitSet>()
+  for at, sets in columns {
+    for set in sets { by_set.get_or_insert(set, BitSet.new()).add(at) }
+  }
+
+  by_set.map((set, own) => Member { set, columns: own })
+}
+
+fn crosses(a: BitSet, b: BitSet) -> Bool { a.has_any(b) and not a.has_all(b) and not b.has_all(a) }
+
+// Gathers all the waiting sets that one is linked to, and removes them from the list.
+fn tangle_of(first: Member, edit waiting: List<Member>) -> Tangle {
+  var tangle = Tangle { members: [first], columns: first.columns }
+  var added: List<BitSet> = [first.columns]
+  while added.pop() is some(known) {
+    for at in reverse 0..waiting.size {
+      if not crosses(known, waiting[at].columns) { continue }
+      member = waiting.swap_remove(at)
+      added.push(member.columns)
+      tangle.columns.add_all(member.columns)
+      tangle.members.push(member)
+    }
+  }
+
+  tangle
+}
+
+// Takes each tangle's blocks from left to right, with the tangles in the order that `find` gave.
+// Returns the positions of the columns, from left to right.
+pub fn nest(lineups: [List<BitSet>], column_count: Size) -> List<Int> {
+  // A column's address is the block that it's in, in each tangle from the outermost inward.
+  var addresses = List.filled(column_count, List<(Int, Int)>())
+  for number, blocks in lineups {
+    for place, block in blocks {
+      for column in block.iter() { addresses[column].push((number, place)) }
+    }
+  }
+
+  addresses.sorted_indexes((a, b) => a < b)
+}
