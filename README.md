@@ -81,7 +81,10 @@ demo/main.stet draws Europe's clubs as an SVG picture, and is a good start for a
 ## How few bars?
 Finding the fewest is as hard as the traveling salesman's problem. Columns are split into groups with
 no set in common, and a group of up to 15, which covers any four sets, gets a best order. A larger
-group gets an order that breaks no set if there is one, and otherwise the best that a search finds.
+group is split again, wherever some of its sets lie wholly inside or outside each of the others. Each
+part gets an order that breaks no set if there is one, a best order if its sets make up to 15
+combinations, and otherwise the best that a search finds.
+
 The same input always gives the same chart. Rows are packed afterward, so another order with as few
 bars might need fewer rows.
 

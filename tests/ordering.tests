@@ -2,7 +2,9 @@
 
 import random
 import setbars { Chart, Name, NamedSet, Options }
-import ../src/order/samples { every_combination, random_columns, shuffled_stretches }
+import ../src/order/samples {
+  clumped_stretches, every_combination, random_columns, shuffled_stretches,
+}
 import ./fewest { fewest_bars }
 
 fn set_of(items: [Int]) -> NamedSet<Int> {
@@ -65,6 +67,20 @@ test "each group has its fewest bars, however many columns there are in all" {
   expect bars_drawn(columns, 8) == fewest
 }
 
+test "groups that lie within a column of another have their fewest bars, and so does that one" {
+  outer = random_columns(seed: each(0..3), count: 9, set_count: 8, chance: 0.4)
+  focus: Int? = each(none, 3, 20)
+  var columns = List<List<Int>>(), fewest = fewest_bars(outer, focus)
+  for at, sets in outer {
+    inner = random_columns(seed: at, count: 9, set_count: 8, chance: 0.4)
+      .map(own => own.map(set => 8 * (at + 1) + set))
+    columns.extend(inner.map(own => sets + own))
+    fewest += fewest_bars(inner, focus)
+  }
+
+  expect bars_drawn(columns, focus) == fewest
+}
+
 test "all the combinations of six sets take 32 bars, with or without a focus" {
   expect bars_drawn(every_combination(6), each(none, 4)) == 32
 }
@@ -75,9 +91,14 @@ test "no set is broken if some order breaks none" {
   expect bars_drawn(columns, each(none, 7)) == Set.of(columns.flatten()).size
 }
 
-// The search alone joins all the sets of the test above. It fails on these, as a column with many
-// sets of its own looks unlike the neighbors that it belongs with.
+// The search alone joins all the sets of the test above. It fails on these, as the columns that it
+// tries next to a column of a clump are all in that clump.
 test "no set is broken if some order breaks none, even where the search would miss that order" {
+  columns = clumped_stretches(seed: each(0..3), clump_size: 10)
+  expect bars_drawn(columns, each(none, 7)) == Set.of(columns.flatten()).size
+}
+
+test "no set is broken if some order breaks none, though columns have many sets of their own" {
   var columns = shuffled_stretches(seed: each(0..3), length: 200, set_count: 100)
   for at in 0..columns.size by 2 {
     columns[at].extend(List.filled_by(20, own => 100 + 20 * at + own))

@@ -1,11 +1,13 @@
 // Orders columns so that the sets form few bars.
 
+import bitset { BitSet }
 import graph { UnionFind }
 import ../../setbars { Combination }
 import ../rules { is_unbroken }
 import ./costs { Costs }
 import ./exact
 import ./search
+import ./tangles { Tangle }
 import ./unbroken
 
 // The searches only propose a rank for each column. The rules that users rely on are kept here, so
@@ -57,5 +59,25 @@ fn islands(columns: [[Int]]) -> List<List<Int>> {
 
 fn order_island(columns: [[Int]], focus: Int?) -> List<Int> {
   if columns.size <= exact.max_columns { return exact.best_order(Costs.new(columns, focus)) }
-  unbroken.order(columns) else search.good_order(Costs.new(columns, focus))
+  order_by_tangles(columns, focus)
+}
+
+fn order_by_tangles(columns: [[Int]], focus: Int?) -> List<Int> {
+  lineups =
+    tangles.find(columns).map(tangle => unbroken.line_up(tangle) else order_blocks(tangle, focus))
+  tangles.nest(lineups, columns.size)
+}
+
+// Orders the blocks of a tangle in which some set has to break.
+fn order_blocks(tangle: Tangle, focus: Int?) -> List<BitSet> {
+  blocks = tangle.blocks()
+  memberships = blocks.keys()
+  costs = Costs.new(memberships.map(sets => sets[..]), focus)
+  order = if blocks.size <= exact.max_columns {
+    exact.best_order(costs)
+  } else {
+    search.good_order(costs)
+  }
+
+  order.map(at => blocks.value_at(at))
 }

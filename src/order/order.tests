@@ -6,6 +6,20 @@ test "ordering each island by itself still gives the fewest bars" {
   expect fewest_bars(columns, focus) == bar_count(columns, propose(slices(columns), focus))
 }
 
+type SetNumber = Int where 0 <= it < 8
+type Memberships = List<List<SetNumber>> where it.size <= 10
+
+test "ordering each tangle by itself still gives the fewest bars" (
+  drawn: Memberships,
+  focus: SetNumber?,
+) {
+  columns = drawn.map(sets => Set.of(sets.map(set => Int(set))).keys())
+  order = order_by_tangles(slices(columns), focus)
+  best = exact.best_order(Costs.new(slices(columns), focus))
+  expect bar_count(columns, order) == bar_count(columns, best)
+  if focus is some(set) { expect bars_of(set, columns, order) <= 1 }
+}
+
 test "an island is never put inside a gap of another" {
   // Three sets that meet in pairs can't all be unbroken, so set 3 could go in the gap for free.
   columns: List<List<Int>> = [[0, 1], [3], [1, 2], [0, 2]]

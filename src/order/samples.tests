@@ -44,13 +44,36 @@ pub fn every_combination(set_count: Int) -> List<List<Int>> {
 
 // Returns the columns of some sets that are each one stretch of a line, in a random order.
 pub fn shuffled_stretches(seed: Int, length: Int, set_count: Int) -> List<List<Int>> {
-  var rng = random.new(seed), line = List.filled(length, List<Int>())
+  var rng = random.new(seed)
+  line = stretches(edit rng, length, set_count)
+  shuffled(edit rng, line)
+}
+
+// The same for 300 sets, but the line also has clumps of so many columns, which share 30 more sets.
+// The stretches run into and out of the clumps, so these can't be ordered by themselves.
+pub fn clumped_stretches(seed: Int, clump_size: Int) -> List<List<Int>> {
+  var rng = random.new(seed)
+  var line = stretches(edit rng, 200, 300)
+  for start in 0..200 - clump_size by clump_size + 2 {
+    shared = List.filled_by(30, set => 300 + 30 * start + set)
+    for at in start..start + clump_size { line[at].extend(shared) }
+  }
+
+  shuffled(edit rng, line)
+}
+
+fn stretches(edit rng: random.Rng, length: Int, set_count: Int) -> List<List<Int>> {
+  var line = List.filled(length, List<Int>())
   for set in 0..set_count {
     start = rng.below(length)
     longest = if rng.chance(0.2) { length } else { 6 }
     for at in start..min(length, start + 1 + rng.below(longest)) { line[at].push(set) }
   }
 
+  line
+}
+
+fn shuffled(edit rng: random.Rng, line: [List<Int>]) -> List<List<Int>> {
   var columns = Set.of(line.filter(sets => not sets.is_empty())).keys()
   rng.shuffle(edit columns)
   columns

@@ -27,7 +27,10 @@ fn members(columns: [[Int]]) -> List<Member> {
     for set in sets { by_set.get_or_insert(set, BitSet.new()).add(at) }
   }
 
-  by_set.map((set, own) => Member { set, columns: own })
+  // A set that's in just one column is one bar in any order.
+  by_set
+    .map((set, own) => Member { set, columns: own })
+    .filter(member => member.columns.count() > 1)
 }
 
 fn crosses(a: BitSet, b: BitSet) -> Bool { a.has_any(b) and not a.has_all(b) and not b.has_all(a) }
@@ -47,6 +50,21 @@ fn tangle_of(first: Member, edit waiting: List<Member>) -> Tangle {
   }
 
   tangle
+}
+
+// Returns each block's columns, by the tangle's sets that they're in.
+pub fn Tangle.blocks(self) -> Map<List<Int>, BitSet> {
+  var sets_of = Map<Size, List<Int>>()
+  for member in @members {
+    for column in member.columns.iter() { sets_of.get_or_insert(column, []).push(member.set) }
+  }
+
+  var blocks = Map<List<Int>, BitSet>()
+  for column in @columns.iter() {
+    blocks.get_or_insert(sets_of[column], BitSet.new()).add(column)
+  }
+
+  blocks
 }
 
 // Takes each tangle's blocks from left to right, with the tangles in the order that `find` gave.

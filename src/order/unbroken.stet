@@ -5,13 +5,6 @@
 import bitset { BitSet }
 import ./tangles { Tangle }
 
-// Each column is given as the list of its sets. Returns their positions, from left to right.
-pub fn order(columns: [[Int]]) -> List<Int>? {
-  var lineups = List<List<BitSet>>()
-  for tangle in tangles.find(columns) { lineups.push(try line_up(tangle)) }
-  tangles.nest(lineups, columns.size)
-}
-
 // Returns the tangle's blocks from left to right, or none if one of its sets has to break.
 pub fn line_up(tangle: Tangle) -> List<BitSet>? {
   first = tangle.members[0].columns

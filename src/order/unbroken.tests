@@ -4,6 +4,13 @@ import ./samples { bar_count, random_columns, shuffled_stretches, slices }
 
 fn set_count(columns: [List<Int>]) -> Int { Set.of(columns.flatten()).size }
 
+// Lines up every tangle, and returns the positions of the columns from left to right.
+fn order(columns: [[Int]]) -> List<Int>? {
+  var lineups = List<List<BitSet>>()
+  for tangle in tangles.find(columns) { lineups.push(try line_up(tangle)) }
+  tangles.nest(lineups, columns.size)
+}
+
 test "an order is found exactly when the fewest bars are one for each set" {
   var possible = 0
   for seed in 0..600 {
