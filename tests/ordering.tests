@@ -168,3 +168,14 @@ test "one stray set costs at most one break, whatever sets a few columns keep to
   breaks = bars_drawn(columns, each(none, 7)) - Set.of(columns.flatten()).size
   expect breaks <= 1
 }
+
+// Adds a set that's in two columns. Where no set had to break before, only that one has to now.
+fn breaks_with_stray(take columns: List<List<Int>>, focus: Int?) -> Int {
+  stray = (columns.flatten().max() else 0) + 1
+  for at in 0..2 { columns[at].push(stray) }
+  bars_drawn(columns, focus) - Set.of(columns.flatten()).size
+}
+
+test "one stray set costs at most one break, though clumps of columns are unlike the others" {
+  expect breaks_with_stray(clumped_stretches(seed: 1, clump_size: 10), none) <= 1
+}
