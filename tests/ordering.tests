@@ -179,3 +179,15 @@ fn breaks_with_stray(take columns: List<List<Int>>, focus: Int?) -> Int {
 test "one stray set costs at most one break, though clumps of columns are unlike the others" {
   expect breaks_with_stray(clumped_stretches(seed: 1, clump_size: 10), none) <= 1
 }
+
+// The search isn't exact, so this asks how often it finds an order that's known to exist.
+test "four charts in five get the best order, whatever the size of their clumps" {
+  set_time_limit(120s)
+
+  breaks = List.filled_by(20, seed => {
+    focus: Int? = if seed % 3 == 0 { 7 } else { none }
+    breaks_with_stray(clumped_stretches(seed, clump_size: 2 + seed), focus)
+  })
+
+  expect breaks.count(each => each > 1) <= 4
+}
