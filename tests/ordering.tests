@@ -91,8 +91,7 @@ test "no set is broken if some order breaks none" {
   expect bars_drawn(columns, each(none, 7)) == Set.of(columns.flatten()).size
 }
 
-// The search alone joins all the sets of the test above. It fails on these, as the columns that it
-// tries next to a column of a clump are all in that clump.
+// The search alone joins all the sets of the test above, but not of the first sample here.
 test "no set is broken if some order breaks none, even where the search would miss that order" {
   columns = clumped_stretches(seed: each(0..3), clump_size: 10)
   expect bars_drawn(columns, each(none, 7)) == Set.of(columns.flatten()).size

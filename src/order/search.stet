@@ -3,9 +3,9 @@
 
 import random
 import ./costs { Costs }
+import ./neighbors
 import ./tour { Tour }
 
-const neighbor_count = 8
 const max_chain = 6
 const max_shaken = 30  // The longest stretch that a shake moves.
 
@@ -20,7 +20,7 @@ pub fn good_order(costs: Costs) -> List<Int> {
 
   var search = Search {
     tour: Tour.new(greedy_trip(costs)),
-    neighbors: List.filled_by(costs.column_count + 1, column => nearest(costs, column)),
+    neighbors: neighbors.of_each(costs),
     unsettled: List.filled_by(costs.column_count + 1, column => column),
   }
 
@@ -43,22 +43,6 @@ fn greedy_trip(costs: Costs) -> List<Int> {
   }
 
   trip
-}
-
-// Returns the columns that are most like this one, which are the ones worth trying next to it.
-fn nearest(costs: Costs, column: Int) -> List<Int> {
-  var found = List<(Int, Int)>()
-  for other in 0..=costs.column_count {
-    ends = costs.bar_ends(column, other)
-    if other == column or (found.size == neighbor_count and ends >= found[found.size - 1].0) {
-      continue
-    }
-
-    found.insert(found.partition_point(each => each.0 <= ends), (ends, other))
-    found.truncate(neighbor_count)
-  }
-
-  found.map(each => each.1)
 }
 
 // The unsettled columns have had a neighbor changed since we last tried to improve on them.
