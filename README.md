@@ -120,7 +120,8 @@ Positions:
   each has at least half of its true share, rounded down. Scale and share count a column with one gap.
 - A track's `row` decides the `y` of its bars and its label. Rows are `row_gap` apart, none is empty,
   and `height` is where the last one ends. Bars are as thick as the height and your limits allow.
-- A label ends at least `label_gap` before the next set in its row.
+- A label is over the start of its set's widest bar, and ends at least `label_gap` before the next
+  set in its row.
 
 Refusals:
 - `:no_such_focus` comes just when the focus isn't one of the sets. Otherwise `:too_narrow` comes just
@@ -136,7 +137,7 @@ Refusals:
   with a slow method for groups of up to 15 columns, and with larger inputs whose best order is known.
 - How few rows are used, and so how small the height that's needed is. The proofs would allow a row
   for each set.
-- That a label sits over its set's widest bar, and that `is_widened` marks no column that's to scale.
+- That a label slides left no further than it must, and that `is_widened` marks no column that's to scale.
 - The order of the items in a column, and which of two combinations of one size is omitted first.
 - That `layout` ends, and doesn't panic. Indexes and arithmetic that aren't proved safe are checked
   at run time, as are the options' ranges.

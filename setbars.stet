@@ -13,8 +13,8 @@ import ./src/grouping
 import ./src/rules {
   are_bars_of, are_disjoint, are_inside, are_set_numbers, are_to_scale, budget_for, covers,
   distinct_items, fill_width, has_focus, has_row_for_each, has_tracks_for, is_combination, is_given,
-  is_in_just, is_label_for, is_largest_first, is_left_of, is_valid_focus, is_wide_enough,
-  keep_label_gap, lie_within, measure_rows, nothing_collides, run_left_to_right,
+  is_in_just, is_label_for, is_largest_first, is_left_of, is_over_widest, is_valid_focus,
+  is_wide_enough, keep_label_gap, lie_within, measure_rows, nothing_collides, run_left_to_right,
   unbroken_set_has_one_bar,
 }
 import ./src/tracks
@@ -200,6 +200,11 @@ pub fn layout<Item: Key + Copy + Owned>(
 
   claim if succeeds {
     every track in result.tracks { is_label_for(track.label, sets[track.set].name) }
+  }
+
+  // A label is over its own set's widest bar, so it can't be taken for another's.
+  claim if succeeds {
+    every track in result.tracks { is_over_widest(track.label.x, track.label.width, track.bars) }
   }
 
   // Everything is inside the size that was given, and nothing is drawn on top of anything else.

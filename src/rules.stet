@@ -197,6 +197,15 @@ pub spec fn is_label_for(label: Label, name: Name) -> Bool {
   label.text == name.text and label.width == name.width and label.height == name.height
 }
 
+// One of the widest bars starts under the box that begins at `x`.
+pub spec fn is_over_widest(x: Int, width: Int, bars: [Bar]) -> Bool {
+  opaque
+
+  any bar in bars {
+    x <= bar.x < x + max(width, 1) and every other in bars { other.width <= bar.width }
+  }
+}
+
 // All of one track ends before any of the other starts, and its label ends a gap before that.
 pub spec fn ends_before(a: Track, b: Track, label_gap: Int) -> Bool {
   is_clear_at(a, b.label.x, label_gap) and every bar in b.bars { is_clear_at(a, bar.x, label_gap) }

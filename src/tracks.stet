@@ -6,8 +6,8 @@ import ../setbars { Bar, Column, Label, Name, Options, Problem, Track }
 import ./rows { Footprint }
 import ./rules {
   Rows, are_bars_of, are_disjoint, are_inside, bar_area, ends_before, has_row_for_each,
-  has_tracks_for, is_clear_at, is_label_for, is_left_of, keep_label_gap, label_area, lie_within,
-  measure_rows, nothing_collides, run_left_to_right,
+  has_tracks_for, is_clear_at, is_label_for, is_left_of, is_over_widest, keep_label_gap, label_area,
+  lie_within, measure_rows, nothing_collides, run_left_to_right,
 }
 import ./runs { Run, runs_of }
 
@@ -63,6 +63,10 @@ pub fn stack<Item: Owned>(
       and lie_within(columns, width)
       and every track in result.tracks { track.label.width <= width } {
     are_inside(result.tracks, width, result.height)
+  }
+
+  claim if succeeds and run_left_to_right(columns) and lie_within(columns, width) {
+    every track in result.tracks { is_over_widest(track.label.x, track.label.width, track.bars) }
   }
 
   claim if has_row_for_each(height, names, options) { succeeds }
@@ -135,6 +139,14 @@ pub fn stack<Item: Owned>(
     prove track.label.x == drafts[at].label_x
   }
 
+  prove every at, track in tracks {
+    if run_left_to_right(columns) and lie_within(columns, width) {
+      is_over_widest(track.label.x, track.label.width, track.bars)
+    }
+  } by {
+    finishing_keeps_label_over_bar(drafts[at], track)
+  }
+
   Stack { tracks, row_count, height: grid.height }
 }
 
@@ -183,6 +195,12 @@ fn drafts_for<Item: Owned>(names: [Name], columns: [Column<Item>], width: Size) 
 
   claim result.size <= names.size
   claim every draft in result { draft.has_label_in(names[draft.set], width) }
+  claim if run_left_to_right(columns) and lie_within(columns, width) {
+    every draft in result {
+      is_over_widest(draft.label_x, names[draft.set].width, draft.bars)
+    }
+  }
+
   claim every set in 0..names.size {
     every column in columns {
       if column.sets.has(set) {
@@ -216,6 +234,8 @@ fn bar_over<Item: Owned>(run: Run, columns: [Column<Item>]) -> Bar {
 // A label starts where the set's widest bar does. It slides left if that keeps it within the set's
 // own stretch of the row, and further if it would stick out of the chart.
 fn label_x(bars: [Bar], name: Name, chart_width: Size) -> Int {
+  claim if are_in_order_within(bars, chart_width) { is_over_widest(result, name.width, bars) }
+
   widest = bars.min_by(bar => -bar.width) else panic("a set without bars has no label")
   last = bars[bars.size - 1]
   within_set = max(bars[0].x, min(widest.x, last.x + last.width - name.width))

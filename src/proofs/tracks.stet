@@ -17,6 +17,23 @@ proof fn outer_bars_bound_the_rest<Item: Owned>(set: Int, bars: [Bar], columns: 
   }
 }
 
+spec fn are_in_order_within(bars: [Bar], width: Int) -> Bool {
+  every bar in bars {
+    last = bars[bars.size - 1]
+    bars[0].x <= bar.x < min(last.x + last.width, width)
+  }
+}
+
+proof fn finishing_keeps_label_over_bar(draft: Draft, track: Track) {
+  require track.label.x == draft.label_x, track.bars.size == draft.bars.size
+  require every at, bar in draft.bars {
+    track.bars[at].x == bar.x and track.bars[at].width == bar.width
+  }
+
+  require is_over_widest(draft.label_x, track.label.width, draft.bars)
+  claim is_over_widest(track.label.x, track.label.width, track.bars)
+}
+
 // The label only sticks out on the left if the set's bars do, or if it's wider than the chart.
 spec fn Draft.has_label_in(self, name: Name, width: Int) -> Bool {
   @bars.size > 0 and min(@bars[0].x, width - name.width) <= @label_x <= width - name.width
