@@ -129,8 +129,7 @@ Refusals:
   width that can.
 - Any other request is accepted if there's height for each set to have a row to itself.
 - After `:too_short(needed)`, the same request is accepted at every height from `needed` up, and
-  refused at every height below. After `:too_tall`, no height is accepted. These two are proved only
-  for items that are Ints.
+  refused at every height below. After `:too_tall`, no height is accepted.
 
 ## What's only tested
 - How few bars there are, and that no set is broken if some order breaks none. `layout` is compared
