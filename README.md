@@ -51,7 +51,8 @@ That prints:
     5 shown, 0 omitted
 
 Lengths are whole numbers, such as pixels, from the top left. A set is referred to by its position in
-your list. Items can be of any type that can be a Map's key.
+your list. Items can be of any type that can be a Map's key and owns its data, so use a Text and not
+a Str.
 
 | The chart's | Holds |
 |-|-|
@@ -68,6 +69,9 @@ your list. Items can be of any type that can be a Map's key.
 | `min_column_width`, `column_gap` | 4, 2 | The narrowest column, and the space between columns. |
 | `min_bar_height`, `max_bar_height` | 4, 16 | Bars are as thick as the height allows, within these. |
 | `row_gap`, `label_gap` | 6, 8 | The space between rows, and after a label in a shared row. |
+
+`min_column_width` and `min_bar_height` have to be at least 1, and `max_bar_height` at least
+`min_bar_height`. Making other Options panics, so set both if you want bars of more than 16.
 
 `layout` fails with `:too_narrow(needed)` if a column or a name can't fit, and with
 `:too_short(needed)` if the rows can't, so you can try again at that size and scroll. It also refuses
@@ -86,11 +90,12 @@ part gets an order that breaks no set if there is one, a best order if its sets 
 combinations, and otherwise the best that a search finds.
 
 The same input always gives the same chart. Rows are packed afterward, so another order with as few
-bars might need fewer rows.
+bars might need fewer rows. So might another packing, if sets meet in omitted combinations.
 
 A survey of 10,000 people with 12 answers takes about 20 ms, and one of a million with 30 answers
 takes under a second. Time grows with the square of the number of columns that are shown, and 8,500
-of them take between two and three seconds.
+of them take a few seconds. It also grows with the square of the number of sets that are drawn, and
+100,000 rows take about five seconds, even if they're then refused as too tall for the height.
 
 ## What's proved
 These hold for every call of `layout` that ends without a panic, with items that are Ints or Texts.
@@ -134,6 +139,7 @@ Refusals:
 ## What's only tested
 - How few bars there are, and that no set is broken if some order breaks none. `layout` is compared
   with a slow method for groups of up to 15 columns, and with larger inputs whose best order is known.
+  The search can miss that order. On hard samples it does about once in twenty, by up to 22 bars.
 - How few rows are used, and so how small the height that's needed is. The proofs would allow a row
   for each set.
 - That a label slides left no further than it must, and that `is_widened` marks no column that's to scale.
