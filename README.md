@@ -71,7 +71,7 @@ a Str.
 | `row_gap`, `label_gap` | 6, 8 | The space between rows, and after a label in a shared row. |
 
 `min_column_width` and `min_bar_height` have to be at least 1, and `max_bar_height` at least
-`min_bar_height`. Making other Options panics, so set both if you want bars of more than 16.
+`min_bar_height`. Making other Options panics, so set both if your least is over 16.
 
 `layout` fails with `:too_narrow(needed)` if a column or a name can't fit, and with
 `:too_short(needed)` if the rows can't, so you can try again at that size and scroll. It also refuses
@@ -85,7 +85,7 @@ demo/main.stet draws Europe's clubs as an SVG picture, and is a good start for a
 ## How few bars?
 Finding the fewest is as hard as the traveling salesman's problem. Columns are split into groups with
 no set in common, and a group of up to 15, which covers any four sets, gets a best order. A larger
-group is split again, wherever some of its sets lie wholly inside or outside each of the others. Each
+group is split again, into parts such that no set of one partly overlaps a set of another. Each
 part gets an order that breaks no set if there is one, a best order if its sets make up to 15
 combinations, and otherwise the best that a search finds.
 
@@ -95,7 +95,7 @@ bars might need fewer rows. So might another packing, if sets meet in omitted co
 A survey of 10,000 people with 12 answers takes about 20 ms, and one of a million with 30 answers
 takes under a second. Time grows with the square of the number of columns that are shown, and 8,500
 of them take a few seconds. It also grows with the square of the number of sets that are drawn, and
-100,000 rows take about five seconds, even if they're then refused as too tall for the height.
+100,000 rows take about five seconds, even if the answer is `:too_short`.
 
 ## What's proved
 These hold for every call of `layout` that ends without a panic, with items that are Ints or Texts.
@@ -142,7 +142,8 @@ Refusals:
   The search can miss that order. On hard samples it does about once in twenty, by up to 22 bars.
 - How few rows are used, and so how small the height that's needed is. The proofs would allow a row
   for each set.
-- That a label slides left no further than it must, and that `is_widened` marks no column that's to scale.
+- That a label slides left no further than it must, and that `is_widened` marks no column that's
+  to scale.
 - The order of the items in a column, and which of two combinations of one size is omitted first.
 - That `layout` ends, and doesn't panic. Indexes and arithmetic that aren't proved safe are checked
   at run time, as are the options' ranges.
