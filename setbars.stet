@@ -40,7 +40,15 @@ pub data Options {
   row_gap: Size = 6,
   // The least space between a label and the next set in its row.
   label_gap: Size = 8,
-} where min_column_width >= 1 and 1 <= min_bar_height <= max_bar_height
+  // The most columns to show, or none for no limit.
+  max_columns: Size? = none,
+  // The fewest items that a column may have. The first combination is shown whatever its count.
+  min_count: Size = 1,
+}
+  where min_column_width >= 1
+    and 1 <= min_bar_height <= max_bar_height
+    and max_columns != 0
+    and min_count >= 1
 
 // The items that are in exactly these sets, and in no others.
 pub data Combination<Item: Owned> {

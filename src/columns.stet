@@ -10,7 +10,8 @@ import ./widths { Ruler }
 
 pub data Selection<Item: Owned> { shown: List<Combination<Item>>, omitted: List<Combination<Item>> }
 
-// Shows as many combinations as fit, largest first, and puts them in the order for the chart.
+// Shows as many combinations as fit and the caller's limits allow, largest first, and puts them in
+// the order for the chart.
 pub fn select<Item: Owned>(
   take largest_first: List<Combination<Item>>,
   ruler: Ruler,
@@ -37,7 +38,9 @@ pub fn select<Item: Owned>(
   claim are_omissions_small(result.shown, result.omitted, options.focus)
 
   var shown = by_priority(largest_first, options.focus)
-  omitted = shown.split_off(ruler.fitting(counts(shown), options.keep_scale))
+  all_counts = counts(shown)
+  taken = min(ruler.fitting(all_counts, options.keep_scale), within_limits(all_counts, options))
+  omitted = shown.split_off(taken)
   spec chosen = shown
   spec chosen_counts = chosen.map(each => each.items.size)
   prove are_omissions_small(chosen, omitted, options.focus)
@@ -68,6 +71,16 @@ fn by_priority<Item: Owned>(
   }
 
   largest_first
+}
+
+// Returns how many combinations the caller's limits allow, taking them in the order given. The
+// first is always allowed.
+fn within_limits(counts: [Int], options: Options) -> Int {
+  for at in 1..counts.size {
+    if options.max_columns == at or counts[at] < options.min_count { return at }
+  }
+
+  counts.size
 }
 
 fn counts<Item: Owned>(combinations: [Combination<Item>]) -> List<Int> {

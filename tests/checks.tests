@@ -13,6 +13,7 @@ pub fn check_rules(request: Request, chart: Chart<Int>) {
   check_shared_rows(request, chart)
   check_everything_fits(request, chart)
   check_omissions_are_small(request, chart)
+  check_limits_are_kept(request, chart)
   check_omissions_are_needed(request, chart)
   check_widths_follow_counts(request, chart)
   check_row_spacing(request, chart)
@@ -120,12 +121,31 @@ fn check_omissions_are_small(request: Request, chart: Chart<Int>) {
   expect smaller == chart.columns.filter(column => column.sets.has(focus)) and smaller.size == 1
 }
 
+fn check_limits_are_kept(request: Request, chart: Chart<Int>) {
+  options = request.options
+  if options.max_columns is some(most) { expect chart.columns.size <= most }
+
+  // Only the first combination is excused: the focus's largest, or else the largest.
+  all = chart.columns.map(each => (-each.items.size, copy each.sets))
+    + chart.omitted.map(each => (-each.items.size, copy each.sets))
+  of_focus = all.filter(each => options.focus is some(set) and each.1.has(set))
+  first = (if of_focus.is_empty() { all } else { of_focus }).sorted().first() else return
+  expect chart.columns.any(column => column.sets == first.1)
+  expect chart.columns.all(
+    column => column.items.size >= options.min_count or column.sets == first.1
+  )
+}
+
 fn check_omissions_are_needed(request: Request, chart: Chart<Int>) {
   shown = chart.columns.map(column => column.items.size)
   omitted = chart.omitted.map(each => each.items.size)
   total = shown.sum() + omitted.sum()
   expect would_fit(request, shown, total)
-  if omitted.max() is some(next) { expect not would_fit(request, shown + [next], total) }
+  if omitted.max() is some(next) {
+    expect request.options.max_columns == shown.size
+      or next < request.options.min_count
+      or not would_fit(request, shown + [next], total)
+  }
 
   if not request.options.keep_scale { return }
   gap = request.options.column_gap

@@ -37,6 +37,22 @@ test "a refusal asks for the least size that would do, and every rule holds at t
   check_at_size_asked_for(request_for(drawn), spare_height)
 }
 
+data Limits { max_columns: Small?, min_count: Small }
+
+fn limited(options: Options, limits: Limits) -> Options {
+  Options {
+    ..options,
+    max_columns: limits.max_columns.map(most => Size(most + 1)),
+    min_count: limits.min_count / 2 + 1,
+  }
+}
+
+test "every rule holds under any limits" (drawn: Drawn, limits: Limits, spare_height: u8) {
+  var request = request_for(drawn)
+  request.options = limited(request.options, limits)
+  check_at_size_asked_for(request, spare_height)
+}
+
 // Starts from a size that may be too small, and takes each refusal at its word.
 fn check_at_size_asked_for(take request: Request, spare_height: Size) {
   names = request.sets.filter(set => not set.items.is_empty()).map(set => set.name.width)
@@ -96,6 +112,18 @@ test "every rule holds for any survey" (seed: u16, width: u8, focus: u8, keep_sc
   }
 
   check_at_size_asked_for(Request { sets, width, height: 0, options }, spare_height: 30)
+}
+
+test "every rule holds for a survey under limits" {
+  options = Options {
+    focus: each(none, 13),
+    keep_scale: each(true, false),
+    max_columns: each(none, 1, 6),
+    min_count: each(1, 3, 500),
+  }
+
+  request = Request { sets: survey(0), width: each(90, 600), height: 0, options }
+  check_at_size_asked_for(request, spare_height: 30)
 }
 
 // Sets that mostly keep to themselves, so that many of them could share a row.

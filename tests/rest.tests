@@ -1,0 +1,68 @@
+// Worked examples of the limits on columns, and of showing the rest.
+
+import setbars { Chart, Name, NamedSet, Options }
+import sim
+import tasks
+import ./checks { Request, check_rules }
+
+fn named(text: Str, items: [Int]) -> NamedSet<Int> {
+  NamedSet { name: Name { text, width: 10, height: 10 }, items: copy items }
+}
+
+fn numbers(first: Int, last: Int) -> List<Int> {
+  List.filled_by(last - first + 1, at => first + at)
+}
+
+// The combinations are A (8 items), AB (5), B (3), AC (2), BC (1) and C (1).
+fn abc() -> List<NamedSet<Int>> {
+  [
+    named("A", numbers(1, 13) + [17, 18]),
+    named("B", numbers(9, 16) + [19]),
+    named("C", numbers(17, 20) + [20]),
+  ]
+}
+
+fn chart_of(sets: [NamedSet<Int>], width: Size, options: Options) -> Chart<Int> {
+  chart = setbars.layout(sets, width, 5_000, options)
+  check_rules(Request { sets: copy sets, width, height: 5_000, options }, chart)
+  chart
+}
+
+// Names each column by its sets, as in "AB".
+fn column_names(chart: Chart<Int>) -> List<Text> {
+  chart.columns.map(column => column.sets.map(set => "ABC"[set..set + 1]).join(""))
+}
+
+fn column_widths(chart: Chart<Int>) -> List<Int> { chart.columns.map(column => column.width) }
+
+test "combinations past the most columns are omitted, and the others fill the width" {
+  chart = chart_of(abc(), 158, Options { max_columns: 3 })
+  expect column_names(chart) == ["A", "AB", "B"] and column_widths(chart) == [78, 48, 28]
+  expect chart.shown_count() == 16 and chart.omitted_count() == 4
+  expect chart.undrawn_sets == [2]
+}
+
+test "a combination with fewer items than the least count is omitted" {
+  expect column_names(chart_of(abc(), 198, Options { min_count: 5 })) == ["A", "AB"]
+  expect column_names(chart_of(abc(), 198, Options { min_count: 6 })) == ["A"]
+}
+
+test "the first combination is shown whatever its count, and counts as a column" {
+  expect column_names(chart_of(abc(), 198, Options { min_count: 9 })) == ["A"]
+  expect column_names(chart_of(abc(), 198, Options { min_count: 6, focus: 2 })) == ["AC", "A"]
+  expect column_names(chart_of(abc(), 198, Options { max_columns: 1, focus: 2 })) == ["AC"]
+}
+
+test "limits that aren't reached change nothing" {
+  options = Options { max_columns: each(6, 1 << 56) }
+  expect chart_of(abc(), 198, options) == chart_of(abc(), 198, Options {})
+}
+
+fn is_allowed(max_columns: Size, min_count: Size) -> Bool {
+  tasks.isolated(() => Options { max_columns, min_count }.min_count == min_count) catch _ { false }
+}
+
+test "neither limit may be under 1" {
+  sim.allow_panics(2)
+  expect is_allowed(1, 1) and not is_allowed(0, 1) and not is_allowed(1, 0)
+}
