@@ -74,12 +74,16 @@ pub data Label { text: Text, x: Int, y: Int, width: Int, height: Int }
 // All that's drawn for one set. It has at least one bar, and they go from left to right.
 pub data Track { set: Int, row: Int, label: Label, bars: List<Bar> }
 
+// How many of a set's distinct items are in columns, and how many are omitted.
+pub data SetCount { shown: Int, omitted: Int }
+
 pub data Chart<Item: Owned> {
   columns: List<Column<Item>>,       // From left to right.
   omitted: List<Combination<Item>>,  // Largest first.
   tracks: List<Track>,               // In the order of the sets.
   // These have no track, as they're empty or all of their items are omitted.
   undrawn_sets: List<Int>,
+  set_counts: List<SetCount>,  // One for each set, whether it's drawn or not.
   row_count: Int,
   height: Int,  // How much of the available height is used.
 }
@@ -282,6 +286,7 @@ pub fn layout<Item: Key + Copy + Owned>(
   spec in_order = shown
   prove every each in in_order + omitted { is_combination(each.sets, each.items, sets) }
 
+  set_counts = grouping.set_counts(shown, omitted, sets.size)
   columns = place(shown, ruler)
   stack = tracks.stack(sets.map(set => set.name), by_set, columns, width, height, options)
   prove every track in stack.tracks {
@@ -301,6 +306,7 @@ pub fn layout<Item: Key + Copy + Owned>(
     columns,
     omitted,
     undrawn_sets: undrawn(sets.size, stack.tracks),
+    set_counts,
     tracks: stack.tracks,
     row_count: stack.row_count,
     height: stack.height,

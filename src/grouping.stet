@@ -1,6 +1,6 @@
 // Groups items by the sets that they belong to.
 
-import ../setbars { Combination, NamedSet }
+import ../setbars { Combination, NamedSet, SetCount }
 import ./rules {
   are_set_numbers, is_in_just, distinct_items, is_combination, is_given, is_largest_first,
 }
@@ -116,6 +116,26 @@ pub fn combinations_by_set<Item: Owned>(
   }
 
   by_set
+}
+
+// Returns, for each set, how many of its items are shown and how many are omitted.
+pub fn set_counts<Item: Owned>(
+  shown: [Combination<Item>],
+  omitted: [Combination<Item>],
+  set_count: Size,
+) -> List<SetCount> {
+  in_shown = items_by_set(shown, set_count)
+  in_omitted = items_by_set(omitted, set_count)
+  List.filled_by(set_count, set => SetCount { shown: in_shown[set], omitted: in_omitted[set] })
+}
+
+fn items_by_set<Item: Owned>(all: [Combination<Item>], set_count: Size) -> List<Int> {
+  var counts = List.filled(set_count, 0)
+  for combination in all {
+    for set in combination.sets { counts[set] += combination.items.size }
+  }
+
+  counts
 }
 
 // Returns the sets that each item is in.

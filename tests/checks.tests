@@ -9,6 +9,7 @@ pub data Request { sets: List<NamedSet<Int>>, width: Size, height: Size, options
 pub fn check_rules(request: Request, chart: Chart<Int>) {
   check_bars_cover_members(request, chart)
   check_each_item_counts_once(request, chart)
+  check_set_counts(request, chart)
   check_focus_is_one_bar(request, chart)
   check_shared_rows(request, chart)
   check_everything_fits(request, chart)
@@ -50,6 +51,16 @@ fn check_each_item_counts_once(request: Request, chart: Chart<Int>) {
   memberships = chart.columns.map(each => each.sets) + chart.omitted.map(each => each.sets)
   expect Set.of(memberships).size == memberships.size
   expect memberships.all(sets => sets.is_sorted() and Set.of(sets).size == sets.size)
+}
+
+fn check_set_counts(request: Request, chart: Chart<Int>) {
+  expect chart.set_counts.size == request.sets.size
+  omitted = Set.of(chart.omitted.flat_map(each => each.items))
+  for number, set in request.sets {
+    items = Set.of(set.items)
+    expect chart.set_counts[number].shown == items.count(item => not omitted.has(item))
+    expect chart.set_counts[number].omitted == items.count(item => omitted.has(item))
+  }
 }
 
 fn check_focus_is_one_bar(request: Request, chart: Chart<Int>) {

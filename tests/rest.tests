@@ -35,11 +35,21 @@ fn column_names(chart: Chart<Int>) -> List<Text> {
 
 fn column_widths(chart: Chart<Int>) -> List<Int> { chart.columns.map(column => column.width) }
 
+fn set_counts(chart: Chart<Int>) -> List<(Int, Int)> {
+  chart.set_counts.map(count => (count.shown, count.omitted))
+}
+
 test "combinations past the most columns are omitted, and the others fill the width" {
   chart = chart_of(abc(), 158, Options { max_columns: 3 })
   expect column_names(chart) == ["A", "AB", "B"] and column_widths(chart) == [78, 48, 28]
   expect chart.shown_count() == 16 and chart.omitted_count() == 4
+  expect set_counts(chart) == [(13, 2), (8, 1), (0, 4)]
   expect chart.undrawn_sets == [2]
+}
+
+test "every set has its counts, with no options too" {
+  chart = chart_of(abc() + [named("empty", [])], 198, Options {})
+  expect set_counts(chart) == [(15, 0), (9, 0), (4, 0), (0, 0)]
 }
 
 test "a combination with fewer items than the least count is omitted" {
