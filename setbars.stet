@@ -8,7 +8,7 @@ pub module
 
 part src/proofs/setbars
 
-import ./src/columns { Selection, place, select }
+import ./src/columns { Placement, Selection, place, select }
 import ./src/grouping
 import ./src/rules {
   are_bars_of, are_disjoint, are_inside, are_set_numbers, are_to_scale, budget_for, covers,
@@ -44,6 +44,8 @@ pub data Options {
   max_columns: Size? = none,
   // The fewest items that a column may have. The first combination is shown whatever its count.
   min_count: Size = 1,
+  // If anything is omitted, a band at the right edge stands for all of it.
+  show_rest: Bool = false,
 }
   where min_column_width >= 1
     and 1 <= min_bar_height <= max_bar_height
@@ -65,6 +67,9 @@ pub data Column<Item: Owned> {
   is_widened: Bool,  // It was too small to see, so it's wider than its count calls for.
 }
 
+// Stands for all the omitted items. It takes room as a last column with that many items would.
+pub data Band { count: Int, x: Int, width: Int, is_widened: Bool }
+
 // A rectangle over some neighboring columns, the first and the last included.
 pub data Bar { first_column: Int, last_column: Int, x: Int, y: Int, width: Int, height: Int }
 
@@ -80,6 +85,7 @@ pub data SetCount { shown: Int, omitted: Int }
 pub data Chart<Item: Owned> {
   columns: List<Column<Item>>,       // From left to right.
   omitted: List<Combination<Item>>,  // Largest first.
+  band: Band?,                       // Only with `show_rest`, and if something is omitted.
   tracks: List<Track>,               // In the order of the sets.
   // These have no track, as they're empty or all of their items are omitted.
   undrawn_sets: List<Int>,
@@ -97,6 +103,7 @@ pub type Problem =
   | too_narrow(Size)  // Holds the least width that would do.
   | too_short(Size)   // Holds the least height that would do, at this width.
   | too_tall          // The height that's needed is more than a Size can hold.
+  | too_wide          // So is the width that `show_rest` needs.
 
 Problem is Shown {
   fn text(self) -> Text {
@@ -105,6 +112,7 @@ Problem is Shown {
       :too_narrow(needed) => "the chart needs a width of at least {needed}"
       :too_short(needed) => "the chart needs a height of at least {needed}"
       :too_tall => "the chart is too tall for any height"
+      :too_wide => "the chart is too wide for any width"
     }
   }
 }
@@ -269,7 +277,7 @@ pub fn layout<Item: Key + Copy + Owned>(
   }
 
   if options.focus is some(focus) and not 0 <= focus < sets.size { fail :no_such_focus(focus) }
-  needed = least_width(sets, options)
+  needed = Size.of(least_width(sets, options)) else fail :too_wide
   if width < needed { fail :too_narrow(needed) }
 
   ruler = Ruler {
@@ -287,7 +295,8 @@ pub fn layout<Item: Key + Copy + Owned>(
   prove every each in in_order + omitted { is_combination(each.sets, each.items, sets) }
 
   set_counts = grouping.set_counts(shown, omitted, sets.size)
-  columns = place(shown, ruler)
+  rest = if options.show_rest { omitted.sum(each => each.items.size) } else { 0 }
+  Placement { columns, band } = take place(shown, rest, ruler)
   stack = tracks.stack(sets.map(set => set.name), by_set, columns, width, height, options)
   prove every track in stack.tracks {
     if options.focus == track.set { track.bars.size == 1 }
@@ -305,6 +314,7 @@ pub fn layout<Item: Key + Copy + Owned>(
   Chart {
     columns,
     omitted,
+    band,
     undrawn_sets: undrawn(sets.size, stack.tracks),
     set_counts,
     tracks: stack.tracks,
@@ -313,11 +323,13 @@ pub fn layout<Item: Key + Copy + Owned>(
   }
 }
 
-// There has to be room for one column, and for the name of any set that might be drawn.
-fn least_width<Item: Owned>(sets: [NamedSet<Item>], options: Options) -> Size {
+// There has to be room for one column, for a band beside it if the rest is shown, and for the name
+// of any set that might be drawn.
+fn least_width<Item: Owned>(sets: [NamedSet<Item>], options: Options) -> Int {
   claim every width: Size { is_wide_enough(width, sets, options) == (width >= result) }
 
-  var least = options.min_column_width
+  var least: Int = options.min_column_width
+  if options.show_rest { least += options.column_gap + options.min_column_width }
   for set in sets {
     if not set.items.is_empty() { least = max(least, set.name.width) }
   }

@@ -152,4 +152,5 @@ test "a refusal says what to change" {
   expect "{Problem.too_narrow(30)}" == "the chart needs a width of at least 30"
   expect "{Problem.too_short(34)}" == "the chart needs a height of at least 34"
   expect "{Problem.too_tall}" == "the chart is too tall for any height"
+  expect "{Problem.too_wide}" == "the chart is too wide for any width"
 }

@@ -1,6 +1,6 @@
 // Chooses the combinations to show, and makes columns of them.
 
-import ../setbars { Column, Combination, Options }
+import ../setbars { Band, Column, Combination, Options }
 import ./order/order
 import ./rules {
   Budget, are_to_scale, fill_width, has_focus, is_largest_first, is_unbroken, lie_within,
@@ -39,8 +39,8 @@ pub fn select<Item: Owned>(
 
   var shown = by_priority(largest_first, options.focus)
   all_counts = counts(shown)
-  taken = min(ruler.fitting(all_counts, options.keep_scale), within_limits(all_counts, options))
-  omitted = shown.split_off(taken)
+  fitting = ruler.fitting(all_counts, options.keep_scale, options.show_rest)
+  omitted = shown.split_off(min(fitting, within_limits(all_counts, options)))
   spec chosen = shown
   spec chosen_counts = chosen.map(each => each.items.size)
   prove are_omissions_small(chosen, omitted, options.focus)
@@ -89,43 +89,51 @@ fn counts<Item: Owned>(combinations: [Combination<Item>]) -> List<Int> {
   combinations.map(combination => combination.items.size)
 }
 
-// Shares the width among combinations that fit, keeping their order.
+pub data Placement<Item: Owned> { columns: List<Column<Item>>, band: Band? }
+
+// Shares the width among combinations that fit, keeping their order, and a band for `rest` items
+// unless that's 0.
 pub fn place<Item: Owned>(
   take combinations: List<Combination<Item>>,
+  rest: Int,
   ruler: Ruler,
-) -> List<Column<Item>> {
+) -> Placement<Item> {
   proved require ruler.has_room_for(combinations.map(each => each.items.size))
-  claim result.size == old combinations.size and run_left_to_right(result)
-  claim fill_width(result, ruler.width, ruler.min_column_width, ruler.column_gap)
-  claim lie_within(result, ruler.width)
-  claim are_to_scale(result, ruler.min_column_width, ruler.column_gap)
+  claim result.columns.size == old combinations.size and run_left_to_right(result.columns)
+  claim fill_width(result.columns, ruler.width, ruler.min_column_width, ruler.column_gap)
+  claim lie_within(result.columns, ruler.width)
+  claim are_to_scale(result.columns, ruler.min_column_width, ruler.column_gap)
   claim every budget: Budget {
     if budget == ruler.budget(true, budget.total)
         and budget.total > 0
-        and budget.fits(result.map(each => each.items.size)) {
-      every each in result {
+        and budget.fits(result.columns.map(each => each.items.size)) {
+      every each in result.columns {
         budget.has_half_share(each.width + ruler.column_gap, each.items.size)
       }
     }
   }
 
-  claim result.sum(each => each.items.size) == (old combinations).sum(each => each.items.size)
+  claim result.columns.sum(each => each.items.size)
+    == (old combinations).sum(each => each.items.size)
   claim every focus: Int? {
-    result.count(each => has_focus(each.sets, focus))
+    result.columns.count(each => has_focus(each.sets, focus))
       == (old combinations).count(each => has_focus(each.sets, focus))
   }
 
-  claim result.map(each => each.items.size) == (old combinations).map(each => each.items.size)
+  claim result.columns.map(each => each.items.size)
+    == (old combinations).map(each => each.items.size)
   claim every item: Item {
-    result.sum(each => each.items.count_of(item))
+    result.columns.sum(each => each.items.count_of(item))
       == (old combinations).sum(each => each.items.count_of(item))
   }
 
   claim every at, each in old combinations {
-    result[at].sets == each.sets and identical(result[at].items, each.items)
+    result.columns[at].sets == each.sets and identical(result.columns[at].items, each.items)
   }
 
-  slots = ruler.slots(counts(combinations))
+  var all_counts = counts(combinations)
+  if rest > 0 { all_counts.push(rest) }
+  slots = ruler.slots(all_counts)
   var columns = List<Column<Item>>()
   for at, combination in take combinations {
     Combination { sets, items } = take combination
@@ -133,7 +141,10 @@ pub fn place<Item: Owned>(
     columns.push(Column { sets, items, x: slot.x, width: slot.width, is_widened: slot.is_widened })
   }
 
-  columns
+  if rest == 0 { return Placement { columns, band: none } }
+  last = slots[columns.size]
+  band = Band { count: rest, x: last.x, width: last.width, is_widened: last.is_widened }
+  Placement { columns, band }
 }
 
 // They're largest first, except that the focus's largest may come before larger ones.

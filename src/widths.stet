@@ -25,8 +25,9 @@ pub spec fn Ruler.budget(self, keep_scale: Bool, total: Int) -> Budget {
 }
 
 // Returns how many columns fit, taking them in the order given. Each needs the least width, and
-// with `keep_scale` also half of its true share of the room.
-pub fn Ruler.fitting(self, counts: [Int], keep_scale: Bool) -> Int {
+// with `keep_scale` also half of its true share of the room. With `show_rest`, so does a band for
+// all the items that come after it.
+pub fn Ruler.fitting(self, counts: [Int], keep_scale: Bool, show_rest: Bool = false) -> Int {
   proved require every count in counts { count > 0 }
   spec budget = @budget(keep_scale, counts.sum())
   claim 0 <= result <= counts.size
@@ -35,8 +36,9 @@ pub fn Ruler.fitting(self, counts: [Int], keep_scale: Bool) -> Int {
   claim budget.is_spent(counts[..result], counts.get(result))
 
   // Lengths here are multiplied by twice the total, which makes half of a share a whole number.
-  scale = 2 * i128(counts.sum())
-  var left = scale * @room()
+  total = counts.sum()
+  scale = 2 * i128(total)
+  var left = scale * @room(), rest = total
   for at, count in counts {
     invariant left <= budget.limit() - scale * at * budget.min_pitch
     invariant left >= 0 and left == budget.limit() - counts[..at].sum(each => budget.need(each))
@@ -45,8 +47,9 @@ pub fn Ruler.fitting(self, counts: [Int], keep_scale: Bool) -> Int {
         - scale * at * budget.min_pitch
         - if keep_scale { counts[..at].sum() * budget.room } else { 0 }
 
-    half_share = if keep_scale { i128(count) * @room() } else { 0 }
-    left -= max(scale * @min_pitch(), half_share)
+    left -= @need(count, scale, keep_scale)
+    rest -= count
+    for_band = if show_rest and rest > 0 { @need(rest, scale, keep_scale) } else { 0 }
     prove left == budget.limit() - counts[..at + 1].sum(each => budget.need(each))
     prove counts[..at + 1].sum() * budget.room <= counts.sum() * budget.room
     prove if left < 0 { budget.is_crowded_by(at + 1) } by {
@@ -57,10 +60,16 @@ pub fn Ruler.fitting(self, counts: [Int], keep_scale: Bool) -> Int {
       )
     }
 
-    if left < 0 { return at }
+    if left < for_band { return at }
   }
 
   counts.size
+}
+
+// The least pitch for so many items, multiplied by `scale`, which is twice the total.
+fn Ruler.need(self, count: Int, scale: i128, keep_scale: Bool) -> i128 {
+  half_share = if keep_scale { i128(count) * @room() } else { 0 }
+  max(scale * @min_pitch(), half_share)
 }
 
 pub data Slot { x: Int, width: Int, is_widened: Bool }

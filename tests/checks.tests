@@ -1,7 +1,7 @@
 // The rules of NOTES.md, checked the slow way on a finished chart. This only looks at the caller's
 // own sets and at what would be drawn, and calls none of the package's code.
 
-import setbars { Chart, NamedSet, Options, Track }
+import setbars { Band, Chart, NamedSet, Options, Track }
 import ./fewest { fewest_bars }
 
 pub data Request { sets: List<NamedSet<Int>>, width: Size, height: Size, options: Options }
@@ -16,6 +16,7 @@ pub fn check_rules(request: Request, chart: Chart<Int>) {
   check_omissions_are_small(request, chart)
   check_limits_are_kept(request, chart)
   check_omissions_are_needed(request, chart)
+  check_band_is_the_rest(request, chart)
   check_widths_follow_counts(request, chart)
   check_row_spacing(request, chart)
   check_label_gaps(request, chart)
@@ -160,14 +161,27 @@ fn check_omissions_are_needed(request: Request, chart: Chart<Int>) {
 
   if not request.options.keep_scale { return }
   gap = request.options.column_gap
-  for column in chart.columns {
-    true_share = (request.width + gap) * column.items.size / total
-    expect column.width + gap >= true_share / 2
+  for strip in strips(chart) {
+    true_share = (request.width + gap) * strip.count / total
+    expect strip.width + gap >= true_share / 2
   }
 }
 
+// The columns and then the band, which takes room as a last column would.
+fn strips(chart: Chart<Int>) -> List<Band> {
+  var all = chart.columns.map(each => {
+    Band { count: each.items.size, x: each.x, width: each.width, is_widened: each.is_widened }
+  })
+
+  if chart.band is some(band) { all.push(band) }
+  all
+}
+
 // Gives each column the least that it may have, in parts that are small enough to need no rounding.
-fn would_fit(request: Request, counts: [Int], total: Int) -> Bool {
+fn would_fit(request: Request, shown: [Int], total: Int) -> Bool {
+  var counts = copy shown
+  if request.options.show_rest and shown.sum() < total { counts.push(total - shown.sum()) }
+
   parts = 2 * i128(total)
   gap = request.options.column_gap
   var right = -parts * gap
@@ -180,22 +194,30 @@ fn would_fit(request: Request, counts: [Int], total: Int) -> Bool {
   right <= parts * request.width
 }
 
+fn check_band_is_the_rest(request: Request, chart: Chart<Int>) {
+  expect (chart.band is not none) == (request.options.show_rest and not chart.omitted.is_empty())
+  if chart.band is some(band) {
+    expect band.count == chart.omitted.flat_map(each => each.items).size
+  }
+}
+
 fn check_widths_follow_counts(request: Request, chart: Chart<Int>) {
-  last = chart.columns.last() else return
-  expect chart.columns[0].x == 0 and last.x + last.width == request.width
+  all = strips(chart)
+  last = all.last() else return
+  expect all[0].x == 0 and last.x + last.width == request.width
 
   gap = request.options.column_gap
-  for at in 1..chart.columns.size {
-    before = chart.columns[at - 1]
-    expect chart.columns[at].x == before.x + before.width + gap
+  for at in 1..all.size {
+    before = all[at - 1]
+    expect all[at].x == before.x + before.width + gap
   }
 
   // A column is widened just when its share of the room that the others have is too small.
-  to_scale = chart.columns.filter(column => not column.is_widened)
-  room = to_scale.sum(column => column.width + gap)
-  items = to_scale.sum(column => column.items.size)
-  for a in chart.columns {
-    expect a.is_widened == (room * a.items.size / items - gap < request.options.min_column_width)
+  to_scale = all.filter(strip => not strip.is_widened)
+  room = to_scale.sum(strip => strip.width + gap)
+  items = to_scale.sum(strip => strip.count)
+  for a in all {
+    expect a.is_widened == (room * a.count / items - gap < request.options.min_column_width)
     expect a.width >= request.options.min_column_width
     if a.is_widened {
       expect a.width == request.options.min_column_width
@@ -204,7 +226,7 @@ fn check_widths_follow_counts(request: Request, chart: Chart<Int>) {
 
     // Each width is within one unit of being to scale.
     for b in to_scale {
-      expect (a.width + gap - 1) * b.items.size < (b.width + gap + 1) * a.items.size
+      expect (a.width + gap - 1) * b.count < (b.width + gap + 1) * a.count
     }
   }
 }

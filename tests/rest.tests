@@ -1,6 +1,6 @@
 // Worked examples of the limits on columns, and of showing the rest.
 
-import setbars { Chart, Name, NamedSet, Options }
+import setbars { Band, Chart, Name, NamedSet, Options }
 import sim
 import tasks
 import ./checks { Request, check_rules }
@@ -44,7 +44,7 @@ test "combinations past the most columns are omitted, and the others fill the wi
   expect column_names(chart) == ["A", "AB", "B"] and column_widths(chart) == [78, 48, 28]
   expect chart.shown_count() == 16 and chart.omitted_count() == 4
   expect set_counts(chart) == [(13, 2), (8, 1), (0, 4)]
-  expect chart.undrawn_sets == [2]
+  expect chart.undrawn_sets == [2] and chart.band is none
 }
 
 test "every set has its counts, with no options too" {
@@ -75,4 +75,68 @@ fn is_allowed(max_columns: Size, min_count: Size) -> Bool {
 test "neither limit may be under 1" {
   sim.allow_panics(2)
   expect is_allowed(1, 1) and not is_allowed(0, 1) and not is_allowed(1, 0)
+}
+
+fn band(count: Int, x: Int, width: Int, is_widened: Bool = false) -> Band {
+  Band { count, x, width, is_widened }
+}
+
+test "a band at the right edge stands for the omitted items" {
+  chart = chart_of(abc(), 198, Options { max_columns: 3, show_rest: true })
+  expect column_names(chart) == ["A", "AB", "B"] and column_widths(chart) == [78, 48, 28]
+  expect chart.band == band(4, x: 160, width: 38)
+  expect chart.shown_count() == 16 and chart.omitted_count() == 4
+  expect set_counts(chart) == [(13, 2), (8, 1), (0, 4)]
+}
+
+test "the band holds what's under the least count" {
+  five = chart_of(abc(), 198, Options { min_count: 5, show_rest: true })
+  expect column_names(five) == ["A", "AB"] and five.band == band(7, x: 130, width: 68)
+  nine = chart_of(abc(), 198, Options { min_count: 9, show_rest: true })
+  expect column_names(nine) == ["A"] and nine.band == band(12, x: 80, width: 118)
+}
+
+test "the focus keeps its largest combination out of the band" {
+  chart = chart_of(abc(), 198, Options { min_count: 6, focus: 2, show_rest: true })
+  expect column_names(chart) == ["AC", "A"] and column_widths(chart) == [18, 78]
+  expect chart.band == band(10, x: 100, width: 98)
+}
+
+test "if nothing is omitted, showing the rest changes nothing" {
+  // At 34, the last column takes the very room that was kept for a band.
+  (width, keep_scale) = each((198, true), (34, false))
+  chart = chart_of(abc(), width, Options { keep_scale, show_rest: true })
+  expect chart.omitted.is_empty() and chart == chart_of(abc(), width, Options { keep_scale })
+}
+
+test "a band takes the least width, at the expense of a column" {
+  expect chart_of(abc(), 22, Options { keep_scale: false }).columns.size == 4
+  chart = chart_of(abc(), 22, Options { keep_scale: false, show_rest: true })
+  expect column_names(chart) == ["A", "AB", "B"]
+  expect chart.band == band(4, x: 18, width: 4, is_widened: true)
+}
+
+test "a band keeps half of its share, unless scale doesn't matter" {
+  sets = List.filled_by(100, at => named("one", [at]))
+  expect chart_of(sets, 118, Options {}).columns.size == 20
+
+  chart = chart_of(sets, 118, Options { show_rest: true })
+  expect column_widths(chart) == List.filled(11, 4) and chart.band == band(89, x: 66, width: 52)
+
+  squeezed = chart_of(sets, 118, Options { show_rest: true, keep_scale: false })
+  expect squeezed.columns.size == 19 and squeezed.band?.width == 4
+}
+
+test "showing the rest needs the width of two columns and a gap, even with no sets" {
+  sets = List<NamedSet<Int>>()
+  expect chart_of(sets, 9, Options { show_rest: true }) fails :too_narrow(10)
+  chart = chart_of(sets, 10, Options { show_rest: true })
+  expect chart.columns.is_empty() and chart.tracks.is_empty() and chart.band is none
+}
+
+test "a width that no Size can hold is refused" {
+  most = 1 << 56
+  options = Options { show_rest: true, min_column_width: most / 2, column_gap: 0 }
+  expect chart_of(abc(), 100, options) fails :too_narrow(most)
+  expect chart_of(abc(), most, Options { ..options, column_gap: 1 }) fails :too_wide
 }

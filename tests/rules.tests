@@ -37,17 +37,22 @@ test "a refusal asks for the least size that would do, and every rule holds at t
   check_at_size_asked_for(request_for(drawn), spare_height)
 }
 
-data Limits { max_columns: Small?, min_count: Small }
+data Limits { max_columns: Small?, min_count: Small, show_rest: Bool }
 
 fn limited(options: Options, limits: Limits) -> Options {
   Options {
     ..options,
     max_columns: limits.max_columns.map(most => Size(most + 1)),
     min_count: limits.min_count / 2 + 1,
+    show_rest: limits.show_rest,
   }
 }
 
-test "every rule holds under any limits" (drawn: Drawn, limits: Limits, spare_height: u8) {
+test "every rule holds under any limits, with or without the rest" (
+  drawn: Drawn,
+  limits: Limits,
+  spare_height: u8,
+) {
   var request = request_for(drawn)
   request.options = limited(request.options, limits)
   check_at_size_asked_for(request, spare_height)
@@ -56,7 +61,9 @@ test "every rule holds under any limits" (drawn: Drawn, limits: Limits, spare_he
 // Starts from a size that may be too small, and takes each refusal at its word.
 fn check_at_size_asked_for(take request: Request, spare_height: Size) {
   names = request.sets.filter(set => not set.items.is_empty()).map(set => set.name.width)
-  least_width = max(request.options.min_column_width, names.max() else 0)
+  column = request.options.min_column_width
+  columns = if request.options.show_rest { 2 * column + request.options.column_gap } else { column }
+  least_width = max(columns, names.max() else 0)
   if request.width < least_width {
     expect lay_out(request) fails :too_narrow(least_width)
     request.width = least_width
@@ -114,12 +121,13 @@ test "every rule holds for any survey" (seed: u16, width: u8, focus: u8, keep_sc
   check_at_size_asked_for(Request { sets, width, height: 0, options }, spare_height: 30)
 }
 
-test "every rule holds for a survey under limits" {
+test "every rule holds for a survey under limits, with or without the rest" {
   options = Options {
     focus: each(none, 13),
     keep_scale: each(true, false),
     max_columns: each(none, 1, 6),
     min_count: each(1, 3, 500),
+    show_rest: each(true, false),
   }
 
   request = Request { sets: survey(0), width: each(90, 600), height: 0, options }
