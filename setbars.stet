@@ -10,6 +10,7 @@ part src/proofs/setbars
 
 import ./src/columns { Placement, Selection, place, select }
 import ./src/grouping
+import ./src/pieces { pieces_in }
 import ./src/rules {
   are_bars_of, are_disjoint, are_inside, are_set_numbers, are_to_scale, budget_for, covers,
   distinct_items, fill_width, has_focus, has_row_for_each, has_tracks_for, is_combination, is_given,
@@ -44,7 +45,7 @@ pub data Options {
   max_columns: Size? = none,
   // The fewest items that a column may have. The first combination is shown whatever its count.
   min_count: Size = 1,
-  // If anything is omitted, a band at the right edge stands for all of it.
+  // If anything is omitted, a band at the right edge stands for it, and each set gets its piece.
   show_rest: Bool = false,
 }
   where min_column_width >= 1
@@ -73,11 +74,15 @@ pub data Band { count: Int, x: Int, width: Int, is_widened: Bool }
 // A rectangle over some neighboring columns, the first and the last included.
 pub data Bar { first_column: Int, last_column: Int, x: Int, y: Int, width: Int, height: Int }
 
-// The box to draw a name in. It sits on top of the set's widest bar.
+// A set's share of the band. All pieces start at the band's left edge, so their overlap says
+// nothing about shared members. Draw them unlike bars.
+pub data Piece { x: Int, y: Int, width: Int, height: Int }
+
+// The box to draw a name in. It sits on top of the set's widest bar, or its piece if it has no bar.
 pub data Label { text: Text, x: Int, y: Int, width: Int, height: Int }
 
-// All that's drawn for one set. It has at least one bar, and they go from left to right.
-pub data Track { set: Int, row: Int, label: Label, bars: List<Bar> }
+// All that's drawn for one set. It has a bar or a piece, and its bars go from left to right.
+pub data Track { set: Int, row: Int, label: Label, bars: List<Bar>, piece: Piece? = none }
 
 // How many of a set's distinct items are in columns, and how many are omitted.
 pub data SetCount { shown: Int, omitted: Int }
@@ -87,7 +92,7 @@ pub data Chart<Item: Owned> {
   omitted: List<Combination<Item>>,  // Largest first.
   band: Band?,                       // Only with `show_rest`, and if something is omitted.
   tracks: List<Track>,               // In the order of the sets.
-  // These have no track, as they're empty or all of their items are omitted.
+  // These have no track, as they're empty, or all of their items are omitted and there's no band.
   undrawn_sets: List<Int>,
   set_counts: List<SetCount>,  // One for each set, whether it's drawn or not.
   row_count: Int,
@@ -297,7 +302,8 @@ pub fn layout<Item: Key + Copy + Owned>(
   set_counts = grouping.set_counts(shown, omitted, sets.size)
   rest = if options.show_rest { omitted.sum(each => each.items.size) } else { 0 }
   Placement { columns, band } = take place(shown, rest, ruler)
-  stack = tracks.stack(sets.map(set => set.name), by_set, columns, width, height, options)
+  pieces = pieces_in(band, set_counts)
+  stack = tracks.stack(sets.map(set => set.name), by_set, columns, pieces, width, height, options)
   prove every track in stack.tracks {
     if options.focus == track.set { track.bars.size == 1 }
   } by {

@@ -1,8 +1,8 @@
-// Positions each set's bars and label.
+// Positions each set's bars, piece and label.
 
 part proofs/tracks
 
-import ../setbars { Bar, Column, Label, Name, Options, Problem, Track }
+import ../setbars { Bar, Column, Label, Name, Options, Piece, Problem, Track }
 import ./rows { Footprint }
 import ./rules {
   Rows, are_bars_of, are_disjoint, are_inside, bar_area, ends_before, has_row_for_each,
@@ -13,12 +13,13 @@ import ./runs { Run, runs_of }
 
 pub data Stack { tracks: List<Track>, row_count: Int, height: Int }
 
-// Returns a track for each set that's in some column. For each set, `combinations` has the numbers
-// of all the combinations that it's in, whether they're shown or not.
+// Returns a track for each set that's in some column or has a piece. For each set, `combinations`
+// has the numbers of all the combinations that it's in, whether they're shown or not.
 pub fn stack<Item: Owned>(
   names: [Name],
   combinations: [List<Size>],
   columns: [Column<Item>],
+  pieces: [Piece?],
   width: Size,
   height: Size,
   options: Options,
@@ -72,14 +73,15 @@ pub fn stack<Item: Owned>(
   claim if has_row_for_each(height, names, options) { succeeds }
 
   // The height that's needed doesn't depend on the height that's given.
-  spec least = plan(names, combinations, columns, width, options.label_gap).least_height(options)
+  spec least =
+    plan(names, combinations, columns, pieces, width, options.label_gap).least_height(options)
   claim succeeds == (least <= height)
   claim if fails {
     if least <= 1 << 56 { fails :too_short(asked) and asked == least } else { fails :too_tall }
   }
 
   Plan { drafts, footprints, row_of, row_count, label_height } =
-    take plan(names, combinations, columns, width, options.label_gap)
+    take plan(names, combinations, columns, pieces, width, options.label_gap)
   prove row_count <= drafts.size <= names.size
 
   grid = fit_rows(row_count, label_height, height, options)
@@ -163,10 +165,11 @@ fn plan<Item: Owned>(
   names: [Name],
   combinations: [List<Size>],
   columns: [Column<Item>],
+  pieces: [Piece?],
   width: Size,
   label_gap: Size,
 ) -> Plan {
-  drafts = drafts_for(names, columns, width)
+  drafts = drafts_for(names, columns, pieces, width)
   footprints =
     drafts.map(draft => footprint(draft, names[draft.set], combinations[draft.set], label_gap))
   row_of = rows.pack(footprints)
@@ -185,10 +188,15 @@ spec fn Plan.least_height(self, options: Options) -> Int {
   }.height()
 }
 
-// A track that doesn't have a row yet, so its bars have no y and no height.
-type Draft { set: Int, bars: List<Bar>, label_x: Int }
+// A track that doesn't have a row yet, so its bars and its piece have no y and no height.
+type Draft { set: Int, bars: List<Bar>, piece: Piece?, label_x: Int }
 
-fn drafts_for<Item: Owned>(names: [Name], columns: [Column<Item>], width: Size) -> List<Draft> {
+fn drafts_for<Item: Owned>(
+  names: [Name],
+  columns: [Column<Item>],
+  pieces: [Piece?],
+  width: Size,
+) -> List<Draft> {
   claim every draft in result {
     0 <= draft.set < names.size and are_bars_of(draft.set, draft.bars, columns)
   }
@@ -218,7 +226,9 @@ fn drafts_for<Item: Owned>(names: [Name], columns: [Column<Item>], width: Size) 
   for set, name in names {
     bars = runs_of(set, memberships).map(run => bar_over(run, columns))
     if not bars.is_empty() {
-      drafts.push(Draft { set, label_x: label_x(bars, name, width), bars })
+      drafts.push(Draft { set, label_x: label_x(bars, name, width), bars, piece: pieces[set] })
+    } else if pieces[set] is some(piece) {
+      drafts.push(Draft { set, label_x: min(piece.x, width - name.width), bars, piece })
     }
   }
 
@@ -242,14 +252,14 @@ fn label_x(bars: [Bar], name: Name, chart_width: Size) -> Int {
   min(within_set, chart_width - name.width)
 }
 
-// A set claims its row from end to end, gaps between its bars included, so nothing interleaves.
+// A set claims its row from end to end, including the gaps between its bars and before its piece,
+// so nothing interleaves.
 fn footprint(draft: Draft, name: Name, combinations: [Size], label_gap: Size) -> Footprint {
-  last = draft.bars[draft.bars.size - 1]
-  Footprint {
-    left: min(draft.bars[0].x, draft.label_x),
-    right: max(last.x + last.width, draft.label_x + name.width + label_gap),
-    combinations: copy combinations,
-  }
+  var left = draft.label_x, right = draft.label_x + name.width + label_gap
+  if draft.bars.first() is some(first) { left = min(left, first.x) }
+  if draft.bars.last() is some(last) { right = max(right, last.x + last.width) }
+  if draft.piece is some(piece) { right = max(right, piece.x + piece.width) }
+  Footprint { left, right, combinations: copy combinations }
 }
 
 // Each row is a strip of labels above a strip of bars.
@@ -303,5 +313,6 @@ fn finish(draft: Draft, name: Name, row: Int, grid: Grid) -> Track {
       height: name.height,
     },
     bars: draft.bars.map(bar => Bar { ..bar, y, height: grid.bar_height }),
+    piece: draft.piece.map(piece => Piece { ..piece, y, height: grid.bar_height }),
   }
 }

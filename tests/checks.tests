@@ -17,6 +17,7 @@ pub fn check_rules(request: Request, chart: Chart<Int>) {
   check_limits_are_kept(request, chart)
   check_omissions_are_needed(request, chart)
   check_band_is_the_rest(request, chart)
+  check_pieces(request, chart)
   check_widths_follow_counts(request, chart)
   check_row_spacing(request, chart)
   check_label_gaps(request, chart)
@@ -29,7 +30,8 @@ pub fn check_rules(request: Request, chart: Chart<Int>) {
 fn check_bars_cover_members(request: Request, chart: Chart<Int>) {
   for number, set in request.sets {
     bars = chart.tracks.filter(track => track.set == number).flat_map(track => track.bars)
-    expect chart.undrawn_sets.has(number) == bars.is_empty()
+    expect chart.undrawn_sets.has(number)
+      == if request.options.show_rest { set.items.is_empty() } else { bars.is_empty() }
     for at, column in chart.columns {
       right = column.x + column.width
       covering = bars.count(bar => bar.x <= column.x and right <= bar.x + bar.width)
@@ -76,7 +78,7 @@ fn check_shared_rows(request: Request, chart: Chart<Int>) {
 
   for at, a in chart.tracks {
     for b in chart.tracks[..at] {
-      expect (a.row == b.row) == (a.bars[0].y == b.bars[0].y)
+      expect (a.row == b.row) == (marks(a)[0].y == marks(b)[0].y)
       if a.row != b.row { continue }
       expect not request.sets[a.set].items.any(item => request.sets[b.set].items.has(item))
       expect is_left_of(a, b) or is_left_of(b, a)
@@ -90,10 +92,20 @@ fn is_left_of(a: Track, b: Track) -> Bool {
 
 data Rectangle { x: Int, y: Int, width: Int, height: Int }
 
+// A track's bars, and then its piece.
+fn marks(track: Track) -> List<Rectangle> {
+  var all =
+    track.bars.map(bar => Rectangle { x: bar.x, y: bar.y, width: bar.width, height: bar.height })
+  if track.piece is some(piece) {
+    all.push(Rectangle { x: piece.x, y: piece.y, width: piece.width, height: piece.height })
+  }
+
+  all
+}
+
 fn boxes(track: Track) -> List<Rectangle> {
   label = track.label
-  track.bars.map(bar => Rectangle { x: bar.x, y: bar.y, width: bar.width, height: bar.height })
-    + [Rectangle { x: label.x, y: label.y, width: label.width, height: label.height }]
+  marks(track) + [Rectangle { x: label.x, y: label.y, width: label.width, height: label.height }]
 }
 
 fn check_everything_fits(request: Request, chart: Chart<Int>) {
@@ -114,10 +126,10 @@ fn check_everything_fits(request: Request, chart: Chart<Int>) {
     name = request.sets[track.set].name
     label = track.label
     expect (label.text, label.width, label.height) == (name.text, name.width, name.height)
-    expect track.bars.any(bar => {
-      bar.y == label.y + label.height
-        and label.x <= bar.x + bar.width
-        and bar.x <= label.x + label.width
+    expect marks(track).first_items(max(track.bars.size, 1)).any(under => {
+      under.y == label.y + label.height
+        and label.x <= under.x + under.width
+        and under.x <= label.x + label.width
     })
   }
 }
@@ -162,7 +174,7 @@ fn check_omissions_are_needed(request: Request, chart: Chart<Int>) {
   if not request.options.keep_scale { return }
   gap = request.options.column_gap
   for strip in strips(chart) {
-    true_share = (request.width + gap) * strip.count / total
+    true_share = i128(request.width + gap) * strip.count / total
     expect strip.width + gap >= true_share / 2
   }
 }
@@ -201,6 +213,21 @@ fn check_band_is_the_rest(request: Request, chart: Chart<Int>) {
   }
 }
 
+fn check_pieces(request: Request, chart: Chart<Int>) {
+  band = chart.band else {
+    expect chart.tracks.all(track => track.piece is none)
+    return
+  }
+
+  omitted = Set.of(chart.omitted.flat_map(each => each.items))
+  for track in chart.tracks {
+    own = Set.of(request.sets[track.set].items).count(item => omitted.has(item))
+    expect (track.piece is not none) == (own > 0)
+    piece = track.piece else continue
+    expect piece.x == band.x and piece.width == max(1, i128(band.width) * own / omitted.size)
+  }
+}
+
 fn check_widths_follow_counts(request: Request, chart: Chart<Int>) {
   all = strips(chart)
   last = all.last() else return
@@ -217,7 +244,7 @@ fn check_widths_follow_counts(request: Request, chart: Chart<Int>) {
   room = to_scale.sum(strip => strip.width + gap)
   items = to_scale.sum(strip => strip.count)
   for a in all {
-    expect a.is_widened == (room * a.count / items - gap < request.options.min_column_width)
+    expect a.is_widened == (i128(room) * a.count / items - gap < request.options.min_column_width)
     expect a.width >= request.options.min_column_width
     if a.is_widened {
       expect a.width == request.options.min_column_width
@@ -226,7 +253,7 @@ fn check_widths_follow_counts(request: Request, chart: Chart<Int>) {
 
     // Each width is within one unit of being to scale.
     for b in to_scale {
-      expect (a.width + gap - 1) * b.count < (b.width + gap + 1) * a.count
+      expect i128(a.width + gap - 1) * b.count < i128(b.width + gap + 1) * a.count
     }
   }
 }
@@ -239,7 +266,7 @@ fn check_row_spacing(request: Request, chart: Chart<Int>) {
     return
   }
 
-  thickness = chart.tracks[0].bars[0].height
+  thickness = marks(chart.tracks[0])[0].height
   expect options.min_bar_height <= thickness <= options.max_bar_height
   expect thickness == options.max_bar_height or chart.height + chart.row_count > request.height
 
@@ -247,7 +274,7 @@ fn check_row_spacing(request: Request, chart: Chart<Int>) {
   for row in 0..chart.row_count {
     top = if row == 0 { 0 } else { bottom + options.row_gap }
     for track in chart.tracks.filter(track => track.row == row) {
-      expect track.bars.all(bar => bar.y == top + tallest and bar.height == thickness)
+      expect marks(track).all(mark => mark.y == top + tallest and mark.height == thickness)
     }
 
     bottom = top + tallest + thickness
@@ -256,18 +283,18 @@ fn check_row_spacing(request: Request, chart: Chart<Int>) {
   expect chart.height == bottom
 }
 
-fn left_edge(track: Track) -> Int { min(track.label.x, track.bars[0].x) }
+fn left_edge(track: Track) -> Int { min(track.label.x, marks(track)[0].x) }
 
 // True if the next set in the track's row could start here.
 fn is_clear_at(track: Track, x: Int, options: Options) -> Bool {
   track.label.x + track.label.width + options.label_gap <= x
-    and track.bars.all(bar => bar.x + bar.width <= x)
+    and marks(track).all(mark => mark.x + mark.width <= x)
 }
 
 fn check_label_gaps(request: Request, chart: Chart<Int>) {
   for a in chart.tracks {
     for b in chart.tracks {
-      if a.row == b.row and a.bars[0].x < b.bars[0].x {
+      if a.row == b.row and marks(a)[0].x < marks(b)[0].x {
         expect is_clear_at(a, left_edge(b), request.options)
       }
     }
@@ -286,7 +313,8 @@ fn check_rows_are_few(request: Request, chart: Chart<Int>) {
     for row in 0..track.row { expect in_the_way.any(other => other.row == row) }
   }
 
-  if not chart.omitted.is_empty() { return }
+  // With a band, sets that meet in an omitted combination are in each other's way there.
+  if not chart.omitted.is_empty() and chart.band is none { return }
   crowds = chart.tracks.map(track => {
     x = left_edge(track)
     chart.tracks.count(
@@ -307,6 +335,12 @@ fn check_bars_are_few(request: Request, chart: Chart<Int>) {
 fn check_labels_sit_on_widest_bars(request: Request, chart: Chart<Int>) {
   for track in chart.tracks {
     label = track.label
+    if track.bars.is_empty() {
+      piece = track.piece else panic("a track has a bar or a piece")
+      expect label.x == piece.x or (label.x < piece.x and label.x + label.width == request.width)
+      continue
+    }
+
     widest = track.bars.first_where(bar => track.bars.all(other => other.width <= bar.width))
     start = widest?.x else panic("a track has a bar")
     last = track.bars[track.bars.size - 1]

@@ -81,12 +81,25 @@ fn band(count: Int, x: Int, width: Int, is_widened: Bool = false) -> Band {
   Band { count, x, width, is_widened }
 }
 
+fn piece_widths(chart: Chart<Int>) -> List<Int?> { chart.tracks.map(track => track.piece?.width) }
+
+fn bar_counts(chart: Chart<Int>) -> List<Int> { chart.tracks.map(track => track.bars.size) }
+
+fn rows_of(chart: Chart<Int>) -> List<Int> { chart.tracks.map(track => track.row) }
+
 test "a band at the right edge stands for the omitted items" {
   chart = chart_of(abc(), 198, Options { max_columns: 3, show_rest: true })
   expect column_names(chart) == ["A", "AB", "B"] and column_widths(chart) == [78, 48, 28]
   expect chart.band == band(4, x: 160, width: 38)
   expect chart.shown_count() == 16 and chart.omitted_count() == 4
   expect set_counts(chart) == [(13, 2), (8, 1), (0, 4)]
+}
+
+test "each set has a piece for its omitted items, and is drawn even if it has no bar" {
+  chart = chart_of(abc(), 198, Options { max_columns: 3, show_rest: true })
+  expect piece_widths(chart) == [19, 9, 38] and bar_counts(chart) == [1, 1, 0]
+  expect chart.tracks[2].label.x == 160
+  expect chart.row_count == 3 and chart.undrawn_sets.is_empty()
 }
 
 test "the band holds what's under the least count" {
@@ -100,6 +113,7 @@ test "the focus keeps its largest combination out of the band" {
   chart = chart_of(abc(), 198, Options { min_count: 6, focus: 2, show_rest: true })
   expect column_names(chart) == ["AC", "A"] and column_widths(chart) == [18, 78]
   expect chart.band == band(10, x: 100, width: 98)
+  expect piece_widths(chart) == [49, 88, 19] and bar_counts(chart) == [1, 0, 1]
 }
 
 test "if nothing is omitted, showing the rest changes nothing" {
@@ -114,6 +128,7 @@ test "a band takes the least width, at the expense of a column" {
   chart = chart_of(abc(), 22, Options { keep_scale: false, show_rest: true })
   expect column_names(chart) == ["A", "AB", "B"]
   expect chart.band == band(4, x: 18, width: 4, is_widened: true)
+  expect piece_widths(chart) == [2, 1, 4] and chart.tracks[2].label.x == 12
 }
 
 test "a band keeps half of its share, unless scale doesn't matter" {
@@ -122,9 +137,40 @@ test "a band keeps half of its share, unless scale doesn't matter" {
 
   chart = chart_of(sets, 118, Options { show_rest: true })
   expect column_widths(chart) == List.filled(11, 4) and chart.band == band(89, x: 66, width: 52)
+  expect piece_widths(chart) == List<Int?>.filled(11, none) + List<Int?>.filled(89, 1)
 
   squeezed = chart_of(sets, 118, Options { show_rest: true, keep_scale: false })
   expect squeezed.columns.size == 19 and squeezed.band?.width == 4
+}
+
+fn def(more_of_d: [Int]) -> List<NamedSet<Int>> {
+  [named("D", numbers(1, 10) + more_of_d), named("E", numbers(11, 19)), named("F", [19, 20])]
+}
+
+test "a set with no piece can share a row with one that has" {
+  chart = chart_of(def([]), 198, Options { max_columns: 2, show_rest: true })
+  expect chart.columns.map(column => (column.sets, column.width)) == [([0], 98), ([1], 78)]
+  expect chart.band?.width == 18 and piece_widths(chart) == [none, 9, 18]
+  expect rows_of(chart) == [0, 0, 1]
+}
+
+test "sets that both have a piece don't share a row, although they never meet" {
+  options = Options { max_columns: 2, show_rest: true }
+  chart = chart_of(def([20]), 198, options)
+  expect piece_widths(chart) == [9, 9, 18] and rows_of(chart) == [0, 1, 2]
+  expect setbars.layout(def([20]), 198, 53, options) fails :too_short(54)
+  expect setbars.layout(def([20]), 198, 54, options).height == 54
+}
+
+test "no set is put between another's bar and its piece" {
+  sets = [named("A", numbers(1, 10) + [20]), named("B", numbers(11, 19)), named("C", [20])]
+  chart = chart_of(sets, 198, Options { max_columns: 2, show_rest: true })
+  expect piece_widths(chart) == [8, none, 8] and rows_of(chart) == [0, 1, 1]
+}
+
+test "an empty set is still undrawn, even as the focus" {
+  options = Options { max_columns: 1, show_rest: true, focus: 3 }
+  expect chart_of(abc() + [named("empty", [])], 198, options).undrawn_sets == [3]
 }
 
 test "showing the rest needs the width of two columns and a gap, even with no sets" {

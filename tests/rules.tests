@@ -156,6 +156,8 @@ test "every rule holds with spacing that's far from the defaults" {
     max_bar_height: min_bar_height + rng.below(24),
     row_gap: rng.below(50),
     label_gap: rng.below(100),
+    max_columns: each(none, 3),
+    show_rest: each(false, true),
   }
 
   request = Request { sets, width: rng.below(600), height: 0, options }
@@ -200,4 +202,25 @@ test "no mix of the least and the greatest lengths panics" {
   }
 
   check_rules(request, chart)
+}
+
+test "no mix of the least and the greatest widths panics with the rest shown" {
+  most = 1 << 56
+  (min_column_width, column_gap) = each((1, 0), (1, most - 2), (most / 2, 0))
+  name = Name { text: "name", width: each(0, most), height: 1 }
+
+  // The band's width times a set's omitted items is more than an Int can hold.
+  memberships = [List.filled_by(600, at => at), List.filled_by(600, at => 400 + at), [1_000]]
+  options = Options {
+    keep_scale: each(true, false),
+    min_column_width,
+    column_gap,
+    label_gap: each(0, most),
+    max_columns: 1,
+    show_rest: true,
+  }
+
+  sets = memberships.map(items => NamedSet { name, items })
+  request = Request { sets, width: most, height: most, options }
+  check_rules(request, lay_out(request))
 }
