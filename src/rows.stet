@@ -7,14 +7,14 @@ import ./rules { are_disjoint }
 // those that it's in, by number, including the omitted ones.
 pub data Footprint { left: Int, right: Int, combinations: List<Size> }
 
-type Row { right: Int, combinations: BitSet }
+type Row { number: Int, right: Int, combinations: BitSet }
 
 fn Row.has_room_for(self, set: Footprint) -> Bool {
   @right <= set.left and not set.combinations.any(number => @combinations.has(number))
 }
 
 fn Row.add(edit self, set: Footprint) {
-  claim @holds(set) and @right >= old @right
+  claim @holds(set) and @right >= old @right and @number == old @number
   claim every number: Size {
     if (old self).combinations.has(number) { @combinations.has(number) }
   }
@@ -38,14 +38,23 @@ pub fn pack(sets: [Footprint]) -> List<Int> {
     }
   }
 
-  var rows = List<Row>(), row_of = List.filled(sets.size, 0)
+  // A row that reaches past every set's start is full, as each one with a piece is. Forgetting
+  // those keeps the search short when thousands of sets have pieces.
+  last_start = sets.map(set => set.left).max() else 0
+  var open = List<Row>(), row_count = 0, row_of = List.filled(sets.size, 0)
   order = sets.sorted_indexes((a, b) => a.left < b.left)
   for done, at in order {
-    invariant every step in 0..done {
-      0 <= row_of[order[step]] < rows.size and rows[row_of[order[step]]].holds(sets[order[step]])
+    invariant every place, row in open {
+      0 <= row.number < row_count and every before in 0..place { open[before].number < row.number }
     }
 
-    invariant every row in 0..rows.size {
+    invariant every step in 0..done {
+      0 <= row_of[order[step]] < row_count and every row in open {
+        if row.number == row_of[order[step]] { row.holds(sets[order[step]]) }
+      }
+    }
+
+    invariant every row in 0..row_count {
       any step in 0..done { row_of[order[step]] == row }
     }
 
@@ -56,13 +65,14 @@ pub fn pack(sets: [Footprint]) -> List<Int> {
     }
 
     set = sets[at]
-    row = rows.find_where(each => each.has_room_for(set)) else rows.size
-    if row == rows.size {
-      rows.push(Row { right: set.right, combinations: BitSet.new() })
+    found = open.find_where(each => each.has_room_for(set)) else open.size
+    if found == open.size {
+      open.push(Row { number: row_count, right: set.right, combinations: BitSet.new() })
+      row_count += 1
     }
 
-    rows[row].add(set)
-    row_of[at] = row
+    row_of[at] = open[found].number
+    if set.right > last_start { _ = open.remove(found) } else { open[found].add(set) }
   }
 
   row_of

@@ -10,6 +10,10 @@ test "sets with a combination in common don't share a row, however far apart the
   expect pack([stretch(0, 1, [7]), stretch(3, 4, [8]), stretch(6, 7, [7])]) == [0, 0, 1]
 }
 
+test "a row that ends where the last set starts still takes it, under a row that's full" {
+  expect pack([stretch(0, 9), stretch(1, 5), stretch(5, 6), stretch(5, 6)]) == [0, 1, 1, 2]
+}
+
 type Small = Int where 0 <= it < 12
 
 test "there are only as many rows as the most crowded spot needs" (drawn: List<(Small, Small)>) {

@@ -58,6 +58,22 @@ fn timed(title: Str, sets: [NamedSet<Int>], width: Size) -> Chart<Int> {
   chart
 }
 
+fn timed_with_rest(title: Str, sets: [NamedSet<Int>], width: Size, max_columns: Size?) {
+  start = Clock.monotonic()
+  chart = setbars.layout(sets, width, 10_000_000, Options { max_columns, show_rest: true })
+  took = Clock.monotonic() - start
+  Console.print("{title}: {chart.columns.size} columns, {chart.row_count} rows, {took.ms()} ms")
+
+  if max_columns is some(most) and chart.columns.size != most { panic("the limit wasn't met") }
+  if chart.band?.count != chart.omitted_count() { panic("the band isn't the rest") }
+  if chart.tracks.size != sets.size { panic("a set isn't drawn") }
+  for track in chart.tracks {
+    count = chart.set_counts[track.set]
+    if count.shown + count.omitted != sets[track.set].items.size { panic("items were lost") }
+    if (track.piece is not none) != (count.omitted > 0) { panic("a piece is wrong") }
+  }
+}
+
 fn main() {
   _ = timed("10,000 people, 12 answers", survey(10_000, 12), 1_000)
   _ = timed("1,000,000 people, 30 answers", survey(1_000_000, 30), 4_000)
@@ -67,4 +83,9 @@ fn main() {
   links = timed("a chain of 5,000 sets", chain(5_000), 100_000)
   if links.tracks.any(track => track.bars.size > 1) { panic("a set of the chain is broken") }
   _ = timed("100,000 sets that never meet", strangers(100_000), 4_000)
+
+  timed_with_rest("5,000 people, 20 answers and the rest", survey(5_000, 20), 800, 8)
+  timed_with_rest("1,000,000 people, 30 answers and the rest", survey(1_000_000, 30), 4_000, none)
+  timed_with_rest("100,000 people, 1,000 answers and the rest", survey(100_000, 1_000), 4_000, 12)
+  timed_with_rest("100,000 sets that never meet, and the rest", strangers(100_000), 4_000, none)
 }
