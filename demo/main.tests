@@ -14,3 +14,24 @@ test "nine clubs take eleven bars, with or without a focus" {
 }
 
 test "an unknown club is refused" { expect run(["Hansa"]) == (2, "") }
+
+test "with a most number of columns, the rest is a band with pieces that aren't drawn as bars" {
+  (code, svg) = run(["--max-columns", "3"])
+  expect code == 0 and svg.count("fill=\"#f1f2f5\"") == 3
+  expect svg.contains("17 countries shown, 19 omitted") and svg.contains(">+19<")
+  expect svg.count("rx='3'") == 5 and svg.count("fill-opacity") == 8
+  expect clubs().all(set => svg.contains(">{set.name.text}<"))
+}
+
+test "the focus keeps its bar under any most number of columns" {
+  (code, svg) = run(["EFTA", "--max-columns", "{each(1..=16)}"])
+  expect code == 0 and svg.contains("<title>IS NO<")
+}
+
+test "there's no band if nothing is omitted" {
+  expect run(["--max-columns", "99"]) == run([]) and not run([]).1.contains("dasharray")
+}
+
+test "a most number of columns that's under 1, or isn't a number, is refused" {
+  expect run(["--max-columns", each("0", "-1", "few")]) == (2, "")
+}
