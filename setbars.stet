@@ -13,10 +13,10 @@ import ./src/grouping
 import ./src/pieces { pieces_in }
 import ./src/rules {
   are_bars_of, are_disjoint, are_inside, are_set_numbers, are_to_scale, budget_for, covers,
-  distinct_items, fill_width, has_focus, has_row_for_each, has_tracks_for, is_combination, is_given,
-  is_in_just, is_label_for, is_largest_first, is_left_of, is_over_widest, is_valid_focus,
-  is_wide_enough, keep_label_gap, lie_within, measure_rows, nothing_collides, run_left_to_right,
-  unbroken_set_has_one_bar,
+  distinct_items, fill_width, has_focus, has_row_for_each, has_tracks_for, is_combination,
+  is_at_right_edge, is_given, is_in_just, is_label_for, is_largest_first, is_left_of,
+  is_over_widest, is_valid_focus, is_wide_enough, keep_label_gap, lie_within, measure_rows,
+  nothing_collides, run_left_to_right, strips_of, unbroken_set_has_one_bar,
 }
 import ./src/tracks
 import ./src/widths { Ruler }
@@ -152,20 +152,40 @@ pub fn layout<Item: Key + Copy + Owned>(
     }
   }
 
-  // The columns fill the width, with the caller's gap between them, and none is too narrow.
+  // There's a band just when the rest is shown and something is omitted, and it stands for all of
+  // that.
   claim if succeeds {
-    fill_width(result.columns, width, options.min_column_width, options.column_gap)
+    (result.band is not none) == (options.show_rest and not result.omitted.is_empty())
   }
 
-  // Widths follow counts, and `keep_scale` leaves each column half of its true share.
+  claim if succeeds and result.band is some(band) {
+    band.count == result.omitted_count() and is_at_right_edge(band, result.columns, width)
+  }
+
+  // The columns and the band fill the width, with the caller's gap between them, and none is too
+  // narrow.
+  claim if succeeds {
+    fill_width(
+      strips_of(result.columns, result.band),
+      width,
+      options.min_column_width,
+      options.column_gap,
+    )
+  }
+
+  // Widths follow counts, and `keep_scale` leaves each column and the band half of its true share.
   spec budget = budget_for(width, options, distinct_items(sets).size())
   claim if succeeds {
-    are_to_scale(result.columns, options.min_column_width, options.column_gap)
+    are_to_scale(
+      strips_of(result.columns, result.band),
+      options.min_column_width,
+      options.column_gap,
+    )
   }
 
   claim if succeeds and options.keep_scale {
-    every column in result.columns {
-      budget.has_half_share(column.width + options.column_gap, column.items.size)
+    every strip in strips_of(result.columns, result.band) {
+      budget.has_half_share(strip.width + options.column_gap, strip.count)
     }
   }
 
@@ -256,11 +276,25 @@ pub fn layout<Item: Key + Copy + Owned>(
     }
   }
 
-  // The columns fit, and the largest omitted combination wouldn't fit beside them.
+  // The caller's limits are kept. A column can only be under the least count if it's the only one,
+  // or the focus's only one, which by the claim above makes it the first combination.
+  claim if succeeds and options.max_columns is some(most) { result.columns.size <= most }
+  claim if succeeds {
+    every column in result.columns {
+      if column.items.size < options.min_count and result.columns.size > 1 {
+        has_focus(column.sets, options.focus)
+          and result.columns.count(other => has_focus(other.sets, options.focus)) == 1
+      }
+    }
+  }
+
+  // The columns and the band fit, and the largest omitted combination would break a limit or
+  // wouldn't fit.
   claim if succeeds {
     budget.is_spent(
       result.columns.map(column => column.items.size),
       result.omitted.first()?.items.size,
+      options,
     )
   }
 
@@ -268,7 +302,10 @@ pub fn layout<Item: Key + Copy + Owned>(
   spec has_valid_focus = is_valid_focus(options.focus, sets.size)
   claim (fails :no_such_focus(_)) == not has_valid_focus
   claim if fails :no_such_focus(set) { options.focus == set }
-  claim (fails :too_narrow(_)) == (has_valid_focus and not is_wide_enough(width, sets, options))
+  spec has_some_width = is_wide_enough(1 << 56, sets, options)
+  claim (fails :too_wide) == (has_valid_focus and options.show_rest and not has_some_width)
+  claim (fails :too_narrow(_))
+    == (has_valid_focus and has_some_width and not is_wide_enough(width, sets, options))
   claim if fails :too_narrow(least) {
     every other: Size { is_wide_enough(other, sets, options) == (other >= least) }
   }
@@ -332,6 +369,7 @@ pub fn layout<Item: Key + Copy + Owned>(
 // There has to be room for one column, for a band beside it if the rest is shown, and for the name
 // of any set that might be drawn.
 fn least_width<Item: Owned>(sets: [NamedSet<Item>], options: Options) -> Int {
+  claim result >= 1
   claim every width: Size { is_wide_enough(width, sets, options) == (width >= result) }
 
   var least: Int = options.min_column_width

@@ -1,10 +1,12 @@
 // Chooses the combinations to show, and makes columns of them.
 
+part proofs/columns
+
 import ../setbars { Band, Column, Combination, Options }
 import ./order/order
 import ./rules {
-  Budget, are_to_scale, fill_width, has_focus, is_largest_first, is_unbroken, lie_within,
-  run_left_to_right,
+  Budget, are_to_scale, fill_width, has_focus, is_at_right_edge, is_largest_first, is_unbroken,
+  lie_within, run_left_to_right, strips_of,
 }
 import ./widths { Ruler }
 
@@ -19,6 +21,10 @@ pub fn select<Item: Owned>(
 ) -> Selection<Item> {
   proved require every each in largest_first { each.items.size > 0 }
   proved require is_largest_first(largest_first)
+  proved require if options.show_rest {
+    ruler.width >= 2 * ruler.min_column_width + ruler.column_gap
+  }
+
   claim is_permutation(result.shown + result.omitted, old largest_first)
   claim result.shown.is_empty() == (old largest_first).is_empty()
   claim if options.focus is some(set) {
@@ -28,28 +34,45 @@ pub fn select<Item: Owned>(
       }
   }
 
-  spec budget = ruler.budget(options.keep_scale, (old largest_first).sum(each => each.items.size))
+  spec budget = ruler.budget(
+    options.keep_scale,
+    options.show_rest,
+    (old largest_first).sum(each => each.items.size),
+  )
   claim budget.is_spent(
     result.shown.map(each => each.items.size),
     result.omitted.first()?.items.size,
+    options,
   )
-  claim ruler.has_room_for(result.shown.map(each => each.items.size))
+  spec shown_counts = result.shown.map(each => each.items.size)
+  claim ruler.has_room_for(with_band(shown_counts, budget.rest_after(shown_counts)))
+  claim if options.max_columns is some(most) { result.shown.size <= most }
+  claim are_large_enough(result.shown, options.min_count, options.focus)
   claim is_largest_first(result.omitted)
   claim are_omissions_small(result.shown, result.omitted, options.focus)
 
   var shown = by_priority(largest_first, options.focus)
-  all_counts = counts(shown)
-  fitting = ruler.fitting(all_counts, options.keep_scale, options.show_rest)
-  omitted = shown.split_off(min(fitting, within_limits(all_counts, options)))
+  spec all = shown
+  prove all.map(each => each.items.size).sum() == budget.total
+  omitted = shown.split_off(count_to_show(counts(shown), ruler, options))
   spec chosen = shown
   spec chosen_counts = chosen.map(each => each.items.size)
+  prove is_permutation(chosen + omitted, old largest_first)
   prove are_omissions_small(chosen, omitted, options.focus)
+  prove are_large_enough(chosen, options.min_count, options.focus)
+  prove chosen_counts == all.map(each => each.items.size)[..chosen.size]
+  prove budget.is_spent(chosen_counts, omitted.first()?.items.size, options)
   order.arrange(edit shown, options.focus)
-  proof permutation_sum(
+  proof order_loses_nothing(shown, chosen, omitted, old largest_first)
+  proof order_takes_no_room(
     shown.map(each => each.items.size),
     chosen_counts,
-    count => budget.need(count),
+    omitted.first()?.items.size,
+    budget,
+    options,
   )
+  proof what_is_held_has_room(shown.map(each => each.items.size), ruler, budget)
+  proof order_keeps_exceptions(shown, chosen, omitted, options)
   Selection { shown, omitted }
 }
 
@@ -73,9 +96,37 @@ fn by_priority<Item: Owned>(
   largest_first
 }
 
+// Combinations are taken in the order given, up to the first that doesn't fit or breaks a limit.
+fn count_to_show(counts: [Int], ruler: Ruler, options: Options) -> Int {
+  proved require every count in counts { count > 0 }
+  proved require if options.show_rest {
+    ruler.width >= 2 * ruler.min_column_width + ruler.column_gap
+  }
+
+  spec budget = ruler.budget(options.keep_scale, options.show_rest, counts.sum())
+  claim min(1, counts.size) <= result <= counts.size
+  claim if options.max_columns is some(most) { result <= most }
+  claim every at in 1..result { counts[at] >= options.min_count }
+  claim budget.is_spent(counts[..result], counts.get(result), options)
+
+  fitting = ruler.fitting(counts, options.keep_scale, options.show_rest)
+  prove if fitting < counts.size {
+    counts[..fitting + 1] == counts[..fitting] + [counts[fitting]]
+  }
+
+  min(fitting, within_limits(counts, options))
+}
+
 // Returns how many combinations the caller's limits allow, taking them in the order given. The
 // first is always allowed.
 fn within_limits(counts: [Int], options: Options) -> Int {
+  claim min(1, counts.size) <= result <= counts.size
+  claim if options.max_columns is some(most) { result <= most }
+  claim every at in 1..result { counts[at] >= options.min_count }
+  claim if result < counts.size {
+    options.max_columns == result or counts[result] < options.min_count
+  }
+
   for at in 1..counts.size {
     if options.max_columns == at or counts[at] < options.min_count { return at }
   }
@@ -98,17 +149,24 @@ pub fn place<Item: Owned>(
   rest: Int,
   ruler: Ruler,
 ) -> Placement<Item> {
-  proved require ruler.has_room_for(combinations.map(each => each.items.size))
+  proved require rest >= 0
+  proved require ruler.has_room_for(with_band(combinations.map(each => each.items.size), rest))
+  spec strips = strips_of(result.columns, result.band)
   claim result.columns.size == old combinations.size and run_left_to_right(result.columns)
-  claim fill_width(result.columns, ruler.width, ruler.min_column_width, ruler.column_gap)
+  claim (result.band is none) == (rest == 0)
+  claim if result.band is some(band) {
+    band.count == rest and is_at_right_edge(band, result.columns, ruler.width)
+  }
+
+  claim fill_width(strips, ruler.width, ruler.min_column_width, ruler.column_gap)
   claim lie_within(result.columns, ruler.width)
-  claim are_to_scale(result.columns, ruler.min_column_width, ruler.column_gap)
+  claim are_to_scale(strips, ruler.min_column_width, ruler.column_gap)
   claim every budget: Budget {
-    if budget == ruler.budget(true, budget.total)
+    if budget == ruler.budget(true, budget.show_rest, budget.total)
         and budget.total > 0
-        and budget.fits(result.columns.map(each => each.items.size)) {
-      every each in result.columns {
-        budget.has_half_share(each.width + ruler.column_gap, each.items.size)
+        and budget.fits(with_band((old combinations).map(each => each.items.size), rest)) {
+      every strip in strips {
+        budget.has_half_share(strip.width + ruler.column_gap, strip.count)
       }
     }
   }
@@ -141,10 +199,35 @@ pub fn place<Item: Owned>(
     columns.push(Column { sets, items, x: slot.x, width: slot.width, is_widened: slot.is_widened })
   }
 
-  if rest == 0 { return Placement { columns, band: none } }
-  last = slots[columns.size]
-  band = Band { count: rest, x: last.x, width: last.width, is_widened: last.is_widened }
+  band = slots.get(columns.size)
+    .map(last => Band { count: rest, x: last.x, width: last.width, is_widened: last.is_widened })
+  spec placed = strips_of(columns, band)
+  prove placed.size == slots.size and every at, strip in placed {
+    strip.count == all_counts[at]
+      and strip.x == slots[at].x
+      and strip.width == slots[at].width
+      and strip.is_widened == slots[at].is_widened
+  }
+
   Placement { columns, band }
+}
+
+// The counts of the columns, and then that of the band if there is one.
+pub spec fn with_band(counts: [Int], rest: Int) -> [Int] {
+  if rest > 0 { counts + [rest] } else { counts }
+}
+
+// A column under the least count is the only one, or the focus's only one.
+spec fn are_large_enough<Item: Owned>(
+  shown: [Combination<Item>],
+  min_count: Int,
+  focus: Int?,
+) -> Bool {
+  every kept in shown {
+    if kept.items.size < min_count and shown.size > 1 {
+      has_focus(kept.sets, focus) and shown.count(each => has_focus(each.sets, focus)) == 1
+    }
+  }
 }
 
 // They're largest first, except that the focus's largest may come before larger ones.

@@ -1,6 +1,6 @@
 // The terms in which the package's claims are written. None of this is compiled.
 
-import ../setbars { Bar, Column, Combination, Label, Name, NamedSet, Options, Track }
+import ../setbars { Band, Bar, Column, Combination, Label, Name, NamedSet, Options, Track }
 
 pub spec fn distinct_items<Item: Key + Owned>(sets: [NamedSet<Item>]) -> SpecSet<Item> {
   SpecSet.of(sets.flat_map(set => set.items))
@@ -54,17 +54,29 @@ pub spec fn run_left_to_right<Item: Owned>(columns: [Column<Item>]) -> Bool {
   }
 }
 
-pub spec fn fill_width<Item: Owned>(
-  columns: [Column<Item>],
-  width: Int,
-  min_width: Int,
-  gap: Int,
-) -> Bool {
-  every at, column in columns {
-    column.width >= min_width
-      and column.x == (if at == 0 { 0 } else { columns[at - 1].x + columns[at - 1].width + gap })
-      and if at == columns.size - 1 { column.x + column.width == width }
+// A column or the band, which take room in the same way.
+pub spec data Strip { count: Int, x: Int, width: Int, is_widened: Bool }
+
+pub spec fn strips_of<Item: Owned>(columns: [Column<Item>], band: Band?) -> [Strip] {
+  shown = columns.map(each => {
+    Strip { count: each.items.size, x: each.x, width: each.width, is_widened: each.is_widened }
+  })
+
+  rest = band else return shown
+  shown + [Strip { count: rest.count, x: rest.x, width: rest.width, is_widened: rest.is_widened }]
+}
+
+pub spec fn fill_width(strips: [Strip], width: Int, min_width: Int, gap: Int) -> Bool {
+  every at, strip in strips {
+    strip.width >= min_width
+      and strip.x == (if at == 0 { 0 } else { strips[at - 1].x + strips[at - 1].width + gap })
+      and if at == strips.size - 1 { strip.x + strip.width == width }
   }
+}
+
+// The band runs from somewhere after the columns to the chart's right edge.
+pub spec fn is_at_right_edge<Item: Owned>(band: Band, columns: [Column<Item>], width: Int) -> Bool {
+  0 <= band.x < band.x + band.width == width and lie_within(columns, band.x)
 }
 
 pub spec fn lie_within<Item: Owned>(columns: [Column<Item>], width: Int) -> Bool {
@@ -279,13 +291,14 @@ pub spec fn has_focus(owners: [Int], focus: Int?) -> Bool { focus is some(set) a
 
 // What decides how many columns fit. A pitch is a column's width plus one gap, and the room is the
 // chart's width plus one gap. `total` counts all the items, whether they're shown or not.
-pub spec data Budget { room: Int, min_pitch: Int, keep_scale: Bool, total: Int }
+pub spec data Budget { room: Int, min_pitch: Int, keep_scale: Bool, show_rest: Bool, total: Int }
 
 pub spec fn budget_for(width: Int, options: Options, total: Int) -> Budget {
   Budget {
     room: width + options.column_gap,
     min_pitch: options.min_column_width + options.column_gap,
     keep_scale: options.keep_scale,
+    show_rest: options.show_rest,
     total,
   }
 }
@@ -309,12 +322,30 @@ pub spec fn Budget.is_crowded_by(self, column_count: Int) -> Bool {
   column_count * @min_pitch * (if @keep_scale { 2 } else { 1 }) > @room
 }
 
-// The shown counts fit, and the next one wouldn't fit beside them. The last part doesn't rely on
-// `need`, so that a mistake there can't excuse showing just a few columns.
-pub spec fn Budget.is_spent(self, shown: [Int], next: Int?) -> Bool {
-  @fits(shown)
+// How many items the band has once these are shown, or 0 if there's no band.
+pub spec fn Budget.rest_after(self, shown: [Int]) -> Int {
+  if @show_rest { @total - shown.sum() } else { 0 }
+}
+
+// The shown counts fit, and so does the band that would remain.
+pub spec fn Budget.holds(self, shown: [Int]) -> Bool {
+  rest = @rest_after(shown)
+  shown.sum(count => @need(count)) + (if rest > 0 { @need(rest) } else { 0 }) <= @limit()
+}
+
+// The counts don't fit. The last part doesn't rely on `need`, so that a mistake there can't excuse
+// showing just a few columns.
+pub spec fn Budget.is_exceeded_by(self, counts: [Int]) -> Bool {
+  not @holds(counts) and @is_crowded_by(counts.size + Int(@rest_after(counts) > 0))
+}
+
+// The shown counts fit, and the next one would break one of the caller's limits or wouldn't fit.
+pub spec fn Budget.is_spent(self, shown: [Int], next: Int?, options: Options) -> Bool {
+  @holds(shown)
     and if next is some(count) {
-      not @fits(shown + [count]) and @is_crowded_by(shown.size + 1)
+      options.max_columns == shown.size
+        or count < options.min_count
+        or @is_exceeded_by(shown + [count])
     }
 }
 
@@ -328,13 +359,13 @@ pub spec fn is_within_scale(pitch: Int, count: Int, other_pitch: Int, other_coun
   (pitch - 1) * other_count < (other_pitch + 1) * count
 }
 
-pub spec fn are_to_scale<Item: Owned>(columns: [Column<Item>], min_width: Int, gap: Int) -> Bool {
-  every column in columns {
-    if column.is_widened {
-      column.width == min_width
+pub spec fn are_to_scale(strips: [Strip], min_width: Int, gap: Int) -> Bool {
+  every strip in strips {
+    if strip.is_widened {
+      strip.width == min_width
     } else {
-      every other in columns {
-        is_within_scale(column.width + gap, column.items.size, other.width + gap, other.items.size)
+      every other in strips {
+        is_within_scale(strip.width + gap, strip.count, other.width + gap, other.count)
       }
     }
   }
@@ -344,13 +375,15 @@ pub spec fn is_valid_focus(focus: Int?, set_count: Int) -> Bool {
   if focus is some(set) { 0 <= set < set_count }
 }
 
-// There's room for one column, and for the name of each set that has items.
+// There's room for one column, or two and a gap if the rest is shown, and for the name of each set
+// that has items.
 pub spec fn is_wide_enough<Item: Owned>(
   width: Int,
   sets: [NamedSet<Item>],
   options: Options,
 ) -> Bool {
   width >= options.min_column_width
+    and (if options.show_rest { width >= 2 * options.min_column_width + options.column_gap })
     and every set in sets { set.items.is_empty() or set.name.width <= width }
 }
 

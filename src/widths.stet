@@ -15,11 +15,12 @@ fn Ruler.room(self) -> Int { @width + @column_gap }
 
 fn Ruler.min_pitch(self) -> Int { @min_column_width + @column_gap }
 
-pub spec fn Ruler.budget(self, keep_scale: Bool, total: Int) -> Budget {
+pub spec fn Ruler.budget(self, keep_scale: Bool, show_rest: Bool, total: Int) -> Budget {
   Budget {
     room: @width + @column_gap,
     min_pitch: @min_column_width + @column_gap,
     keep_scale,
+    show_rest,
     total,
   }
 }
@@ -29,19 +30,21 @@ pub spec fn Ruler.budget(self, keep_scale: Bool, total: Int) -> Budget {
 // all the items that come after it.
 pub fn Ruler.fitting(self, counts: [Int], keep_scale: Bool, show_rest: Bool = false) -> Int {
   proved require every count in counts { count > 0 }
-  spec budget = @budget(keep_scale, counts.sum())
+  proved require if show_rest { @width >= 2 * @min_column_width + @column_gap }
+  spec budget = @budget(keep_scale, show_rest, counts.sum())
   claim 0 <= result <= counts.size
   claim if counts.size > 0 { result >= 1 }
-  claim result * budget.min_pitch <= budget.room
-  claim budget.is_spent(counts[..result], counts.get(result))
+  claim every taken in 1..result + 1 { budget.holds(counts[..taken]) }
+  claim if result < counts.size { budget.is_exceeded_by(counts[..result + 1]) }
 
   // Lengths here are multiplied by twice the total, which makes half of a share a whole number.
   total = counts.sum()
   scale = 2 * i128(total)
   var left = scale * @room(), rest = total
   for at, count in counts {
-    invariant left <= budget.limit() - scale * at * budget.min_pitch
-    invariant left >= 0 and left == budget.limit() - counts[..at].sum(each => budget.need(each))
+    invariant rest == total - counts[..at].sum()
+    invariant every taken in 1..at + 1 { budget.holds(counts[..taken]) }
+    invariant left == budget.limit() - counts[..at].sum(each => budget.need(each))
     invariant left
       >= budget.limit()
         - scale * at * budget.min_pitch
@@ -51,13 +54,25 @@ pub fn Ruler.fitting(self, counts: [Int], keep_scale: Bool, show_rest: Bool = fa
     rest -= count
     for_band = if show_rest and rest > 0 { @need(rest, scale, keep_scale) } else { 0 }
     prove left == budget.limit() - counts[..at + 1].sum(each => budget.need(each))
+    prove rest == total - counts[..at + 1].sum() and rest >= 0
+    prove (left >= for_band) == budget.holds(counts[..at + 1])
     prove counts[..at + 1].sum() * budget.room <= counts.sum() * budget.room
-    prove if left < 0 { budget.is_crowded_by(at + 1) } by {
+    spec strip_count = at + 1 + Int(show_rest and rest > 0)
+    prove left - for_band
+      >= budget.limit()
+        - scale * strip_count * budget.min_pitch
+        - if keep_scale { total * budget.room } else { 0 }
+    prove if left < for_band { budget.is_crowded_by(strip_count) } by {
       scaling_keeps_order(
-        (at + 1) * budget.min_pitch * (if keep_scale { 2 } else { 1 }),
+        strip_count * budget.min_pitch * (if keep_scale { 2 } else { 1 }),
         budget.room,
         counts.sum(),
       )
+    }
+
+    prove if at == 0 { left >= for_band } by {
+      scaling_keeps_order(2 * budget.min_pitch, budget.room, total)
+      scaling_keeps_order(budget.min_pitch, budget.room, total)
     }
 
     if left < for_band { return at }
@@ -105,7 +120,9 @@ pub fn Ruler.slots(self, counts: [Int]) -> List<Slot> {
   }
 
   claim every budget: Budget {
-    if budget == @budget(true, budget.total) and budget.total > 0 and budget.fits(counts) {
+    if budget == @budget(true, budget.show_rest, budget.total)
+        and budget.total > 0
+        and budget.fits(counts) {
       every at, slot in result { budget.has_half_share(slot.width + @column_gap, counts[at]) }
     }
   }
@@ -160,7 +177,9 @@ pub fn Ruler.slots(self, counts: [Int]) -> List<Slot> {
   }
 
   prove every budget: Budget {
-    if budget == @budget(true, budget.total) and budget.total > 0 and budget.fits(counts) {
+    if budget == @budget(true, budget.show_rest, budget.total)
+        and budget.total > 0
+        and budget.fits(counts) {
       every at, count in counts { budget.has_half_share(pitches[at], count) }
     }
   } by {

@@ -1,0 +1,52 @@
+// Why what was chosen still fits, and keeps the limits, once it's put in order.
+
+part of columns
+
+proof fn order_takes_no_room(
+  counts: [Int],
+  chosen: [Int],
+  next: Int?,
+  budget: Budget,
+  options: Options,
+) {
+  require is_permutation(counts, chosen), budget.is_spent(chosen, next, options)
+  claim budget.is_spent(counts, next, options)
+
+  permutation_sum(counts, chosen, count => count)
+  permutation_sum(counts, chosen, count => budget.need(count))
+}
+
+proof fn what_is_held_has_room(counts: [Int], ruler: Ruler, budget: Budget) {
+  require budget == ruler.budget(budget.keep_scale, budget.show_rest, budget.total)
+  require budget.holds(counts), every count in counts { count > 0 }
+  require budget.total > 0 or (budget.total == 0 and counts.size == 0)
+
+  spec all = with_band(counts, budget.rest_after(counts))
+  claim ruler.has_room_for(all)
+
+  if budget.total > 0 {
+    least = 2 * budget.total * budget.min_pitch
+    prove budget.fits(all)
+    sum_le(all, _ => least, count => budget.need(count))
+    sum_bounds(all, _ => least, least, least)
+    scaling_keeps_order(all.size * budget.min_pitch, budget.room, 2 * budget.total)
+  }
+}
+
+proof fn order_keeps_exceptions<Item: Owned>(
+  shown: [Combination<Item>],
+  chosen: [Combination<Item>],
+  omitted: [Combination<Item>],
+  options: Options,
+) {
+  require is_permutation(shown, chosen)
+  require are_omissions_small(chosen, omitted, options.focus)
+  require are_large_enough(chosen, options.min_count, options.focus)
+  claim are_omissions_small(shown, omitted, options.focus)
+  claim are_large_enough(shown, options.min_count, options.focus)
+}
+
+proof fn order_loses_nothing<T: Exact>(shown: [T], chosen: [T], omitted: [T], all: [T]) {
+  require is_permutation(shown, chosen), is_permutation(chosen + omitted, all)
+  claim is_permutation(shown + omitted, all)
+}
