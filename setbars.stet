@@ -15,8 +15,8 @@ import ./src/rules {
   are_bars_of, are_disjoint, are_inside, are_set_numbers, are_to_scale, budget_for, covers,
   distinct_items, fill_width, has_focus, has_row_for_each, has_tracks_for, is_combination,
   is_at_right_edge, is_given, is_in_just, is_label_for, is_largest_first, is_left_of,
-  is_over_widest, is_valid_focus, is_wide_enough, keep_label_gap, lie_within, measure_rows,
-  nothing_collides, run_left_to_right, strips_of, unbroken_set_has_one_bar,
+  is_over_widest, is_valid_focus, is_wide_enough, items_in, keep_label_gap, lie_within,
+  measure_rows, nothing_collides, run_left_to_right, strips_of, unbroken_set_has_one_bar,
 }
 import ./src/tracks
 import ./src/widths { Ruler }
@@ -149,6 +149,17 @@ pub fn layout<Item: Key + Copy + Owned>(
       result.columns.sum(each => each.items.count_of(item))
           + result.omitted.sum(each => each.items.count_of(item))
         == Int(is_given(item, sets))
+    }
+  }
+
+  // A set's counts are of its items in the columns and in what's omitted, and they add up to its
+  // distinct items.
+  claim if succeeds {
+    result.set_counts.size == sets.size and every number, count in result.set_counts {
+      count.shown
+          == result.columns.sum(each => if each.sets.has(number) { each.items.size } else { 0 })
+        and count.omitted == items_in(number, result.omitted)
+        and count.shown + count.omitted == SpecSet.of(sets[number].items).size()
     }
   }
 
@@ -337,8 +348,12 @@ pub fn layout<Item: Key + Copy + Owned>(
   prove every each in in_order + omitted { is_combination(each.sets, each.items, sets) }
 
   set_counts = grouping.set_counts(shown, omitted, sets.size)
+  proof counts_add_up(set_counts, in_order, omitted, sets)
+
   rest = if options.show_rest { omitted.sum(each => each.items.size) } else { 0 }
   Placement { columns, band } = take place(shown, rest, ruler)
+  proof columns_keep_counts(set_counts, in_order, columns)
+
   pieces = pieces_in(band, set_counts)
   stack = tracks.stack(sets.map(set => set.name), by_set, columns, pieces, width, height, options)
   prove every track in stack.tracks {

@@ -2,7 +2,7 @@
 
 import ../setbars { Combination, NamedSet, SetCount }
 import ./rules {
-  are_set_numbers, is_in_just, distinct_items, is_combination, is_given, is_largest_first,
+  are_set_numbers, is_in_just, distinct_items, is_combination, is_given, is_largest_first, items_in,
 }
 
 // Returns every combination that has an item, largest first. Ties go by their sets, so the order in
@@ -124,15 +124,36 @@ pub fn set_counts<Item: Owned>(
   omitted: [Combination<Item>],
   set_count: Size,
 ) -> List<SetCount> {
+  proved require every each in shown { are_set_numbers(each.sets, set_count) }
+  proved require every each in omitted { are_set_numbers(each.sets, set_count) }
+  claim result.size == set_count
+  claim every set, count in result {
+    count.shown == items_in(set, shown) and count.omitted == items_in(set, omitted)
+  }
+
   in_shown = items_by_set(shown, set_count)
   in_omitted = items_by_set(omitted, set_count)
   List.filled_by(set_count, set => SetCount { shown: in_shown[set], omitted: in_omitted[set] })
 }
 
 fn items_by_set<Item: Owned>(all: [Combination<Item>], set_count: Size) -> List<Int> {
+  proved require every each in all { are_set_numbers(each.sets, set_count) }
+  claim result.size == set_count and every set, count in result { count == items_in(set, all) }
+
   var counts = List.filled(set_count, 0)
-  for combination in all {
-    for set in combination.sets { counts[set] += combination.items.size }
+  for at, combination in all {
+    invariant counts.size == set_count
+      and every set, count in counts { count == items_in(set, all[..at]) }
+
+    for done, set in combination.sets {
+      invariant counts.size == set_count and every other, count in counts {
+        count
+          == items_in(other, all[..at])
+            + if combination.sets[..done].has(other) { combination.items.size } else { 0 }
+      }
+
+      counts[set] += combination.items.size
+    }
   }
 
   counts

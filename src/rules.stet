@@ -42,6 +42,11 @@ pub spec fn is_given<Item: Key + Owned>(item: Item, sets: [NamedSet<Item>]) -> B
   any set in sets { set.items.has(item) }
 }
 
+// How many items of these combinations are in the set.
+pub spec fn items_in<Item: Owned>(set: Int, all: [Combination<Item>]) -> Int {
+  all.sum(each => if each.sets.has(set) { each.items.size } else { 0 })
+}
+
 pub spec fn covers(bars: [Bar], column: Int) -> Bool {
   any bar in bars { bar.first_column <= column <= bar.last_column }
 }

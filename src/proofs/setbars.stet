@@ -71,3 +71,99 @@ proof fn tracks_are_for_shown_sets<Item: Key + Owned>(
       == every column in columns { are_disjoint(column.items, set.items) }
   }
 }
+
+// The items of all the combinations that name the set.
+spec fn members<Item: Key + Owned>(set: Int, all: [Combination<Item>]) -> [Item] {
+  claim result.size == items_in(set, all)
+  claim every item: Item {
+    result.count_of(item)
+      == all.sum(each => if each.sets.has(set) { each.items.count_of(item) } else { 0 })
+  }
+
+  last = all.last() else return []
+  before = members(set, all[..all.size - 1])
+  if last.sets.has(set) { before + last.items } else { before }
+}
+
+proof fn each_member_counts_once<Item: Key + Owned>(
+  set: Int,
+  all: [Combination<Item>],
+  sets: [NamedSet<Item>],
+) {
+  require 0 <= set < sets.size, every each in all { is_combination(each.sets, each.items, sets) }
+  require every item: Item {
+    all.sum(each => each.items.count_of(item)) == Int(is_given(item, sets))
+  }
+
+  claim items_in(set, all) == SpecSet.of(sets[set].items).size()
+
+  listed = members(set, all)
+  prove every item: Item { listed.count_of(item) == Int(sets[set].items.has(item)) } by {
+    prove every each in all {
+      if each.items.has(item) { each.sets.has(set) == sets[set].items.has(item) }
+    }
+
+    if sets[set].items.has(item) {
+      sum_same(
+        all,
+        each => if each.sets.has(set) { each.items.count_of(item) } else { 0 },
+        each => each.items.count_of(item),
+      )
+    } else {
+      sum_bounds(all, each => if each.sets.has(set) { each.items.count_of(item) } else { 0 }, 0, 0)
+    }
+  }
+
+  prove every at in 0..listed.size {
+    every before in 0..at { listed[before] != listed[at] }
+  } by {
+    if listed[before] == listed[at] { count_of_repeated(listed, before, at) }
+  }
+
+  prove every item: Item { listed.has(item) == sets[set].items.has(item) } by {
+    count_of_positive(listed, item)
+  }
+
+  distinct = SpecSet.of(sets[set].items).keys()
+  pigeonhole(listed, item => item, distinct)
+  pigeonhole(distinct, item => item, listed)
+}
+
+proof fn counts_add_up<Item: Key + Owned>(
+  counts: [SetCount],
+  shown: [Combination<Item>],
+  omitted: [Combination<Item>],
+  sets: [NamedSet<Item>],
+) {
+  require counts.size == sets.size,
+    every set, count in counts {
+      count.shown == items_in(set, shown) and count.omitted == items_in(set, omitted)
+    }
+
+  require every each in shown + omitted { is_combination(each.sets, each.items, sets) }
+  require every item: Item {
+    (shown + omitted).sum(each => each.items.count_of(item)) == Int(is_given(item, sets))
+  }
+
+  claim every set, count in counts {
+    count.shown + count.omitted == SpecSet.of(sets[set].items).size()
+  } by {
+    each_member_counts_once(set, shown + omitted, sets)
+  }
+}
+
+proof fn columns_keep_counts<Item: Owned>(
+  counts: [SetCount],
+  shown: [Combination<Item>],
+  columns: [Column<Item>],
+) {
+  require every set, count in counts { count.shown == items_in(set, shown) }
+  require columns.size == shown.size,
+    every at, each in shown {
+      columns[at].sets == each.sets and identical(columns[at].items, each.items)
+    }
+
+  claim every set, count in counts {
+    count.shown == columns.sum(each => if each.sets.has(set) { each.items.size } else { 0 })
+  }
+}
