@@ -8,15 +8,16 @@ pub module
 
 part src/proofs/setbars
 
-import ./src/columns { Placement, Selection, place, select }
+import ./src/columns { Placement, Selection, place, select, with_band }
 import ./src/grouping
 import ./src/pieces { pieces_in }
 import ./src/rules {
   are_bars_of, are_disjoint, are_inside, are_set_numbers, are_to_scale, budget_for, covers,
-  distinct_items, fill_width, has_focus, has_row_for_each, has_tracks_for, is_combination,
-  is_at_right_edge, is_given, is_in_just, is_label_for, is_largest_first, is_left_of,
-  is_over_widest, is_valid_focus, is_wide_enough, items_in, keep_label_gap, lie_within,
-  measure_rows, nothing_collides, run_left_to_right, strips_of, unbroken_set_has_one_bar,
+  distinct_items, fill_width, has_focus, has_omitted_items, has_row_for_each, has_tracks_for,
+  is_combination, is_at_right_edge, is_given, is_in_just, is_label_for, is_largest_first,
+  is_left_of, is_label_placed, is_past, is_share_of, no_piece_collides, is_valid_focus,
+  is_wide_enough, items_in, keep_label_gap, lie_within, measure_rows, nothing_collides,
+  run_left_to_right, strips_of, unbroken_set_has_one_bar,
 }
 import ./src/tracks
 import ./src/widths { Ruler }
@@ -215,12 +216,33 @@ pub fn layout<Item: Key + Copy + Owned>(
 
   claim if succeeds { has_tracks_for(sets.size, result.tracks, result.columns) }
 
-  // The undrawn sets are those with no track, and those with no item in a column.
+  // With the rest shown, a set has a piece just when some of its items are omitted. It's the set's
+  // share of the band.
+  claim if succeeds {
+    every track in result.tracks {
+      (track.piece is not none)
+        == (options.show_rest and has_omitted_items(sets[track.set], result.omitted))
+    }
+  }
+
+  claim if succeeds {
+    every track in result.tracks {
+      is_share_of(track.piece, result.band, result.set_counts[track.set].omitted)
+    }
+  }
+
+  // The undrawn sets are those with no track. With the rest shown they're the empty ones, and
+  // otherwise those with no item in a column.
   claim if succeeds {
     are_set_numbers(result.undrawn_sets, sets.size) and every number, set in sets {
       is_undrawn = result.undrawn_sets.has(number)
       is_undrawn == (every track in result.tracks { track.set != number })
-        and is_undrawn == every column in result.columns { are_disjoint(column.items, set.items) }
+        and is_undrawn
+          == if options.show_rest {
+            set.items.is_empty()
+          } else {
+            every column in result.columns { are_disjoint(column.items, set.items) }
+          }
     }
   }
 
@@ -242,7 +264,8 @@ pub fn layout<Item: Key + Copy + Owned>(
     }
   }
 
-  // A label is at least `label_gap` from the next set in its row.
+  // In a row, all of one set, its piece included, ends before any of the next. Its label ends
+  // `label_gap` before that.
   claim if succeeds { keep_label_gap(result.tracks, options.label_gap) }
 
   // A track's `row` decides its `y`. Rows are `row_gap` apart, and bars are as thick as they may
@@ -258,9 +281,12 @@ pub fn layout<Item: Key + Copy + Owned>(
     every track in result.tracks { is_label_for(track.label, sets[track.set].name) }
   }
 
-  // A label is over its own set's widest bar, so it can't be taken for another's.
+  // A label is over its own set's widest bar, or else its piece, so it can't be taken for
+  // another's.
   claim if succeeds {
-    every track in result.tracks { is_over_widest(track.label.x, track.label.width, track.bars) }
+    every track in result.tracks {
+      is_label_placed(track.label.x, track.label.width, track.bars, track.piece, width)
+    }
   }
 
   // Everything is inside the size that was given, and nothing is drawn on top of anything else.
@@ -270,6 +296,7 @@ pub fn layout<Item: Key + Copy + Owned>(
 
   claim if succeeds { are_inside(result.tracks, width, result.height) }
   claim if succeeds { nothing_collides(result.tracks) }
+  claim if succeeds { no_piece_collides(result.tracks) }
 
   // Something is always shown. Only one column can be kept ahead of a larger combination: the
   // focus's largest, when the focus has no other column.
@@ -349,25 +376,73 @@ pub fn layout<Item: Key + Copy + Owned>(
 
   set_counts = grouping.set_counts(shown, omitted, sets.size)
   proof counts_add_up(set_counts, in_order, omitted, sets)
+  proof omitted_counts_are_shares(set_counts, omitted, sets)
 
   rest = if options.show_rest { omitted.sum(each => each.items.size) } else { 0 }
+  prove rest == budget.rest_after(in_order.map(each => each.items.size))
+  prove budget.fits(with_band(in_order.map(each => each.items.size), rest))
   Placement { columns, band } = take place(shown, rest, ruler)
+  prove if options.keep_scale {
+    every strip in strips_of(columns, band) {
+      budget.has_half_share(strip.width + options.column_gap, strip.count)
+    }
+  } by {
+    prove budget == ruler.budget(true, budget.show_rest, budget.total)
+    cases budget.total > 0
+  }
+
   proof columns_keep_counts(set_counts, in_order, columns)
 
   pieces = pieces_in(band, set_counts)
+  prove every piece in pieces { is_past(piece, columns, width) }
+  prove every number, set in sets {
+    (pieces[number] is not none) == (options.show_rest and has_omitted_items(set, omitted))
+  }
+
   stack = tracks.stack(sets.map(set => set.name), by_set, columns, pieces, width, height, options)
   prove every track in stack.tracks {
-    if options.focus == track.set { track.bars.size == 1 }
+    (track.piece is not none) == (options.show_rest and has_omitted_items(sets[track.set], omitted))
+  }
+
+  prove every track in stack.tracks {
+    if options.focus == track.set { track.bars.size <= 1 }
   } by {
     if options.focus == track.set { unbroken_set_has_one_bar(track, in_order, columns) }
   }
 
-  prove every track in stack.tracks { track.label.width <= width } by {
-    drawn_set_has_items(track, columns, sets)
+  prove every track in stack.tracks {
+    not sets[track.set].items.is_empty() and track.label.width <= width
+  } by {
+    if track.bars.size > 0 { drawn_set_has_items(track, columns, sets) }
+  }
+
+  prove if options.focus is some(focus) and not sets[focus].items.is_empty() {
+    any track in stack.tracks { track.set == focus and track.bars.size == 1 }
+  } by {
+    if options.focus is some(set) { shown_set_has_bar(set, stack.tracks, columns, sets.size) }
   }
 
   proof bars_cover_members(stack.tracks, columns, sets)
-  proof tracks_are_for_shown_sets(stack.tracks, columns, sets)
+  prove every number, set in sets {
+    set.items.is_empty()
+      or (any each in columns { each.sets.has(number) })
+      or any each in omitted { each.sets.has(number) }
+  }
+
+  prove every number, set in sets {
+    (every track in stack.tracks { track.set != number })
+      == if options.show_rest {
+        set.items.is_empty()
+      } else {
+        every column in columns { are_disjoint(column.items, set.items) }
+      }
+  } by {
+    if options.show_rest {
+      tracks_are_for_sets_with_items(stack.tracks, columns, omitted, sets)
+    } else {
+      tracks_are_for_shown_sets(stack.tracks, columns, sets)
+    }
+  }
 
   Chart {
     columns,

@@ -1,6 +1,6 @@
 // The terms in which the package's claims are written. None of this is compiled.
 
-import ../setbars { Band, Bar, Column, Combination, Label, Name, NamedSet, Options, Track }
+import ../setbars { Band, Bar, Column, Combination, Label, Name, NamedSet, Options, Piece, Track }
 
 pub spec fn distinct_items<Item: Key + Owned>(sets: [NamedSet<Item>]) -> SpecSet<Item> {
   SpecSet.of(sets.flat_map(set => set.items))
@@ -45,6 +45,13 @@ pub spec fn is_given<Item: Key + Owned>(item: Item, sets: [NamedSet<Item>]) -> B
 // How many items of these combinations are in the set.
 pub spec fn items_in<Item: Owned>(set: Int, all: [Combination<Item>]) -> Int {
   all.sum(each => if each.sets.has(set) { each.items.size } else { 0 })
+}
+
+pub spec fn has_omitted_items<Item: Key + Owned>(
+  set: NamedSet<Item>,
+  omitted: [Combination<Item>],
+) -> Bool {
+  any each in omitted { not are_disjoint(each.items, set.items) }
 }
 
 pub spec fn covers(bars: [Bar], column: Int) -> Bool {
@@ -97,13 +104,34 @@ pub spec fn is_aligned<Item: Owned>(bar: Bar, columns: [Column<Item>]) -> Bool {
 
 // The bars cover just the columns that name the set, and there's a column between any two of them.
 pub spec fn are_bars_of<Item: Owned>(set: Int, bars: [Bar], columns: [Column<Item>]) -> Bool {
-  bars.size > 0
-    and (every bar in bars { is_aligned(bar, columns) })
+  (every bar in bars { is_aligned(bar, columns) })
     and (every at, column in columns { covers(bars, at) == column.sets.has(set) })
     and every at, bar in bars {
       every before in 0..at { bars[before].last_column + 1 < bar.first_column }
     }
 }
+
+// A set with so many omitted items has a piece just when there's a band, and it's that set's share.
+pub spec fn is_share_of(piece: Piece?, band: Band?, omitted: Int) -> Bool {
+  if band is some(rest) and omitted > 0 {
+    piece is some(own)
+      and own.x == rest.x
+      and rest.count > 0
+      and own.width == max(1, rest.width * omitted / rest.count)
+  } else {
+    piece is none
+  }
+}
+
+// The piece has some width, and lies between the columns and the chart's right edge.
+pub spec fn is_past<Item: Owned>(piece: Piece?, columns: [Column<Item>], width: Int) -> Bool {
+  if piece is some(own) {
+    0 <= own.x < own.x + own.width <= width and lie_within(columns, own.x)
+  }
+}
+
+// The two are the same from left to right, or are both missing.
+pub spec fn have_same_span(a: Piece?, b: Piece?) -> Bool { a?.x == b?.x and a?.width == b?.width }
 
 // Each set that a column names has a track.
 pub spec fn has_tracks_for<Item: Owned>(
@@ -140,7 +168,7 @@ pub proof fn unbroken_set_has_one_bar<Item: Owned>(
 ) {
   require columns.size == shown.size, every at, each in shown { columns[at].sets == each.sets }
   require is_unbroken(track.set, shown), are_bars_of(track.set, track.bars, columns)
-  claim track.bars.size == 1
+  claim track.bars.size <= 1
 
   // With two bars, the column after the first would be between two of the set's.
   if track.bars.size > 1 {
@@ -168,9 +196,10 @@ pub spec fn tallest_label(tracks: [Track]) -> Int {
   max(tallest_label(tracks[..tracks.size - 1]), last.label.height)
 }
 
-// The height of the first bar, which all the others share.
+// The height of the first bar or piece, which all the others share.
 pub spec fn bar_height(tracks: [Track]) -> Int {
-  if tracks.size > 0 and tracks[0].bars.size > 0 { tracks[0].bars[0].height } else { 0 }
+  first = tracks.first() else return 0
+  if first.bars.size > 0 { first.bars[0].height } else { first.piece?.height else 0 }
 }
 
 // Each row is a strip for labels, and under it a strip for bars.
@@ -186,12 +215,13 @@ pub spec fn Rows.height(self) -> Int {
   if @count == 0 { 0 } else { @top(@count) - @gap }
 }
 
-// The track's bars are in its row's strip for bars, and its label stands on that strip.
+// The track's bars and piece are in its row's strip for bars, and its label stands on that strip.
 pub spec fn Rows.holds(self, track: Track) -> Bool {
   y = @top(track.row) + @label_height
   0 <= track.row < @count
     and track.label.y + track.label.height == y
-    and every bar in track.bars { bar.y == y and bar.height == @bar_height }
+    and (every bar in track.bars { bar.y == y and bar.height == @bar_height })
+    and if track.piece is some(piece) { piece.y == y and piece.height == @bar_height }
 }
 
 // The rows hold all the tracks, and none of them is empty.
@@ -223,14 +253,33 @@ pub spec fn is_over_widest(x: Int, width: Int, bars: [Bar]) -> Bool {
   }
 }
 
+// A label is over its set's widest bar. With no bar it starts where the piece does, unless it would
+// stick out of the chart.
+pub spec fn is_label_placed(
+  x: Int,
+  width: Int,
+  bars: [Bar],
+  piece: Piece?,
+  chart_width: Int,
+) -> Bool {
+  if bars.size > 0 {
+    is_over_widest(x, width, bars)
+  } else {
+    piece is some(own) and x == min(own.x, chart_width - width)
+  }
+}
+
 // All of one track ends before any of the other starts, and its label ends a gap before that.
 pub spec fn ends_before(a: Track, b: Track, label_gap: Int) -> Bool {
-  is_clear_at(a, b.label.x, label_gap) and every bar in b.bars { is_clear_at(a, bar.x, label_gap) }
+  is_clear_at(a, b.label.x, label_gap)
+    and (every bar in b.bars { is_clear_at(a, bar.x, label_gap) })
+    and if b.piece is some(piece) { is_clear_at(a, piece.x, label_gap) }
 }
 
 pub spec fn is_clear_at(track: Track, x: Int, label_gap: Int) -> Bool {
   track.label.x + track.label.width + label_gap <= x
-    and every bar in track.bars { bar.x + bar.width <= x }
+    and (every bar in track.bars { bar.x + bar.width <= x })
+    and if track.piece is some(piece) { piece.x + piece.width <= x }
 }
 
 pub spec fn keep_label_gap(tracks: [Track], label_gap: Int) -> Bool {
@@ -253,6 +302,10 @@ pub spec fn bar_area(bar: Bar) -> Area {
   Area { left: bar.x, top: bar.y, right: bar.x + bar.width, bottom: bar.y + bar.height }
 }
 
+pub spec fn piece_area(piece: Piece) -> Area {
+  Area { left: piece.x, top: piece.y, right: piece.x + piece.width, bottom: piece.y + piece.height }
+}
+
 pub spec fn Area.is_inside(self, width: Int, height: Int) -> Bool {
   0 <= @left <= @right <= width and 0 <= @top <= @bottom <= height
 }
@@ -261,11 +314,14 @@ pub spec fn Area.misses(self, other: Area) -> Bool {
   @right <= other.left or other.right <= @left or @bottom <= other.top or other.bottom <= @top
 }
 
+pub spec fn is_inside(track: Track, width: Int, height: Int) -> Bool {
+  label_area(track.label).is_inside(width, height)
+    and (every bar in track.bars { bar_area(bar).is_inside(width, height) })
+    and if track.piece is some(piece) { piece_area(piece).is_inside(width, height) }
+}
+
 pub spec fn are_inside(tracks: [Track], width: Int, height: Int) -> Bool {
-  every track in tracks {
-    label_area(track.label).is_inside(width, height)
-      and every bar in track.bars { bar_area(bar).is_inside(width, height) }
-  }
+  every track in tracks { is_inside(track, width, height) }
 }
 
 // No label runs into another label or any bar, and no set's bar runs into another set's.
@@ -278,6 +334,21 @@ pub spec fn nothing_collides(tracks: [Track]) -> Bool {
             every bar in b.bars { bar_area(own).misses(bar_area(bar)) }
           }
         }
+    }
+  }
+}
+
+// No piece runs into a label, a bar or another piece.
+pub spec fn no_piece_collides(tracks: [Track]) -> Bool {
+  every at, a in tracks {
+    every other, b in tracks {
+      if a.piece is some(piece) {
+        piece_area(piece).misses(label_area(b.label))
+          and (every bar in b.bars { piece_area(piece).misses(bar_area(bar)) })
+          and if at != other and b.piece is some(next) {
+            piece_area(piece).misses(piece_area(next))
+          }
+      }
     }
   }
 }

@@ -5,9 +5,10 @@ part proofs/tracks
 import ../setbars { Bar, Column, Label, Name, Options, Piece, Problem, Track }
 import ./rows { Footprint }
 import ./rules {
-  Rows, are_bars_of, are_disjoint, are_inside, bar_area, ends_before, has_row_for_each,
-  has_tracks_for, is_clear_at, is_label_for, is_left_of, is_over_widest, keep_label_gap, label_area,
-  lie_within, measure_rows, nothing_collides, run_left_to_right,
+  Rows, are_bars_of, are_disjoint, are_inside, ends_before, has_row_for_each, has_tracks_for,
+  have_same_span, is_clear_at, is_inside, is_label_for, is_label_placed, is_left_of, is_over_widest,
+  is_past, keep_label_gap, lie_within, measure_rows, no_piece_collides, nothing_collides,
+  run_left_to_right,
 }
 import ./runs { Run, runs_of }
 
@@ -24,13 +25,28 @@ pub fn stack<Item: Owned>(
   height: Size,
   options: Options,
 ) -> Stack fails Problem {
+  proved require pieces.size == names.size
+    and every piece in pieces { is_past(piece, columns, width) }
   claim if succeeds {
     every track in result.tracks {
       0 <= track.set < names.size and are_bars_of(track.set, track.bars, columns)
     }
   }
 
+  claim if succeeds {
+    every track in result.tracks {
+      have_same_span(track.piece, pieces[track.set])
+        and (track.bars.size > 0 or track.piece is not none)
+    }
+  }
+
   claim if succeeds { has_tracks_for(names.size, result.tracks, columns) }
+  claim if succeeds {
+    every set, piece in pieces {
+      piece is none or any track in result.tracks { track.set == set }
+    }
+  }
+
   claim if succeeds {
     every track in result.tracks { is_label_for(track.label, names[track.set]) }
   }
@@ -59,6 +75,7 @@ pub fn stack<Item: Owned>(
   }
 
   claim if succeeds and run_left_to_right(columns) { nothing_collides(result.tracks) }
+  claim if succeeds and run_left_to_right(columns) { no_piece_collides(result.tracks) }
   claim if succeeds
       and run_left_to_right(columns)
       and lie_within(columns, width)
@@ -67,7 +84,9 @@ pub fn stack<Item: Owned>(
   }
 
   claim if succeeds and run_left_to_right(columns) and lie_within(columns, width) {
-    every track in result.tracks { is_over_widest(track.label.x, track.label.width, track.bars) }
+    every track in result.tracks {
+      is_label_placed(track.label.x, track.label.width, track.bars, track.piece, width)
+    }
   }
 
   claim if has_row_for_each(height, names, options) { succeeds }
@@ -98,12 +117,22 @@ pub fn stack<Item: Owned>(
     track.row == row_of[at] and track.label.height == names[drafts[at].set].height
   }
 
+  prove every at, track in tracks {
+    have_same_span(track.piece, drafts[at].piece) and track.bars.size == drafts[at].bars.size
+  }
+
+  prove every track in tracks {
+    have_same_span(track.piece, pieces[track.set])
+      and (track.bars.size > 0 or track.piece is not none)
+  }
+
+  prove every track in tracks { is_past(track.piece, columns, width) }
   prove (row_count == 0) == (tracks.size == 0)
   prove planned.are_filled_by(tracks)
   prove every at, track in tracks {
     if run_left_to_right(columns) { stays_within(track, footprints[at], options.label_gap) }
   } by {
-    outer_bars_bound_the_rest(track.set, drafts[at].bars, columns)
+    footprint_holds_track(drafts[at], track, footprints[at], columns, width, options.label_gap)
   }
 
   prove every at, track in tracks {
@@ -130,10 +159,13 @@ pub fn stack<Item: Owned>(
     rows_keep_tracks_apart(tracks, planned, options.label_gap)
   }
 
+  prove if run_left_to_right(columns) { no_piece_collides(tracks) } by {
+    rows_keep_pieces_apart(tracks, planned, columns, width, options.label_gap)
+  }
+
   prove every at, track in tracks {
     if run_left_to_right(columns) and lie_within(columns, width) and track.label.width <= width {
-      label_area(track.label).is_inside(width, grid.height)
-        and every bar in track.bars { bar_area(bar).is_inside(width, grid.height) }
+      is_inside(track, width, grid.height)
     }
   } by {
     rows_are_in_order(planned, 0, track.row)
@@ -143,10 +175,10 @@ pub fn stack<Item: Owned>(
 
   prove every at, track in tracks {
     if run_left_to_right(columns) and lie_within(columns, width) {
-      is_over_widest(track.label.x, track.label.width, track.bars)
+      is_label_placed(track.label.x, track.label.width, track.bars, track.piece, width)
     }
   } by {
-    finishing_keeps_label_over_bar(drafts[at], track)
+    if track.bars.size > 0 { finishing_keeps_label_over_bar(drafts[at], track) }
   }
 
   Stack { tracks, row_count, height: grid.height }
@@ -169,6 +201,8 @@ fn plan<Item: Owned>(
   width: Size,
   label_gap: Size,
 ) -> Plan {
+  proved require pieces.size == names.size
+
   drafts = drafts_for(names, columns, pieces, width)
   footprints =
     drafts.map(draft => footprint(draft, names[draft.set], combinations[draft.set], label_gap))
@@ -197,15 +231,23 @@ fn drafts_for<Item: Owned>(
   pieces: [Piece?],
   width: Size,
 ) -> List<Draft> {
+  proved require pieces.size == names.size
   claim every draft in result {
     0 <= draft.set < names.size and are_bars_of(draft.set, draft.bars, columns)
   }
 
   claim result.size <= names.size
+  claim every draft in result { draft.piece == pieces[draft.set] }
+  claim every set in 0..names.size {
+    pieces[set] is none or any draft in result { draft.set == set }
+  }
+
   claim every draft in result { draft.has_label_in(names[draft.set], width) }
   claim if run_left_to_right(columns) and lie_within(columns, width) {
     every draft in result {
-      is_over_widest(draft.label_x, names[draft.set].width, draft.bars)
+      if draft.bars.size > 0 {
+        is_over_widest(draft.label_x, names[draft.set].width, draft.bars)
+      }
     }
   }
 

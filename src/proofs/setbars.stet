@@ -33,12 +33,26 @@ proof fn drawn_set_has_items<Item: Key + Owned>(
   columns: [Column<Item>],
   sets: [NamedSet<Item>],
 ) {
-  require 0 <= track.set < sets.size, are_bars_of(track.set, track.bars, columns)
+  require 0 <= track.set < sets.size,
+    are_bars_of(track.set, track.bars, columns),
+    track.bars.size > 0
   require every each in columns { is_combination(each.sets, each.items, sets) }
   claim not sets[track.set].items.is_empty()
 
   at = track.bars[0].first_column
   prove covers(track.bars, at) and columns[at].sets.has(track.set)
+}
+
+proof fn shown_set_has_bar<Item: Owned>(
+  set: Int,
+  drawn: [Track],
+  columns: [Column<Item>],
+  set_count: Int,
+) {
+  require 0 <= set < set_count, has_tracks_for(set_count, drawn, columns)
+  require every track in drawn { are_bars_of(track.set, track.bars, columns) }
+  require any column in columns { column.sets.has(set) }
+  claim any track in drawn { track.set == set and track.bars.size > 0 }
 }
 
 proof fn bars_cover_members<Item: Key + Owned>(
@@ -63,12 +77,65 @@ proof fn tracks_are_for_shown_sets<Item: Key + Owned>(
   columns: [Column<Item>],
   sets: [NamedSet<Item>],
 ) {
-  require every track in drawn { are_bars_of(track.set, track.bars, columns) }
+  require every track in drawn {
+    are_bars_of(track.set, track.bars, columns) and track.bars.size > 0
+  }
+
   require every each in columns { is_combination(each.sets, each.items, sets) }
   require has_tracks_for(sets.size, drawn, columns)
   claim every number, set in sets {
     (every track in drawn { track.set != number })
       == every column in columns { are_disjoint(column.items, set.items) }
+  }
+}
+
+proof fn tracks_are_for_sets_with_items<Item: Key + Owned>(
+  drawn: [Track],
+  columns: [Column<Item>],
+  omitted: [Combination<Item>],
+  sets: [NamedSet<Item>],
+) {
+  require every track in drawn {
+    0 <= track.set < sets.size and not sets[track.set].items.is_empty()
+  }
+
+  require every each in omitted { is_combination(each.sets, each.items, sets) }
+  require has_tracks_for(sets.size, drawn, columns)
+  require every number, set in sets {
+    if has_omitted_items(set, omitted) {
+      any track in drawn { track.set == number }
+    }
+  }
+
+  require every number, set in sets {
+    set.items.is_empty()
+      or (any each in columns { each.sets.has(number) })
+      or any each in omitted { each.sets.has(number) }
+  }
+
+  claim every number, set in sets {
+    (every track in drawn { track.set != number }) == set.items.is_empty()
+  }
+}
+
+proof fn omitted_counts_are_shares<Item: Key + Owned>(
+  counts: [SetCount],
+  omitted: [Combination<Item>],
+  sets: [NamedSet<Item>],
+) {
+  require counts.size == sets.size,
+    every set, count in counts { count.omitted == items_in(set, omitted) }
+  require every each in omitted { is_combination(each.sets, each.items, sets) }
+  claim (omitted.sum(each => each.items.size) > 0) == not omitted.is_empty()
+  claim every set, count in counts {
+    0 <= count.omitted <= omitted.sum(each => each.items.size)
+      and (count.omitted > 0) == has_omitted_items(sets[set], omitted)
+  } by {
+    prove every each in omitted {
+      each.sets.has(set) == not are_disjoint(each.items, sets[set].items)
+    }
+
+    prove (items_in(set, omitted) > 0) == any each in omitted { each.sets.has(set) }
   }
 }
 
