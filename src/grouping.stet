@@ -142,9 +142,6 @@ fn items_by_set<Item: Owned>(all: [Combination<Item>], set_count: Size) -> List<
 
   var counts = List.filled(set_count, 0)
   for at, combination in all {
-    invariant counts.size == set_count
-      and every set, count in counts { count == items_in(set, all[..at]) }
-
     for done, set in combination.sets {
       invariant counts.size == set_count and every other, count in counts {
         count

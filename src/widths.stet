@@ -72,7 +72,6 @@ pub fn Ruler.fitting(self, counts: [Int], keep_scale: Bool, show_rest: Bool = fa
 
     prove if at == 0 { left >= for_band } by {
       scaling_keeps_order(2 * budget.min_pitch, budget.room, total)
-      scaling_keeps_order(budget.min_pitch, budget.room, total)
     }
 
     if left < for_band { return at }

@@ -13,7 +13,6 @@ proof fn order_takes_no_room(
   claim budget.is_spent(counts, next, options)
 
   permutation_sum(counts, chosen, count => count)
-  permutation_sum(counts, chosen, count => budget.need(count))
 }
 
 proof fn what_is_held_has_room(counts: [Int], ruler: Ruler, budget: Budget) {
@@ -26,10 +25,7 @@ proof fn what_is_held_has_room(counts: [Int], ruler: Ruler, budget: Budget) {
 
   if budget.total > 0 {
     least = 2 * budget.total * budget.min_pitch
-    prove budget.fits(all)
     sum_le(all, _ => least, count => budget.need(count))
-    sum_bounds(all, _ => least, least, least)
-    scaling_keeps_order(all.size * budget.min_pitch, budget.room, 2 * budget.total)
   }
 }
 

@@ -134,8 +134,6 @@ proof fn omitted_counts_are_shares<Item: Key + Owned>(
     prove every each in omitted {
       each.sets.has(set) == not are_disjoint(each.items, sets[set].items)
     }
-
-    prove (items_in(set, omitted) > 0) == any each in omitted { each.sets.has(set) }
   }
 }
 
@@ -168,16 +166,6 @@ proof fn each_member_counts_once<Item: Key + Owned>(
   prove every item: Item { listed.count_of(item) == Int(sets[set].items.has(item)) } by {
     prove every each in all {
       if each.items.has(item) { each.sets.has(set) == sets[set].items.has(item) }
-    }
-
-    if sets[set].items.has(item) {
-      sum_same(
-        all,
-        each => if each.sets.has(set) { each.items.count_of(item) } else { 0 },
-        each => each.items.count_of(item),
-      )
-    } else {
-      sum_bounds(all, each => if each.sets.has(set) { each.items.count_of(item) } else { 0 }, 0, 0)
     }
   }
 

@@ -9,15 +9,6 @@ spec fn stays_within(track: Track, footprint: Footprint, label_gap: Int) -> Bool
     and is_clear_at(track, footprint.right, label_gap)
 }
 
-proof fn outer_bars_bound_the_rest<Item: Owned>(set: Int, bars: [Bar], columns: [Column<Item>]) {
-  require run_left_to_right(columns), are_bars_of(set, bars, columns), bars.size > 0
-
-  spec last = bars[bars.size - 1]
-  claim every bar in bars {
-    bars[0].x <= bar.x and bar.x + bar.width <= last.x + last.width
-  }
-}
-
 proof fn footprint_holds_track<Item: Owned>(
   draft: Draft,
   track: Track,
@@ -43,8 +34,6 @@ proof fn footprint_holds_track<Item: Owned>(
   }
 
   claim stays_within(track, footprint, label_gap)
-
-  if draft.bars.size > 0 { outer_bars_bound_the_rest(draft.set, draft.bars, columns) }
 }
 
 spec fn are_in_order_within(bars: [Bar], width: Int) -> Bool {
