@@ -175,10 +175,6 @@ proof fn each_member_counts_once<Item: Key + Owned>(
     if listed[before] == listed[at] { count_of_repeated(listed, before, at) }
   }
 
-  prove every item: Item { listed.has(item) == sets[set].items.has(item) } by {
-    count_of_positive(listed, item)
-  }
-
   distinct = SpecSet.of(sets[set].items).keys()
   pigeonhole(listed, item => item, distinct)
   pigeonhole(distinct, item => item, listed)
