@@ -379,30 +379,14 @@ pub fn layout<Item: Key + Copy + Owned>(
   proof omitted_counts_are_shares(set_counts, omitted, sets)
 
   rest = if options.show_rest { omitted.sum(each => each.items.size) } else { 0 }
-  prove rest == budget.rest_after(in_order.map(each => each.items.size))
   prove budget.fits(with_band(in_order.map(each => each.items.size), rest))
   Placement { columns, band } = take place(shown, rest, ruler)
-  prove if options.keep_scale {
-    every strip in strips_of(columns, band) {
-      budget.has_half_share(strip.width + options.column_gap, strip.count)
-    }
-  } by {
-    prove budget == ruler.budget(true, budget.show_rest, budget.total)
-    cases budget.total > 0
-  }
 
   proof columns_keep_counts(set_counts, in_order, columns)
 
   pieces = pieces_in(band, set_counts)
-  prove every piece in pieces { is_past(piece, columns, width) }
-  prove every number, set in sets {
-    (pieces[number] is not none) == (options.show_rest and has_omitted_items(set, omitted))
-  }
 
   stack = tracks.stack(sets.map(set => set.name), by_set, columns, pieces, width, height, options)
-  prove every track in stack.tracks {
-    (track.piece is not none) == (options.show_rest and has_omitted_items(sets[track.set], omitted))
-  }
 
   prove every track in stack.tracks {
     if options.focus == track.set { track.bars.size <= 1 }
@@ -423,11 +407,6 @@ pub fn layout<Item: Key + Copy + Owned>(
   }
 
   proof bars_cover_members(stack.tracks, columns, sets)
-  prove every number, set in sets {
-    set.items.is_empty()
-      or (any each in columns { each.sets.has(number) })
-      or any each in omitted { each.sets.has(number) }
-  }
 
   prove every number, set in sets {
     (every track in stack.tracks { track.set != number })

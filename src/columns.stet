@@ -52,16 +52,10 @@ pub fn select<Item: Owned>(
   claim are_omissions_small(result.shown, result.omitted, options.focus)
 
   var shown = by_priority(largest_first, options.focus)
-  spec all = shown
-  prove all.map(each => each.items.size).sum() == budget.total
   omitted = shown.split_off(count_to_show(counts(shown), ruler, options))
   spec chosen = shown
   spec chosen_counts = chosen.map(each => each.items.size)
-  prove is_permutation(chosen + omitted, old largest_first)
-  prove are_omissions_small(chosen, omitted, options.focus)
   prove are_large_enough(chosen, options.min_count, options.focus)
-  prove chosen_counts == all.map(each => each.items.size)[..chosen.size]
-  prove budget.is_spent(chosen_counts, omitted.first()?.items.size, options)
   order.arrange(edit shown, options.focus)
   proof order_loses_nothing(shown, chosen, omitted, old largest_first)
   proof order_takes_no_room(

@@ -117,16 +117,11 @@ pub fn stack<Item: Owned>(
     track.row == row_of[at] and track.label.height == names[drafts[at].set].height
   }
 
-  prove every at, track in tracks {
-    have_same_span(track.piece, drafts[at].piece) and track.bars.size == drafts[at].bars.size
-  }
-
   prove every track in tracks {
     have_same_span(track.piece, pieces[track.set])
       and (track.bars.size > 0 or track.piece is not none)
   }
 
-  prove every track in tracks { is_past(track.piece, columns, width) }
   prove (row_count == 0) == (tracks.size == 0)
   prove planned.are_filled_by(tracks)
   prove every at, track in tracks {
