@@ -164,6 +164,15 @@ test "every rule holds with spacing that's far from the defaults" {
   check_at_size_asked_for(request, spare_height: rng.below(100))
 }
 
+test "the rest moves no column out of its order, and changes nothing if nothing is omitted" {
+  sets = survey(each(0..2))
+  options = Options { focus: each(none, 13), max_columns: each(none, 5, 20) }
+  plain = setbars.layout(sets, 2_000, 600, options)
+  with_rest = setbars.layout(sets, 2_000, 600, Options { ..options, show_rest: true })
+  expect with_rest.columns.map(column => column.sets) == plain.columns.map(column => column.sets)
+  expect (with_rest == plain) == (options.max_columns is none)
+}
+
 test "the order in which items are listed doesn't move anything" {
   sets = survey(0)
   backward = sets.map(set => NamedSet { name: set.name, items: set.items.reversed() })
