@@ -57,30 +57,69 @@ a Str.
 | The chart's | Holds |
 |-|-|
 | `columns` | Each column's `sets`, `items`, `x` and `width`. Widths follow counts, except where `is_widened` says that a column would have been too small to see. |
-| `tracks` | Each drawn set's `row`, `label` and `bars`. |
-| `omitted` | The small combinations that didn't fit, with their `sets` and `items`. Tell your reader if there are any. |
-| `undrawn_sets` | The sets that have no bar, because they're empty or all of their items were omitted. |
+| `tracks` | Each drawn set's `row`, `label` and `bars`, and its `piece` if it has one. |
+| `omitted` | The small combinations that didn't fit or broke a limit, with their `sets` and `items`. Tell your reader if there are any. |
+| `band` | With `show_rest`, the `count`, `x`, `width` and `is_widened` of the band for what's omitted. Otherwise, or if nothing is omitted, it's none. |
+| `set_counts` | For every set, how many of its distinct items are `shown` and how many are `omitted`. |
+| `undrawn_sets` | The sets that have no track, because they're empty or, without `show_rest`, all of their items were omitted. |
 | `row_count`, `height` | How much room was used. |
 
 | Option | Default | Meaning |
 |-|-|-|
 | `focus` | none | The set that has to be one unbroken bar. |
+| `max_columns` | none | The most columns to show. |
+| `min_count` | 1 | The fewest items that a column may have. |
+| `show_rest` | false | Adds a band that stands for all that's omitted. |
 | `keep_scale` | true | Omits more small combinations rather than leave a column less than half of its true share of the width. |
 | `min_column_width`, `column_gap` | 4, 2 | The narrowest column, and the space between columns. |
 | `min_bar_height`, `max_bar_height` | 4, 16 | Bars are as thick as the height allows, within these. |
 | `row_gap`, `label_gap` | 6, 8 | The space between rows, and after a label in a shared row. |
 
-`min_column_width` and `min_bar_height` have to be at least 1, and `max_bar_height` at least
-`min_bar_height`. Making other Options panics, so set both if your least is over 16.
+`max_columns`, `min_count`, `min_column_width` and `min_bar_height` have to be at least 1, and
+`max_bar_height` at least `min_bar_height`. Making other Options panics, so set both heights if your
+least is over 16.
 
 `layout` fails with `:too_narrow(needed)` if a column or a name can't fit, and with
 `:too_short(needed)` if the rows can't, so you can try again at that size and scroll. It also refuses
-a focus that isn't one of the sets, and a chart that would be more than 2^56 high.
+a focus that isn't one of the sets, and a chart that would be more than 2^56 high (`:too_tall`) or
+wide (`:too_wide`).
 
 demo/main.stet draws Europe's clubs as an SVG picture, and is a good start for a renderer:
 
     stet build demo/main.stet -o tmp/demo
     tmp/demo NATO > tmp/clubs.svg
+    tmp/demo --max-columns 5 > tmp/few.svg
+
+## A few columns, and the rest
+A large survey has hundreds of small combinations. For a few readable columns with everyone else
+accounted for, use `Options { max_columns: 8, show_rest: true }`.
+
+    A
+    ===============================             ::::::
+                        B
+                        ======================= :::
+                                                C
+                                                :::::::::::
+    [        8        ] [    5    ] [    3    ] [ 4 more  ]
+
+Combinations are taken largest first, except that the focus's largest goes ahead of the others. The
+first is always shown, whatever its count. The taking stops at the first that wouldn't fit, would
+exceed `max_columns` or has fewer items than `min_count`, and that one and all later ones are
+omitted. Both limits work with or without `show_rest`.
+
+With `show_rest`, if anything is omitted:
+- One `band` at the right edge stands for all the omitted items, which are still listed in `omitted`.
+  It takes room as a last column with that many items would, so fewer columns may fit. It isn't one of
+  the `columns`, doesn't count toward `max_columns` and has no say in their order.
+- Each set with omitted items gets a `piece` in its row, from the band's left edge. Its width is the
+  band's, times the set's share of the omitted items, rounded down but at least 1. **Draw pieces unlike
+  bars,** since their overlap says nothing about shared members.
+- A set whose items are all omitted is drawn too, with its label on its piece. Its `bars` are empty,
+  so don't assume that a track has one.
+- A set keeps its row from its first bar to the end of its piece. No two sets with pieces share a row,
+  so the chart may need more height.
+
+Whatever the data, `show_rest` needs a width of two of the narrowest columns and a gap.
 
 ## How few bars?
 Finding the fewest is as hard as the traveling salesman's problem. Columns are split into groups with
@@ -94,8 +133,9 @@ bars might need fewer rows. So might another packing, if sets meet in omitted co
 
 A survey of 10,000 people with 12 answers takes about 20 ms, and one of a million with 30 answers
 takes under a second. Time grows with the square of the number of columns that are shown, and 8,500
-of them take a few seconds. It also grows with the square of the number of sets that are drawn, and
-100,000 rows take about five seconds, even if the answer is `:too_short`.
+of them take a few seconds. It can also grow with the square of the number of sets that have bars, and
+100,000 rows of those can take about five seconds, even if the answer is `:too_short`. As many rows of
+pieces take a fraction of a second.
 
 ## What's proved
 These hold for every call of `layout` that ends without a panic, with items that are Ints or Texts.
@@ -104,34 +144,48 @@ Items and sets:
 - Each item is listed exactly once, in a column or an omitted combination, along with all the items
   that are in the same sets and no others. So the shown and omitted counts add up to the number of
   distinct items.
+- A set's `set_counts` are of its items in the columns and in `omitted`, and add up to its distinct
+  items.
 - A set's bars cover a column exactly when that column's items belong to the set, and they start and
   end at the edges of columns.
-- A set that has items in a column is drawn, and `undrawn_sets` lists just the others.
+- A set that has items in a column is drawn, and with `show_rest` so is every set that has items.
+  `undrawn_sets` lists just the others.
 - The focus is exactly one bar, unless it has no items.
-- Sets with the same `row` have no item in common, even an omitted one. All of one's bars come before
-  all of the other's, and so does its label.
+- Sets with the same `row` have no item in common, even an omitted one. One's label, bars and piece
+  all end before any of the other's start.
 
 What's omitted:
-- If there are any items, some are shown. `omitted` is largest first, and its first wouldn't fit
-  beside the columns, given `min_column_width`, `column_gap` and `keep_scale`.
+- If there are any items, some are shown. `omitted` is largest first, and its first would exceed
+  `max_columns`, is under `min_count`, or wouldn't fit beside the columns and any band that would
+  remain, given `min_column_width`, `column_gap` and `keep_scale`.
 - No omitted combination is larger than a column, with one exception: the focus's largest
   combination, when that's the focus's only column.
+- There are at most `max_columns` columns. One can only be under `min_count` if it's the chart's only
+  column or the focus's.
+- There's a band just when `show_rest` is on and something is omitted, and its count is the omitted
+  count. A set has a piece just when `show_rest` is on and some of its items are omitted. The piece
+  starts at the band's left edge, and has the width that's given above.
 
 Positions:
-- Every column, bar and label is inside the size that you gave. No label overlaps another label or a
-  bar, and no set's bar overlaps another set's. A label has its name's text and size.
-- The columns fill the width, `column_gap` apart, and none is narrower than `min_column_width`. One
-  that's widened has just that width, and the others are to scale within one unit. With `keep_scale`,
-  each has at least half of its true share, rounded down. Scale and share count a column with one gap.
-- A track's `row` decides the `y` of its bars and its label. Rows are `row_gap` apart, none is empty,
-  and `height` is where the last one ends. Bars are as thick as the height and your limits allow.
-- A label is over the start of its set's widest bar, and ends at least `label_gap` before the next
-  set in its row.
+- The band and every column, bar, piece and label are inside the size that you gave. No label or piece
+  overlaps a bar or another label or piece, and no set's bar overlaps another set's. A label has its
+  name's text and size.
+- The columns and then the band fill the width, `column_gap` apart, and none is narrower than
+  `min_column_width`. One that's widened has just that width, and the others are to scale within one
+  unit. With `keep_scale`, each has at least half of its true share, rounded down. Scale and share
+  count each with one gap.
+- A track's `row` decides the `y` of its bars, its piece and its label. Rows are `row_gap` apart, none
+  is empty, and `height` is where the last one ends. Bars and pieces are as thick as the height and
+  your limits allow.
+- A label is over the start of its set's widest bar. With no bar, it starts where the piece does, or
+  as much further left as keeps it in the chart. It ends at least `label_gap` before the next set in
+  its row.
 
 Refusals:
 - `:no_such_focus` comes just when the focus isn't one of the sets. Otherwise `:too_narrow` comes just
-  when the width can't hold one column or the name of a set that has items, and it asks for the least
-  width that can.
+  when the width can't hold one column (two and a gap with `show_rest`) or the name of a set that has
+  items, and it asks for the least width that can. If no width can, which takes `show_rest`, the
+  refusal is `:too_wide` instead.
 - Any other request is accepted if there's height for each set to have a row to itself.
 - After `:too_short(needed)`, the same request is accepted at every height from `needed` up, and
   refused at every height below. After `:too_tall`, no height is accepted.
@@ -142,8 +196,10 @@ Refusals:
   The search can miss that order. On hard samples it does about once in twenty, by up to 22 bars.
 - How few rows are used, and so how small the height that's needed is. The proofs would allow a row
   for each set.
-- That a label slides left no further than it must, and that `is_widened` marks no column that's
-  to scale.
+- That a label on a bar slides left no further than it must, and that `is_widened` marks no column or
+  band that's to scale.
+- That the band has no say in the order of the columns, and that `show_rest` changes nothing if nothing
+  is omitted.
 - The order of the items in a column, and which of two combinations of one size is omitted first.
 - That `layout` ends, and doesn't panic. Indexes and arithmetic that aren't proved safe are checked
   at run time, as are the options' ranges.
