@@ -1,7 +1,10 @@
 # Notes
 
 ## Open questions about the spec
-None.
+- Should the focus come first even where that breaks a set, and another order would break none? It
+  does, as with B in a chain of A, B and C. The ticket asks for few bars "among the orders that start
+  that way", which I take to narrow rule 7 to those orders, though none of its cases shows this.
+  Otherwise such a focus would start partway across, and couldn't be compared with the others.
 
 ## Rules that must always hold
 1. A set's bar covers a column exactly when that column's items belong to the set.
@@ -12,7 +15,8 @@ None.
    included.
 5. Everything is inside the size that I gave, and no label, bar or piece is drawn over another.
 6. Nothing is omitted while something smaller is shown, except to give the focus its bar.
-7. If some order of the shown columns leaves every set unbroken, then no set is broken.
+7. If some order of the shown columns leaves every set unbroken, then no set is broken. With the focus
+   first, only the orders that start with its columns count.
 8. Items with identical memberships are in one column, or are omitted together.
 9. Nothing is omitted unless the largest omitted combination would exceed the most columns, has fewer
    items than the least count, or wouldn't fit. With the rest shown, it fits only if the band that
@@ -22,6 +26,8 @@ None.
 11. A refusal asks for the least width or height that would do.
 12. With the rest shown, every set that has items is drawn, and it has a piece exactly when some of
     its items are omitted.
+13. With the focus first, its bar starts at the left edge, unless it's empty.
+14. Putting the focus first never changes what's shown, what's omitted or any count.
 
 ## Other rules
 - Combinations are taken largest first, until one doesn't fit or breaks a limit. Among those of one
@@ -40,7 +46,9 @@ None.
 - If the rows don't fit in the height, the layout fails. No set is dropped to save a row.
 - A request with several faults is refused for its focus first, then its width, then its height.
 - Columns are ordered for the least total of bars, even if one set takes most of the breaks or another
-  order would save a row.
+  order would save a row. With the focus first, that's the least among the orders that start with it.
+- Putting the focus first can change the number of rows, so a height that does without it may be
+  refused.
 - A label sits on top of its set's widest bar, and slides left to stay over the set's bars and in the
   chart. If the set has no bar, the label sits on its piece, and slides left to stay in the chart.
 - A set keeps its row from its first bar to its last, or to the end of its piece, so no other set goes
