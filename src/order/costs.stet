@@ -6,9 +6,12 @@ pub type Costs {
   pub readonly column_count: Size,
   words_per_column: Size,
   bits: List<u64>,  // One bit for each set of each column.
-  is_in_focus: List<Bool>,
-  focus_toll: Int,
+  zones: List<Zone>,
+  toll: Int,
 }
+
+// A step from one zone to another pays a toll, so a best trip goes through each zone just once.
+type Zone = focus | others | margin
 
 // Each column is given as the list of its sets.
 pub fn Costs.new(columns: [[Int]], focus: Int?) -> Costs {
@@ -28,10 +31,22 @@ pub fn Costs.new(columns: [[Int]], focus: Int?) -> Costs {
     column_count: columns.size,
     words_per_column,
     bits,
-    is_in_focus: columns.map(column => focus is some(set) and column.has(set)) + [false],
+    zones: columns.map(column => zone_of(focus is some(set) and column.has(set))) + [Zone.others],
     // This is more than the ends of any whole trip, so no saving can pay for breaking the focus.
-    focus_toll: (columns.size + 1) * sets.size + 1,
+    toll: (columns.size + 1) * sets.size + 1,
   }
+}
+
+// The same, for an order that has to start with the columns that lead. These stand for the focus.
+// With the margin in a zone of its own, it has them on one side and the others on the other.
+pub fn Costs.led_by(columns: [[Int]], leads: [Bool]) -> Costs {
+  require leads.size == columns.size
+
+  Costs { ..Costs.new(columns, none), zones: leads.map(zone_of) + [Zone.margin] }
+}
+
+fn zone_of(is_focus: Bool) -> Zone {
+  if is_focus { :focus } else { :others }
 }
 
 // The extra column, which stands for the chart's sides.
@@ -48,5 +63,14 @@ pub fn Costs.bar_ends(self, a: Int, b: Int) -> Int {
 }
 
 pub fn Costs.step(self, a: Int, b: Int) -> Int {
-  @bar_ends(a, b) + if @is_in_focus[a] != @is_in_focus[b] { @focus_toll } else { 0 }
+  @bar_ends(a, b) + if @zones[a] != @zones[b] { @toll } else { 0 }
+}
+
+// A trip costs the same in either direction, so this says which way to read it.
+pub fn Costs.may_start_at(self, column: Int) -> Bool {
+  @zones[@margin()] != :margin or @zones[column] == :focus
+}
+
+pub fn Costs.first_step(self, column: Int) -> Int {
+  @step(@margin(), column) + if @may_start_at(column) { 0 } else { @toll }
 }

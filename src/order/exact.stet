@@ -9,7 +9,8 @@ pub fn best_order(costs: Costs) -> List<Int> {
   require costs.column_count <= max_columns
 
   count = costs.column_count
-  steps = List.filled_by(count + 1, from => List.filled_by(count, to => costs.step(from, to)))
+  var steps = List.filled_by(count, from => List.filled_by(count, to => costs.step(from, to)))
+  steps.push(List.filled_by(count, to => costs.first_step(to)))
 
   // For each subset of the columns that's left to place, and each column that was placed just
   // before them, this holds the least that the rest of the trip can cost.

@@ -24,6 +24,24 @@ pub fn fewest_bars(columns: [List<Int>], focus: Int?, start: [Int] = []) -> Int?
     .min()
 }
 
+// Says of each column whether it's in the set.
+pub fn in_set(set: Int, columns: [List<Int>]) -> List<Bool> { columns.map(sets => sets.has(set)) }
+
+pub fn starts_with_leaders(order: [Int], leads: [Bool]) -> Bool {
+  order.map(at => not leads[at]).is_sorted()
+}
+
+// Tries every order that starts as given, and that has the leading columns first.
+pub fn fewest_bars_led_by(columns: [List<Int>], leads: [Bool], start: [Int] = []) -> Int? {
+  if not starts_with_leaders(start, leads) { return none }
+  if start.size == columns.size { return bar_count(columns, start) }
+  List
+    .filled_by(columns.size, at => at)
+    .filter(at => not start.has(at))
+    .filter_map(at => fewest_bars_led_by(columns, leads, start + [at]))
+    .min()
+}
+
 // Returns different columns, each of which is in a set with the given chance, and in at least one.
 pub fn random_columns(seed: Int, count: Int, set_count: Int, chance: F64) -> List<List<Int>> {
   var rng = random.new(seed), columns = Set<List<Int>>()

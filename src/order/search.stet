@@ -14,7 +14,7 @@ const shakes_per_column = 15
 const max_shakes = 10_000
 
 // The greedy trip leaves the focus unbroken, and its toll rules out every change that would break
-// it.
+// it. The same tolls keep any leading columns at one end.
 pub fn good_order(costs: Costs) -> List<Int> {
   require costs.column_count >= 4
 
@@ -32,7 +32,9 @@ pub fn good_order(costs: Costs) -> List<Int> {
     if search.settle(costs) < loss { search.tour.undo_to(0) }
   }
 
-  search.tour.opened_at(costs.margin())
+  var order = search.tour.opened_at(costs.margin())
+  if not costs.may_start_at(order[0]) { order.reverse() }
+  order
 }
 
 fn greedy_trip(costs: Costs) -> List<Int> {

@@ -1,10 +1,21 @@
 import ./exact
-import ./samples { bar_count, bars_of, every_combination, random_columns, slices }
+import ./samples {
+  bar_count, bars_of, every_combination, in_set, starts_with_leaders, random_columns, slices,
+}
 
 test "the search does as well as the exact method on small samples" {
   columns = random_columns(seed: each(0..5), count: each(4, 7, 12), set_count: 6, chance: 0.4)
   costs = Costs.new(slices(columns), each(none, 0))
   expect bar_count(columns, good_order(costs)) == bar_count(columns, exact.best_order(costs))
+}
+
+test "the search does as well as the exact method when some columns lead" {
+  columns = random_columns(seed: each(0..5), count: each(4, 7, 12), set_count: 6, chance: 0.4)
+  leads = each(in_set(0, columns), List.filled_by(columns.size, at => at == 2))
+  costs = Costs.led_by(slices(columns), leads)
+  order = good_order(costs)
+  expect starts_with_leaders(order, leads)
+  expect bar_count(columns, order) == bar_count(columns, exact.best_order(costs))
 }
 
 test "all the combinations of six sets take 32 bars" {
@@ -15,4 +26,10 @@ test "all the combinations of six sets take 32 bars" {
 test "the search never breaks the focus" {
   columns = random_columns(seed: each(0..3), count: 40, set_count: 30, chance: each(0.1, 0.5))
   expect bars_of(3, columns, good_order(Costs.new(slices(columns), 3))) == 1
+}
+
+test "the search always starts with the columns that lead" {
+  columns = random_columns(seed: each(0..3), count: 40, set_count: 30, chance: each(0.1, 0.5))
+  leads = in_set(3, columns)
+  expect starts_with_leaders(good_order(Costs.led_by(slices(columns), leads)), leads)
 }
