@@ -48,6 +48,8 @@ pub data Options {
   min_count: Size = 1,
   // If anything is omitted, a band at the right edge stands for it, and each set gets its piece.
   show_rest: Bool = false,
+  // Puts the focus's columns before the others, so that its bar starts at the left edge.
+  focus_first: Bool = false,
 }
   where min_column_width >= 1
     and 1 <= min_bar_height <= max_bar_height

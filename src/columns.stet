@@ -56,7 +56,7 @@ pub fn select<Item: Owned>(
   spec chosen = shown
   spec chosen_counts = chosen.map(each => each.items.size)
   prove are_large_enough(chosen, options.min_count, options.focus)
-  order.arrange(edit shown, options.focus)
+  order.arrange(edit shown, options.focus, options.focus_first)
   proof order_loses_nothing(shown, chosen, omitted, old largest_first)
   proof order_takes_no_room(
     shown.map(each => each.items.size),

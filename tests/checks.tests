@@ -70,6 +70,7 @@ fn check_focus_is_one_bar(request: Request, chart: Chart<Int>) {
   focus = request.options.focus else return
   bars = chart.tracks.filter(track => track.set == focus).flat_map(track => track.bars)
   expect bars.size == Int(not request.sets[focus].items.is_empty())
+  if request.options.focus_first { expect bars.all(bar => bar.x == 0) }
 }
 
 fn check_shared_rows(request: Request, chart: Chart<Int>) {
@@ -328,8 +329,11 @@ fn check_rows_are_few(request: Request, chart: Chart<Int>) {
 // The slow method's time doubles with each column, so ordering.tests has the larger charts.
 fn check_bars_are_few(request: Request, chart: Chart<Int>) {
   if chart.columns.size > 10 { return }
-  expect chart.tracks.sum(track => track.bars.size)
-    == fewest_bars(chart.columns.map(column => column.sets), request.options.focus)
+  expect chart.tracks.sum(track => track.bars.size) == fewest_bars(
+    chart.columns.map(column => column.sets),
+    request.options.focus,
+    request.options.focus_first,
+  )
 }
 
 fn check_labels_sit_on_widest_bars(request: Request, chart: Chart<Int>) {

@@ -1,7 +1,8 @@
 // Works out the fewest bars from the spec alone, with none of the package's code.
 
-// Each column is given as the list of its sets. Only orders that keep the focus whole count.
-pub fn fewest_bars(columns: [List<Int>], focus: Int?) -> Int {
+// Each column is given as the list of its sets. Only orders that keep the focus whole count, and
+// with `focus_first` only those in which its columns come before the others.
+pub fn fewest_bars(columns: [List<Int>], focus: Int?, focus_first: Bool = false) -> Int {
   // A bar starts at each set that a column has and the one before it doesn't.
   starts = columns.map(before => columns.map(next => next.count(set => not before.has(set))))
   is_focus = columns.map(sets => focus is some(set) and sets.has(set))
@@ -16,6 +17,7 @@ pub fn fewest_bars(columns: [List<Int>], focus: Int?) -> Int {
       so_far = fewest[placed][last] else continue
       for next in left {
         if is_focus[next] and has_started_focus and not is_focus[last] { continue }
+        if focus_first and is_focus[next] and not is_focus[last] { continue }
         bars = so_far + starts[last][next]
         edit best = fewest[placed + (1 << next)][next]
         best = min(bars, best else bars)
@@ -37,4 +39,9 @@ test fewest_bars {
   [[0, 1], [1, 2], [0, 2]], none             => 4
   [[0, 1, 2], [1, 2, 3, 4], [0, 3, 4]], none => 6
   [[0, 1, 2], [1, 2, 3, 4], [0, 3, 4]], 0    => 7
+}
+
+test "the middle of a chain can't be first without a break" {
+  chain: List<List<Int>> = [[0], [0, 1], [1, 2], [2]]
+  expect [0, 1, 2, 3].map(focus => fewest_bars(chain, focus, focus_first: true)) == [3, 4, 3, 3]
 }

@@ -58,6 +58,30 @@ test "every rule holds under any limits, with or without the rest" (
   check_at_size_asked_for(request, spare_height)
 }
 
+test "every rule holds with the focus first, and the same things are shown" (
+  drawn: Drawn,
+  limits: Limits,
+  spare_height: u8,
+) {
+  var request = request_for(drawn)
+  request.options = Options { ..limited(request.options, limits), focus_first: true }
+  check_at_size_asked_for(request, spare_height)
+  check_only_order_changes(Request { ..request, width: max(request.width, 36), height: 1 << 56 })
+}
+
+// Compares a request that has the focus first with the same one without that.
+fn check_only_order_changes(request: Request) {
+  on = lay_out(request)
+  off = lay_out(Request { ..request, options: Options { ..request.options, focus_first: false } })
+  expect on.columns.map(each => (each.sets, each.items)).sorted()
+    == off.columns.map(each => (each.sets, each.items)).sorted()
+  expect on.omitted == off.omitted and on.set_counts == off.set_counts
+  expect on.band?.count == off.band?.count and on.undrawn_sets == off.undrawn_sets
+  if request.options.focus is not some(set) or request.sets[set].items.is_empty() {
+    expect on == off
+  }
+}
+
 // Starts from a size that may be too small, and takes each refusal at its word.
 fn check_at_size_asked_for(take request: Request, spare_height: Size) {
   names = request.sets.filter(set => not set.items.is_empty()).map(set => set.name.width)
@@ -132,6 +156,19 @@ test "every rule holds for a survey under limits, with or without the rest" {
 
   request = Request { sets: survey(0), width: each(90, 600), height: 0, options }
   check_at_size_asked_for(request, spare_height: 30)
+}
+
+test "every rule holds for a survey with any answer first, and the same things are shown" {
+  options = Options {
+    focus: each(0..14),
+    focus_first: true,
+    max_columns: each(none, 6),
+    show_rest: true,
+  }
+
+  request = Request { sets: survey(0), width: 600, height: 600, options }
+  check_rules(request, lay_out(request))
+  check_only_order_changes(request)
 }
 
 // Sets that mostly keep to themselves, so that many of them could share a row.

@@ -12,12 +12,12 @@ import ./unbroken
 
 // The searches only propose a rank for each column. The rules that users rely on are kept here, so
 // no change to a search can lose a column or break the focus.
-pub fn arrange<Item: Owned>(edit columns: [Combination<Item>], focus: Int?) {
+pub fn arrange<Item: Owned>(edit columns: [Combination<Item>], focus: Int?, focus_first: Bool) {
   claim is_permutation(columns, old columns)
   claim if focus is some(set) { is_unbroken(set, columns) }
 
   var ranks = Map<List<Int>, Int>()
-  for rank, at in propose(columns.map(column => column.sets[..]), focus) {
+  for rank, at in propose(columns.map(column => column.sets[..]), focus, focus_first) {
     ranks[columns[at].sets] = rank
   }
 
@@ -34,12 +34,17 @@ fn gather<Item: Owned>(edit columns: [Combination<Item>], set: Int) {
 }
 
 // Each column is given as the list of its sets. Returns their positions, from left to right.
-fn propose(columns: [[Int]], focus: Int?) -> List<Int> {
-  islands(columns).flat_map(island => {
-    var order = order_island(island.map(at => columns[at]), focus)
+fn propose(columns: [[Int]], focus: Int?, focus_first: Bool = false) -> List<Int> {
+  leads = columns.map(sets => focus_first and focus is some(set) and sets.has(set))
+  var groups = islands(columns)
+  groups.sort_by(island => not island.any(at => leads[at]))
+  groups.flat_map(island => {
+    var order = order_island(island.map(at => columns[at]), focus, island.map(at => leads[at]))
 
-    // Either direction has the same bars, so start from the end whose column came first.
-    if order[order.size - 1] < order[0] { order.reverse() }
+    // Either direction has the same bars, so start from the end whose column came first, unless
+    // just one of them leads.
+    (first, last) = (island[order[0]], island[order[order.size - 1]])
+    if last < first and leads[last] == leads[first] { order.reverse() }
     order.map(at => island[at])
   })
 }
@@ -57,22 +62,50 @@ fn islands(columns: [[Int]]) -> List<List<Int>> {
   positions.group_by(at => roots[at]).values()
 }
 
-fn order_island(columns: [[Int]], focus: Int?) -> List<Int> {
-  if columns.size <= exact.max_columns { return exact.best_order(Costs.new(columns, focus)) }
-  order_by_tangles(columns, focus)
+// `leads` says of each column whether it has to come before those that don't.
+fn order_island(columns: [[Int]], focus: Int?, leads: [Bool]) -> List<Int> {
+  if columns.size <= exact.max_columns { return exact.best_order(costs_for(columns, focus, leads)) }
+  order_by_tangles(columns, focus, leads)
 }
 
-fn order_by_tangles(columns: [[Int]], focus: Int?) -> List<Int> {
-  lineups =
-    tangles.find(columns).map(tangle => unbroken.line_up(tangle) else order_blocks(tangle, focus))
-  tangles.nest(lineups, columns.size)
+fn costs_for(columns: [[Int]], focus: Int?, leads: [Bool]) -> Costs {
+  if is_mixed(leads) { Costs.led_by(columns, leads) } else { Costs.new(columns, focus) }
+}
+
+// If all lead or none does, any order will do.
+fn is_mixed(leads: [Bool]) -> Bool { leads.has(true) and leads.has(false) }
+
+// A block leads if any of its columns does. Where the focus lies within one block of a tangle, that
+// block has to come first for the focus to.
+fn order_by_tangles(columns: [[Int]], focus: Int?, leads: [Bool] = []) -> List<Int> {
+  var leading = BitSet.new()
+  for at, does_lead in leads {
+    if does_lead { leading.add(at) }
+  }
+
+  lineups = tangles.find(columns).map(tangle => {
+    line_up_from(tangle, leading) else order_blocks(tangle, focus, leading)
+  })
+
+  tangles.nest(lineups, columns.size, leading)
+}
+
+// Returns none if one of the tangle's sets has to break.
+fn line_up_from(tangle: Tangle, leading: BitSet) -> List<BitSet>? {
+  var lineup = try unbroken.line_up(tangle)
+  leads = lineup.map(block => block.has_any(leading))
+  if not is_mixed(leads) or leads[0] { return lineup }
+  if not leads[leads.size - 1] { return none }
+  lineup.reverse()
+  lineup
 }
 
 // Orders the blocks of a tangle in which some set has to break.
-fn order_blocks(tangle: Tangle, focus: Int?) -> List<BitSet> {
+fn order_blocks(tangle: Tangle, focus: Int?, leading: BitSet) -> List<BitSet> {
   blocks = tangle.blocks()
   memberships = blocks.keys()
-  costs = Costs.new(memberships.map(sets => sets[..]), focus)
+  leads = blocks.map((_, block) => block.has_any(leading))
+  costs = costs_for(memberships.map(sets => sets[..]), focus, leads)
   order = if blocks.size <= exact.max_columns {
     exact.best_order(costs)
   } else {

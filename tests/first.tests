@@ -1,0 +1,112 @@
+// Worked examples of putting the focus first.
+
+import setbars { Band, Chart, Name, NamedSet, Options }
+import ./checks { Request, check_rules }
+
+fn named(text: Str, items: [Int]) -> NamedSet<Int> {
+  NamedSet { name: Name { text, width: 10, height: 10 }, items: copy items }
+}
+
+fn numbers(first: Int, last: Int) -> List<Int> {
+  List.filled_by(last - first + 1, at => first + at)
+}
+
+fn chart_of(sets: [NamedSet<Int>], width: Size, options: Options) -> Chart<Int> {
+  chart = setbars.layout(sets, width, 5_000, options)
+  check_rules(Request { sets: copy sets, width, height: 5_000, options }, chart)
+  chart
+}
+
+fn first(focus: Int?) -> Options { Options { focus, focus_first: true } }
+
+// Names each column by its sets, as in "AB".
+fn column_names(chart: Chart<Int>) -> List<Text> {
+  chart.columns.map(column => column.sets.map(set => "ABC"[set..set + 1]).join(""))
+}
+
+fn column_widths(chart: Chart<Int>) -> List<Int> { chart.columns.map(column => column.width) }
+
+// The start and the width of each of a set's bars, in a chart where all the sets are drawn.
+fn spans(chart: Chart<Int>, set: Int) -> List<(Int, Int)> {
+  chart.tracks[set].bars.map(bar => (bar.x, bar.width))
+}
+
+fn bar_total(chart: Chart<Int>) -> Int { chart.tracks.sum(track => track.bars.size) }
+
+fn ab() -> List<NamedSet<Int>> { [named("A", numbers(1, 9)), named("B", numbers(5, 11))] }
+
+test "the focus's bar starts at the left edge, but only if that's asked for" {
+  chart = chart_of(ab(), 108, first(1))
+  expect column_names(chart) == ["B", "AB", "A"] and column_widths(chart) == [18, 48, 38]
+  expect spans(chart, 1) == [(0, 68)] and spans(chart, 0) == [(20, 88)]
+  expect spans(chart_of(ab(), 108, Options { focus: 1 }), 1) == [(40, 68)]
+}
+
+test "a larger set that the focus never meets comes after it" {
+  chart = chart_of(ab() + [named("C", numbers(12, 20))], 198, first(1))
+  expect column_names(chart) == ["B", "AB", "A", "C"]
+  expect spans(chart, 2) == [(110, 88)] and chart.row_count == 2
+}
+
+test "a focus within another set goes to that set's start" {
+  sets = [named("A", numbers(1, 12)), named("B", numbers(1, 7)), named("C", numbers(4, 9))]
+  chart = chart_of(sets, 118, first(2))
+  expect column_names(chart) == ["AC", "ABC", "AB", "A"]
+  expect column_widths(chart) == [18, 38, 28, 28]
+  expect spans(chart, 2) == [(0, 58)] and bar_total(chart) == 3
+}
+
+test "putting the focus first can cost a bar" {
+  sets = [named("A", [1, 2]), named("B", [2, 4]), named("C", [1, 3]), named("D", [2, 3])]
+  on = chart_of(sets, 398, first(0))
+  expect spans(on, 0) == [(0, 198)] and bar_total(on) == 6
+  off = chart_of(sets, 398, Options { focus: 0 })
+  expect spans(off, 0) == [(100, 198)] and bar_total(off) == 5
+}
+
+test "the focus comes first even where another order would break no set" {
+  sets = [named("A", [1, 2]), named("B", [2, 3]), named("C", [3, 4])]
+  on = chart_of(sets, 398, first(1))
+  expect spans(on, 1) == [(0, 198)] and bar_total(on) == 4
+  expect bar_total(chart_of(sets, 398, Options { focus: 1 })) == 3
+}
+
+test "the band stays at the right edge, with the focus's piece in it" {
+  sets = [
+    named("A", numbers(1, 13) + [17, 18]),
+    named("B", numbers(9, 16) + [19]),
+    named("C", numbers(17, 20)),
+  ]
+
+  options = Options { focus: 1, max_columns: 3, show_rest: true }
+  on = chart_of(sets, 198, Options { ..options, focus_first: true })
+  expect column_names(on) == ["B", "AB", "A"] and column_widths(on) == [28, 48, 78]
+  expect on.band == Band { count: 4, x: 160, width: 38, is_widened: false }
+  for chart in [on, chart_of(sets, 198, options)] {
+    expect chart.tracks.map(track => track.piece?.width) == [19, 9, 38]
+  }
+}
+
+fn chain() -> List<NamedSet<Int>> { List.filled_by(40, at => named("link", [at + 1, at + 2])) }
+
+test "a long chain is turned around to start with its last set" {
+  chart = chart_of(chain(), 818, first(39))
+  expect spans(chart, 39) == [(0, 38)] and bar_total(chart) == 40
+}
+
+test "a long ring is cut beside the focus" {
+  var ring = chain()
+  ring[39].items = [40, 1]
+  chart = chart_of(ring, 798, first(0))
+  expect spans(chart, 0) == [(0, 38)] and bar_total(chart) == 41
+}
+
+test "with no focus, or an empty one, nothing changes" {
+  expect chart_of(ab(), 108, first(none)) == chart_of(ab(), 108, Options {})
+  sets = ab() + [named("empty", [])]
+  expect chart_of(sets, 108, first(2)) == chart_of(sets, 108, Options { focus: 2 })
+}
+
+test "a focus that isn't one of the sets is still refused" {
+  expect chart_of(ab() + [named("empty", [])], 108, first(3)) fails :no_such_focus(3)
+}
