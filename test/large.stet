@@ -58,6 +58,28 @@ fn timed(title: Str, sets: [NamedSet<Int>], width: Size) -> Chart<Int> {
   chart
 }
 
+// Lays the sets out with and without the focus first, and returns the number of bars with it.
+fn timed_first(title: Str, sets: [NamedSet<Int>], width: Size, focus: Int) -> Int {
+  start = Clock.monotonic()
+  off = setbars.layout(sets, width, 1_000_000, Options { focus })
+  middle = Clock.monotonic()
+  on = setbars.layout(sets, width, 1_000_000, Options { focus, focus_first: true })
+  (took_off, took_on) = (middle - start, Clock.monotonic() - middle)
+  bars = on.tracks.sum(track => track.bars.size)
+  Console.print("{title}, focus first: {bars} bars, {took_on.ms()} ms against {took_off.ms()} ms")
+
+  if on.omitted != off.omitted or on.set_counts != off.set_counts { panic("other items are shown") }
+  if not on.tracks.any(
+    track => track.set == focus and track.bars.size == 1 and track.bars[0].x == 0
+  ) {
+    panic("the focus isn't first")
+  }
+
+  // This leaves room for a busy machine. A search that wasn't needed takes far longer.
+  if took_on > took_off * 4 + 2s { panic("putting the focus first is slow") }
+  bars
+}
+
 fn timed_with_rest(title: Str, sets: [NamedSet<Int>], width: Size, max_columns: Size?) {
   start = Clock.monotonic()
   chart = setbars.layout(sets, width, 10_000_000, Options { max_columns, show_rest: true })
@@ -83,6 +105,12 @@ fn main() {
   links = timed("a chain of 5,000 sets", chain(5_000), 100_000)
   if links.tracks.any(track => track.bars.size > 1) { panic("a set of the chain is broken") }
   _ = timed("100,000 sets that never meet", strangers(100_000), 4_000)
+
+  _ = timed_first("1,000,000 people, 30 answers", survey(1_000_000, 30), 4_000, focus: 7)
+  _ = timed_first("a chart 60,000 wide", survey(100_000, 40), 60_000, focus: 7)
+  if timed_first("a chain of 5,000 sets", chain(5_000), 100_000, focus: 2_500) != 5_001 {
+    panic("the chain is broken more than once")
+  }
 
   timed_with_rest("5,000 people, 20 answers and the rest", survey(5_000, 20), 800, 8)
   timed_with_rest("1,000,000 people, 30 answers and the rest", survey(1_000_000, 30), 4_000, none)

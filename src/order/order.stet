@@ -6,6 +6,7 @@ import ../../setbars { Combination }
 import ../rules { is_unbroken }
 import ./costs { Costs }
 import ./exact
+import ./rejoin
 import ./search
 import ./tangles { Tangle }
 import ./unbroken
@@ -84,20 +85,19 @@ fn order_by_tangles(columns: [[Int]], focus: Int?, leads: [Bool] = []) -> List<I
   }
 
   lineups = tangles.find(columns).map(tangle => {
-    line_up_from(tangle, leading) else order_blocks(tangle, focus, leading)
+    lineup = unbroken.line_up(tangle) else return order_blocks(tangle, focus, leading)
+    lead_with(tangle, lineup, leading)
   })
 
   tangles.nest(lineups, columns.size, leading)
 }
 
-// Returns none if one of the tangle's sets has to break.
-fn line_up_from(tangle: Tangle, leading: BitSet) -> List<BitSet>? {
-  var lineup = try unbroken.line_up(tangle)
+// Takes a tangle's blocks in the order that breaks no set, and puts those that lead first.
+fn lead_with(tangle: Tangle, take lineup: List<BitSet>, leading: BitSet) -> List<BitSet> {
   leads = lineup.map(block => block.has_any(leading))
   if not is_mixed(leads) or leads[0] { return lineup }
-  if not leads[leads.size - 1] { return none }
-  lineup.reverse()
-  lineup
+  if leads[leads.size - 1] { return lineup.reversed() }
+  rejoin.best_order(tangle, lineup, leads).map(at => lineup[at])
 }
 
 // Orders the blocks of a tangle in which some set has to break.
