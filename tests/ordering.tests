@@ -27,15 +27,21 @@ fn sets_with(common: [List<Int>], rare: [List<Int>] = []) -> List<NamedSet<Int>>
 }
 
 // Lays the sets out with room for just so many columns.
-fn chart_of(sets: [NamedSet<Int>], column_count: Int, focus: Int?) -> Chart<Int> {
-  options = Options { focus, keep_scale: false, min_column_width: 1, column_gap: 0 }
+fn chart_of(
+  sets: [NamedSet<Int>],
+  column_count: Int,
+  focus: Int?,
+  focus_first: Bool = false,
+) -> Chart<Int> {
+  options = Options { focus, focus_first, keep_scale: false, min_column_width: 1, column_gap: 0 }
   chart = setbars.layout(sets, column_count, 1_000_000, options)
   expect chart.columns.size == column_count
   chart
 }
 
-fn bars_drawn(columns: [List<Int>], focus: Int?) -> Int {
-  chart_of(sets_with(columns), columns.size, focus).tracks.sum(track => track.bars.size)
+fn bars_drawn(columns: [List<Int>], focus: Int?, focus_first: Bool = false) -> Int {
+  chart_of(sets_with(columns), columns.size, focus, focus_first).tracks
+    .sum(track => track.bars.size)
 }
 
 test "every chart of three sets has the fewest bars" {
@@ -189,4 +195,19 @@ test "four charts in five get the best order, whatever the size of their clumps"
   })
 
   expect breaks.count(each => each > 1) <= 4
+}
+
+// Without the stray set the order is exact, and the stray set adds at most two bars to that order.
+test "with the focus first, nine charts in ten get as few bars as a known order has" {
+  set_time_limit(120s)
+
+  extra_bars = List.filled_by(20, seed => {
+    var columns = clumped_stretches(seed, clump_size: 2 + seed)
+    known = bars_drawn(columns, seed, focus_first: true) + 2
+    stray = (columns.flatten().max() else 0) + 1
+    for at in 0..2 { columns[at].push(stray) }
+    bars_drawn(columns, seed, focus_first: true) - known
+  })
+
+  expect extra_bars.count(each => each > 0) <= 2
 }

@@ -66,11 +66,8 @@ pub fn Costs.step(self, a: Int, b: Int) -> Int {
   @bar_ends(a, b) + if @zones[a] != @zones[b] { @toll } else { 0 }
 }
 
-// A trip costs the same in either direction, so this says which way to read it.
-pub fn Costs.may_start_at(self, column: Int) -> Bool {
-  @zones[@margin()] != :margin or @zones[column] == :focus
-}
-
+// A trip costs the same in either direction. This favors the one that starts with any leaders.
 pub fn Costs.first_step(self, column: Int) -> Int {
-  @step(@margin(), column) + if @may_start_at(column) { 0 } else { @toll }
+  is_backward = @zones[@margin()] == :margin and @zones[column] == :others
+  @step(@margin(), column) + if is_backward { @toll } else { 0 }
 }

@@ -65,12 +65,20 @@ fn islands(columns: [[Int]]) -> List<List<Int>> {
 
 // `leads` says of each column whether it has to come before those that don't.
 fn order_island(columns: [[Int]], focus: Int?, leads: [Bool]) -> List<Int> {
-  if columns.size <= exact.max_columns { return exact.best_order(costs_for(columns, focus, leads)) }
+  if columns.size <= exact.max_columns { return order_whole(columns, focus, leads) }
   order_by_tangles(columns, focus, leads)
 }
 
-fn costs_for(columns: [[Int]], focus: Int?, leads: [Bool]) -> Costs {
-  if is_mixed(leads) { Costs.led_by(columns, leads) } else { Costs.new(columns, focus) }
+// Orders columns without splitting them up, and exactly if they're few enough.
+fn order_whole(columns: [[Int]], focus: Int?, leads: [Bool]) -> List<Int> {
+  is_small = columns.size <= exact.max_columns
+  if is_mixed(leads) {
+    if is_small { return exact.best_order(Costs.led_by(columns, leads)) }
+    return search.good_order_led_by(columns, focus, leads)
+  }
+
+  costs = Costs.new(columns, focus)
+  if is_small { exact.best_order(costs) } else { search.good_order(costs) }
 }
 
 // If all lead or none does, any order will do.
@@ -86,18 +94,22 @@ fn order_by_tangles(columns: [[Int]], focus: Int?, leads: [Bool] = []) -> List<I
 
   lineups = tangles.find(columns).map(tangle => {
     lineup = unbroken.line_up(tangle) else return order_blocks(tangle, focus, leading)
-    lead_with(tangle, lineup, leading)
+    lead_with(leading, lineup, columns)
   })
 
   tangles.nest(lineups, columns.size, leading)
 }
 
-// Takes a tangle's blocks in the order that breaks no set, and puts those that lead first.
-fn lead_with(tangle: Tangle, take lineup: List<BitSet>, leading: BitSet) -> List<BitSet> {
+// Takes a tangle's blocks in the order that breaks no set, and puts those that lead first. This is
+// exact and needs no search, however many there are.
+fn lead_with(leading: BitSet, take lineup: List<BitSet>, columns: [[Int]]) -> List<BitSet> {
   leads = lineup.map(block => block.has_any(leading))
   if not is_mixed(leads) or leads[0] { return lineup }
   if leads[leads.size - 1] { return lineup.reversed() }
-  rejoin.best_order(tangle, lineup, leads).map(at => lineup[at])
+
+  // Any column can stand for its block, as a set from outside the tangle is in one block or in all.
+  samples = lineup.map(block => columns[block.last() else panic("no block is empty")])
+  rejoin.best_order(samples, leads).map(at => lineup[at])
 }
 
 // Orders the blocks of a tangle in which some set has to break.
@@ -105,12 +117,5 @@ fn order_blocks(tangle: Tangle, focus: Int?, leading: BitSet) -> List<BitSet> {
   blocks = tangle.blocks()
   memberships = blocks.keys()
   leads = blocks.map((_, block) => block.has_any(leading))
-  costs = costs_for(memberships.map(sets => sets[..]), focus, leads)
-  order = if blocks.size <= exact.max_columns {
-    exact.best_order(costs)
-  } else {
-    search.good_order(costs)
-  }
-
-  order.map(at => blocks.value_at(at))
+  order_whole(memberships.map(sets => sets[..]), focus, leads).map(at => blocks.value_at(at))
 }

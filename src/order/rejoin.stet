@@ -1,21 +1,19 @@
-// Finds a best order that starts with the leading blocks, where no set would have to break if they
-// could stay in the middle. Without leaders such a tangle is ordered exactly and needs no search,
-// however large it is, and this keeps it so.
+// Takes columns that are in a good order, and finds one that starts with those that lead. If the
+// given order breaks no set, no other that starts that way has fewer bars.
 //
 // Two neighbors make a join for each set that they share, and each join saves a bar. Bend the
-// tangle's lineup into a circle through the margin. Every set is then an arc, so two steps that
+// given order into a circle through the margin. Every set is then an arc, so two steps that
 // cross can be uncrossed with no loss of joins, as Kalmanson showed. And a path from the margin
-// that never crosses itself always takes the leftmost or the rightmost of the blocks that remain.
+// that never crosses itself always takes the leftmost or the rightmost of the columns that remain.
 // The order is two such paths that meet: one through the leaders, and one through the others.
 
 import bitset { BitSet }
-import ./tangles { Tangle }
 
-// `lineup` has the tangle's blocks in an order that breaks no set. Some of them lead, and some
-// don't. Returns their positions, from left to right.
-pub fn best_order(tangle: Tangle, lineup: [BitSet], leads: [Bool]) -> List<Int> {
-  line = Line.new(tangle, lineup)
-  places = List.filled_by(lineup.size, at => at + 1)
+// Each column is given as the list of its sets. Some of them lead, and some don't. Returns their
+// positions, from left to right.
+pub fn best_order(columns: [[Int]], leads: [Bool]) -> List<Int> {
+  line = Line.new(columns)
+  places = List.filled_by(columns.size, at => at + 1)
   front = Paths.new(line, places.filter(place => leads[place - 1]))
   back = Paths.new(line, places.filter(place => not leads[place - 1]))
 
@@ -31,27 +29,32 @@ pub fn best_order(tangle: Tangle, lineup: [BitSet], leads: [Bool]) -> List<Int> 
   (front.back_from(ends.0).reversed() + back.back_from(ends.1)).map(place => place - 1)
 }
 
-// The places that a set runs over, the first and the last included.
+// The places that a bar runs over, the first and the last included. A broken set's bars are treated
+// as different sets, so any joins between them come as a bonus.
 type Span { first: Int, last: Int }
 
-// The sets over each place. The blocks' places start at 1, and the margin has one at each end.
+// The bars over each place. The columns' places start at 1, and the margin has one at each end.
 type Line { spans_over: List<List<Span>> }
 
-fn Line.new(tangle: Tangle, lineup: [BitSet]) -> Line {
-  var place_of = Map<Size, Int>()
-  for at, block in lineup {
-    for column in block.iter() { place_of[column] = at + 1 }
+fn Line.new(columns: [[Int]]) -> Line {
+  var by_set = Map<Int, List<Span>>()
+  for at, sets in columns {
+    place = at + 1
+    for set in sets {
+      edit spans = by_set.get_or_insert(set, [])
+      if edit spans.last() is some(span) and span.last == place - 1 {
+        span.last = place
+      } else {
+        spans.push(Span { first: place, last: place })
+      }
+    }
   }
 
-  var spans_over = List.filled(lineup.size + 2, List<Span>())
-  for member in tangle.members {
-    var span = Span { first: lineup.size, last: 1 }
-    for column in member.columns.iter() {
-      place = place_of[column]
-      span = Span { first: min(span.first, place), last: max(span.last, place) }
+  var spans_over = List.filled(columns.size + 2, List<Span>())
+  for _, spans in by_set {
+    for span in spans {
+      for place in span.first..=span.last { spans_over[place].push(span) }
     }
-
-    for place in span.first..=span.last { spans_over[place].push(span) }
   }
 
   Line { spans_over }

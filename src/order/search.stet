@@ -4,6 +4,7 @@
 import random
 import ./costs { Costs }
 import ./neighbors
+import ./rejoin
 import ./tour { Tour }
 
 const max_chain = 6
@@ -14,28 +15,32 @@ const shakes_per_column = 15
 const max_shakes = 10_000
 
 // The greedy trip leaves the focus unbroken, and its toll rules out every change that would break
-// it. The same tolls keep any leading columns at one end.
+// it.
 pub fn good_order(costs: Costs) -> List<Int> {
   require costs.column_count >= 4
 
-  var search = Search {
-    tour: Tour.new(greedy_trip(costs)),
-    neighbors: neighbors.of_each(costs),
-    unsettled: List.filled_by(costs.column_count + 1, column => column),
-  }
+  var search = Search.new(costs)
+  search.run(costs, shake_count(costs))
+}
 
-  _ = search.settle(costs)
-  var rng = random.new(0)
-  for _ in 0..min(shakes_per_column * costs.column_count, max_shakes) {
-    search.tour.keep()
-    loss = search.shake(costs, edit rng)
-    if search.settle(costs) < loss { search.tour.undo_to(0) }
-  }
+// The same, for an order that starts with the columns that lead. Searching just among those orders
+// misses the best more than twice as often, so this finds a good order as usual, moves the leaders
+// to its start and then searches a little more.
+pub fn good_order_led_by(columns: [[Int]], focus: Int?, leads: [Bool]) -> List<Int> {
+  require columns.size >= 4
 
-  var order = search.tour.opened_at(costs.margin())
-  if not costs.may_start_at(order[0]) { order.reverse() }
+  costs = Costs.new(columns, focus)
+  var search = Search.new(costs)
+  usual = search.run(costs, shake_count(costs))
+  moved = rejoin.best_order(usual.map(at => columns[at]), usual.map(at => leads[at]))
+  search.tour = Tour.new(moved.map(at => usual[at]) + [costs.margin()])
+
+  var order = search.run(Costs.led_by(columns, leads), shake_count(costs) / 4)
+  if not leads[order[0]] { order.reverse() }
   order
 }
+
+fn shake_count(costs: Costs) -> Int { min(shakes_per_column * costs.column_count, max_shakes) }
 
 fn greedy_trip(costs: Costs) -> List<Int> {
   var trip: List<Int> = [costs.margin()]
@@ -49,6 +54,24 @@ fn greedy_trip(costs: Costs) -> List<Int> {
 
 // The unsettled columns have had a neighbor changed since we last tried to improve on them.
 type Search { tour: Tour, neighbors: List<List<Int>>, unsettled: List<Int> }
+
+fn Search.new(costs: Costs) -> Search {
+  Search { tour: Tour.new(greedy_trip(costs)), neighbors: neighbors.of_each(costs), unsettled: [] }
+}
+
+// Improves the trip, and returns its columns in order from the margin.
+fn Search.run(edit self, costs: Costs, shakes: Int) -> List<Int> {
+  @unsettled = List.filled_by(costs.column_count + 1, column => column)
+  _ = @settle(costs)
+  var rng = random.new(0)
+  for _ in 0..shakes {
+    @tour.keep()
+    loss = @shake(costs, edit rng)
+    if @settle(costs) < loss { @tour.undo_to(0) }
+  }
+
+  @tour.opened_at(costs.margin())
+}
 
 // Swaps two stretches that are next to each other, and returns how much that added to the cost.
 fn Search.shake(edit self, costs: Costs, edit rng: random.Rng) -> Int {

@@ -12,10 +12,10 @@ test "the search does as well as the exact method on small samples" {
 test "the search does as well as the exact method when some columns lead" {
   columns = random_columns(seed: each(0..5), count: each(4, 7, 12), set_count: 6, chance: 0.4)
   leads = each(in_set(0, columns), List.filled_by(columns.size, at => at == 2))
-  costs = Costs.led_by(slices(columns), leads)
-  order = good_order(costs)
+  order = good_order_led_by(slices(columns), none, leads)
+  best = exact.best_order(Costs.led_by(slices(columns), leads))
   expect starts_with_leaders(order, leads)
-  expect bar_count(columns, order) == bar_count(columns, exact.best_order(costs))
+  expect bar_count(columns, order) == bar_count(columns, best)
 }
 
 test "all the combinations of six sets take 32 bars" {
@@ -31,5 +31,5 @@ test "the search never breaks the focus" {
 test "the search always starts with the columns that lead" {
   columns = random_columns(seed: each(0..3), count: 40, set_count: 30, chance: each(0.1, 0.5))
   leads = in_set(3, columns)
-  expect starts_with_leaders(good_order(Costs.led_by(slices(columns), leads)), leads)
+  expect starts_with_leaders(good_order_led_by(slices(columns), 3, leads), leads)
 }
