@@ -3,7 +3,7 @@
 import random
 import setbars { Chart, Name, NamedSet, Options }
 import ../src/order/samples {
-  clumped_stretches, every_combination, random_columns, shuffled_stretches,
+  clumped_stretches, every_combination, random_columns, shuffled, shuffled_stretches, stretches,
 }
 import ./fewest { fewest_bars }
 
@@ -50,6 +50,8 @@ test "every chart of three sets has the fewest bars" {
   columns = List.filled_by(7, at => at).filter(at => ((chosen >> at) & 1) == 1).map(at => all[at])
   for set in Set.of(columns.flatten()) {
     expect bars_drawn(columns, set) == fewest_bars(columns, set)
+    expect bars_drawn(columns, set, focus_first: true)
+      == fewest_bars(columns, set, focus_first: true)
   }
 
   expect bars_drawn(columns, none) == fewest_bars(columns, none)
@@ -59,6 +61,11 @@ test "a group of up to 15 columns has the fewest bars" {
   columns = random_columns(seed: 1, count: each(9..=15), set_count: 12, chance: 0.4)
   focus: Int? = each(none, 3)
   expect bars_drawn(columns, focus) == fewest_bars(columns, focus)
+}
+
+test "a group of up to 15 columns has the fewest bars with the focus first" {
+  columns = random_columns(seed: 1, count: each(9, 12, 15), set_count: 12, chance: 0.4)
+  expect bars_drawn(columns, 3, focus_first: true) == fewest_bars(columns, 3, focus_first: true)
 }
 
 test "each group has its fewest bars, however many columns there are in all" {
@@ -87,8 +94,48 @@ test "groups that lie within a column of another have their fewest bars, and so 
   expect bars_drawn(columns, focus) == fewest
 }
 
+test "nested groups have their fewest bars with the focus first, whichever it's in" {
+  outer = random_columns(seed: each(0..3), count: 9, set_count: 8, chance: 0.4)
+  focus = each(3, 20, 44, 77)
+
+  // A focus in an inner group needs that group's place in the outer one to come first.
+  var marked = copy outer
+  if focus >= 8 { marked[focus / 8 - 1].push(focus) }
+  var fewest = fewest_bars(marked, focus, focus_first: true) - Int(focus >= 8)
+  var columns = List<List<Int>>()
+  for at, sets in outer {
+    inner = random_columns(seed: at, count: 9, set_count: 8, chance: 0.4)
+      .map(own => own.map(set => 8 * (at + 1) + set))
+    columns.extend(inner.map(own => sets + own))
+    fewest += fewest_bars(inner, focus, focus_first: true)
+  }
+
+  expect columns.any(sets => sets.has(focus))
+  expect bars_drawn(columns, focus, focus_first: true) == fewest
+}
+
 test "all the combinations of six sets take 32 bars, with or without a focus" {
   expect bars_drawn(every_combination(6), each(none, 4)) == 32
+}
+
+test "all the combinations of six sets take 32 bars with the focus first too" {
+  expect bars_drawn(every_combination(6), each(0, 4), focus_first: true) == 32
+}
+
+test "no set is broken if some order that starts with the focus breaks none" {
+  // Before it's shuffled, the line starts with the focus's columns.
+  var rng = random.new(each(0..4))
+  var line = stretches(edit rng, length: 200, set_count: each(20, 150))
+  for at in 0..each(1, 3, 70) { line[at].push(150) }
+  columns = shuffled(edit rng, line)
+  expect bars_drawn(columns, 150, focus_first: true) == Set.of(columns.flatten()).size
+}
+
+test "putting any set of a long chain first breaks one set, unless it's at an end" {
+  chain = List.filled_by(41, at => [at - 1, at].filter(set => 0 <= set < 40))
+  focus = each(0..40)
+
+  expect bars_drawn(chain, focus, focus_first: true) == if focus is 0 | 39 { 40 } else { 41 }
 }
 
 test "no set is broken if some order breaks none" {

@@ -59,6 +59,17 @@ test "the focus is first, whatever else is in the blocks that it lies within" {
   expect bar_count(columns, order) == if focus is 0 | 1 | 3 { 9 } else { 10 }
 }
 
+test "tangles that break no set get the fewest bars with any focus first" {
+  columns = shuffled_stretches(seed: each(0..20), length: 12, set_count: 10)
+  for focus in Set.of(columns.flatten()) {
+    leads = in_set(focus, columns)
+    order = order_by_tangles(slices(columns), focus, leads)
+    best = exact.best_order(Costs.led_by(slices(columns), leads))
+    expect starts_with_leaders(order, leads)
+    expect bar_count(columns, order) == bar_count(columns, best)
+  }
+}
+
 test "an island is never put inside a gap of another" {
   // Three sets that meet in pairs can't all be unbroken, so set 3 could go in the gap for free.
   columns: List<List<Int>> = [[0, 1], [3], [1, 2], [0, 2]]

@@ -80,7 +80,7 @@ pub fn clumped_stretches(seed: Int, clump_size: Int) -> List<List<Int>> {
   shuffled(edit rng, line)
 }
 
-fn stretches(edit rng: random.Rng, length: Int, set_count: Int) -> List<List<Int>> {
+pub fn stretches(edit rng: random.Rng, length: Int, set_count: Int) -> List<List<Int>> {
   var line = List.filled(length, List<Int>())
   for set in 0..set_count {
     start = rng.below(length)
@@ -91,7 +91,7 @@ fn stretches(edit rng: random.Rng, length: Int, set_count: Int) -> List<List<Int
   line
 }
 
-fn shuffled(edit rng: random.Rng, line: [List<Int>]) -> List<List<Int>> {
+pub fn shuffled(edit rng: random.Rng, line: [List<Int>]) -> List<List<Int>> {
   var columns = Set.of(line.filter(sets => not sets.is_empty())).keys()
   rng.shuffle(edit columns)
   columns
