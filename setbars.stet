@@ -12,12 +12,12 @@ import ./src/columns { Placement, Selection, place, select, with_band }
 import ./src/grouping
 import ./src/pieces { pieces_in }
 import ./src/rules {
-  are_bars_of, are_disjoint, are_inside, are_set_numbers, are_to_scale, budget_for, covers,
-  distinct_items, fill_width, has_focus, has_omitted_items, has_row_for_each, has_tracks_for,
-  is_combination, is_at_right_edge, is_given, is_in_just, is_label_for, is_largest_first,
-  is_left_of, is_label_placed, is_past, is_share_of, no_piece_collides, is_valid_focus,
-  is_wide_enough, items_in, keep_label_gap, lie_within, measure_rows, nothing_collides,
-  run_left_to_right, strips_of, unbroken_set_has_one_bar,
+  are_bars_of, are_disjoint, are_inside, are_set_numbers, are_to_scale, budget_for, comes_first,
+  covers, distinct_items, fill_width, has_focus, has_omitted_items, has_row_for_each,
+  has_tracks_for, is_combination, is_at_right_edge, is_given, is_in_just, is_label_for,
+  is_largest_first, is_left_of, is_label_placed, is_past, is_share_of, no_piece_collides,
+  is_valid_focus, is_wide_enough, items_in, keep_label_gap, lie_within, measure_rows,
+  nothing_collides, run_left_to_right, strips_of, unbroken_set_has_one_bar,
 }
 import ./src/tracks
 import ./src/widths { Ruler }
@@ -253,6 +253,15 @@ pub fn layout<Item: Key + Copy + Owned>(
     any track in result.tracks { track.set == focus and track.bars.size == 1 }
   }
 
+  // With the focus first, its bar starts at the left edge.
+  claim if succeeds and options.focus_first {
+    every track in result.tracks {
+      every bar in track.bars {
+        if options.focus == track.set { bar.first_column == 0 and bar.x == 0 }
+      }
+    }
+  }
+
   // A set has only one track. Sets that share a row never interleave, and have no item in common.
   claim if succeeds {
     every at, a in result.tracks {
@@ -406,6 +415,16 @@ pub fn layout<Item: Key + Copy + Owned>(
     any track in stack.tracks { track.set == focus and track.bars.size == 1 }
   } by {
     if options.focus is some(set) { shown_set_has_bar(set, stack.tracks, columns, sets.size) }
+  }
+
+  prove every track in stack.tracks {
+    if options.focus_first and options.focus == track.set {
+      every bar in track.bars { bar.first_column == 0 and bar.x == 0 }
+    }
+  } by {
+    if options.focus_first and options.focus == track.set {
+      first_set_starts_at_edge(track, in_order, columns)
+    }
   }
 
   proof bars_cover_members(stack.tracks, columns, sets)

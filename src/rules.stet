@@ -161,6 +161,15 @@ pub spec fn is_unbroken<Item: Owned>(set: Int, columns: [Combination<Item>]) -> 
   }
 }
 
+// All of the set's columns come before all the others.
+pub spec fn comes_first<Item: Owned>(set: Int, columns: [Combination<Item>]) -> Bool {
+  every at, column in columns {
+    every before in 0..at {
+      if column.sets.has(set) { columns[before].sets.has(set) }
+    }
+  }
+}
+
 pub proof fn unbroken_set_has_one_bar<Item: Owned>(
   track: Track,
   shown: [Combination<Item>],

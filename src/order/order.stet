@@ -3,7 +3,7 @@
 import bitset { BitSet }
 import graph { UnionFind }
 import ../../setbars { Combination }
-import ../rules { is_unbroken }
+import ../rules { comes_first, is_unbroken }
 import ./costs { Costs }
 import ./exact
 import ./rejoin
@@ -12,10 +12,11 @@ import ./tangles { Tangle }
 import ./unbroken
 
 // The searches only propose a rank for each column. The rules that users rely on are kept here, so
-// no change to a search can lose a column or break the focus.
+// no change to a search can lose a column, break the focus or put it in the wrong place.
 pub fn arrange<Item: Owned>(edit columns: [Combination<Item>], focus: Int?, focus_first: Bool) {
   claim is_permutation(columns, old columns)
   claim if focus is some(set) { is_unbroken(set, columns) }
+  claim if focus_first and focus is some(set) { comes_first(set, columns) }
 
   var ranks = Map<List<Int>, Int>()
   for rank, at in propose(columns.map(column => column.sets[..]), focus, focus_first) {
@@ -23,14 +24,16 @@ pub fn arrange<Item: Owned>(edit columns: [Combination<Item>], focus: Int?, focu
   }
 
   columns.sort_by(column => ranks[column.sets])
-  if focus is some(set) { gather(edit columns, set) }
+  if focus is some(set) { gather(edit columns, set, to_start: focus_first) }
 }
 
-// Moves all of a set's columns up to its first one. If it's unbroken, this changes nothing.
-fn gather<Item: Owned>(edit columns: [Combination<Item>], set: Int) {
+// Moves all of a set's columns up to its first one, or to the start. If they're already there, this
+// changes nothing.
+fn gather<Item: Owned>(edit columns: [Combination<Item>], set: Int, to_start: Bool = false) {
   claim is_permutation(columns, old columns) and is_unbroken(set, columns)
+  claim if to_start { comes_first(set, columns) }
 
-  first = columns.find_where(column => column.sets.has(set)) else return
+  first = columns.find_where(column => to_start or column.sets.has(set)) else return
   columns[first..].sort_by(column => not column.sets.has(set))
 }
 
