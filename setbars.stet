@@ -8,12 +8,12 @@ pub module
 
 part src/proofs/setbars
 
-import ./src/columns { Placement, Selection, place, select, with_band }
+import ./src/columns { Placement, Selection, choose, place, select, with_band }
 import ./src/grouping
 import ./src/pieces { pieces_in }
 import ./src/rules {
-  are_bars_of, are_disjoint, are_inside, are_set_numbers, are_to_scale, budget_for, comes_first,
-  covers, distinct_items, fill_width, has_focus, has_omitted_items, has_row_for_each,
+  are_bars_of, are_disjoint, are_inside, are_set_numbers, are_to_scale, budget_for, combinations_in,
+  comes_first, covers, distinct_items, fill_width, has_focus, has_omitted_items, has_row_for_each,
   has_tracks_for, is_combination, is_at_right_edge, is_given, is_in_just, is_label_for,
   is_largest_first, is_left_of, is_label_placed, is_past, is_share_of, no_piece_collides,
   is_valid_focus, is_wide_enough, items_in, keep_label_gap, lie_within, measure_rows,
@@ -345,6 +345,17 @@ pub fn layout<Item: Key + Copy + Owned>(
       result.omitted.first()?.items.size,
       options,
     )
+  }
+
+  // What's shown is chosen without regard to `focus_first`. proved.stet compares the two charts.
+  claim if succeeds {
+    chosen = choose(
+      grouping.combinations(sets),
+      Ruler { width, min_column_width: options.min_column_width, column_gap: options.column_gap },
+      Options { ..options, focus_first: false },
+    )
+    is_permutation(combinations_in(result.columns), chosen.shown)
+      and identical(result.omitted, chosen.omitted)
   }
 
   // A bad focus is refused first, and then a width that's too small, with the least that would do.

@@ -5,8 +5,8 @@ part proofs/columns
 import ../setbars { Band, Column, Combination, Options }
 import ./order/order
 import ./rules {
-  Budget, are_to_scale, comes_first, fill_width, has_focus, is_at_right_edge, is_largest_first,
-  is_unbroken, lie_within, run_left_to_right, strips_of,
+  Budget, are_to_scale, combinations_in, comes_first, fill_width, has_focus, is_at_right_edge,
+  is_largest_first, is_unbroken, lie_within, run_left_to_right, strips_of,
 }
 import ./widths { Ruler }
 
@@ -14,7 +14,7 @@ pub data Selection<Item: Owned> { shown: List<Combination<Item>>, omitted: List<
 
 // Shows as many combinations as fit and the caller's limits allow, largest first, and puts them in
 // the order for the chart.
-pub fn select<Item: Owned>(
+pub fn select<Item: Copy + Owned>(
   take largest_first: List<Combination<Item>>,
   ruler: Ruler,
   options: Options,
@@ -25,6 +25,9 @@ pub fn select<Item: Owned>(
     ruler.width >= 2 * ruler.min_column_width + ruler.column_gap
   }
 
+  spec unordered = choose(old largest_first, ruler, Options { ..options, focus_first: false })
+  claim is_permutation(result.shown, unordered.shown)
+    and identical(result.omitted, unordered.omitted)
   claim is_permutation(result.shown + result.omitted, old largest_first)
   claim result.shown.is_empty() == (old largest_first).is_empty()
   claim if options.focus is some(set) {
@@ -53,8 +56,8 @@ pub fn select<Item: Owned>(
   claim is_largest_first(result.omitted)
   claim are_omissions_small(result.shown, result.omitted, options.focus)
 
-  var shown = by_priority(largest_first, options.focus)
-  omitted = shown.split_off(count_to_show(counts(shown), ruler, options))
+  Selection { shown: in_turn, omitted } = take choose(largest_first, ruler, options)
+  var shown = in_turn
   spec chosen = shown
   spec chosen_counts = chosen.map(each => each.items.size)
   prove are_large_enough(chosen, options.min_count, options.focus)
@@ -69,6 +72,23 @@ pub fn select<Item: Owned>(
   )
   proof what_is_held_has_room(shown.map(each => each.items.size), ruler, budget)
   proof order_keeps_exceptions(shown, chosen, omitted, options)
+  Selection { shown, omitted }
+}
+
+// Settles what's shown, and leaves it in the order in which it was taken.
+pub fn choose<Item: Owned>(
+  take largest_first: List<Combination<Item>>,
+  ruler: Ruler,
+  options: Options,
+) -> Selection<Item> {
+  proved require every each in largest_first { each.items.size > 0 }
+  proved require is_largest_first(largest_first)
+  proved require if options.show_rest {
+    ruler.width >= 2 * ruler.min_column_width + ruler.column_gap
+  }
+
+  var shown = by_priority(largest_first, options.focus)
+  omitted = shown.split_off(count_to_show(counts(shown), ruler, options))
   Selection { shown, omitted }
 }
 
@@ -184,6 +204,8 @@ pub fn place<Item: Owned>(
   claim every at, each in old combinations {
     result.columns[at].sets == each.sets and identical(result.columns[at].items, each.items)
   }
+
+  claim identical(combinations_in(result.columns), old combinations)
 
   var all_counts = counts(combinations)
   if rest > 0 { all_counts.push(rest) }

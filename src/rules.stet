@@ -54,6 +54,10 @@ pub spec fn has_omitted_items<Item: Key + Owned>(
   any each in omitted { not are_disjoint(each.items, set.items) }
 }
 
+pub spec fn combinations_in<Item: Owned>(columns: [Column<Item>]) -> [Combination<Item>] {
+  columns.map(column => Combination { sets: column.sets, items: column.items })
+}
+
 pub spec fn covers(bars: [Bar], column: Int) -> Bool {
   any bar in bars { bar.first_column <= column <= bar.last_column }
 }
