@@ -42,11 +42,6 @@ fn focus_first_changes_only_order<Item: Key + Copy + Owned>(
 
   totals_off = (off.shown_count(), off.omitted_count())
   totals_on = (on.shown_count(), on.omitted_count())
-  prove is_permutation(combinations_in(on.columns), combinations_in(off.columns))
-  prove identical(on.omitted, off.omitted)
-  prove every number, count in on.set_counts { count == off.set_counts[number] }
-  prove on.band?.count == off.band?.count
-  prove totals_on == totals_off
   proof_only(
     is_permutation(combinations_in(on.columns), combinations_in(off.columns))
       and identical(on.omitted, off.omitted)

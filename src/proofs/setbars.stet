@@ -64,11 +64,6 @@ proof fn first_set_starts_at_edge<Item: Owned>(
   require comes_first(track.set, shown), are_bars_of(track.set, track.bars, columns)
   require track.bars.size <= 1, if columns.size > 0 { columns[0].x == 0 }
   claim every bar in track.bars { bar.first_column == 0 and bar.x == 0 }
-
-  if track.bars.size > 0 {
-    prove covers(track.bars, track.bars[0].first_column) and shown[0].sets.has(track.set)
-    prove covers(track.bars, 0)
-  }
 }
 
 proof fn bars_cover_members<Item: Key + Owned>(
