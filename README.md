@@ -67,6 +67,7 @@ a Str.
 | Option | Default | Meaning |
 |-|-|-|
 | `focus` | none | The set that has to be one unbroken bar. |
+| `focus_first` | false | Puts the focus's columns first, so that its bar starts at the left edge. |
 | `max_columns` | none | The most columns to show. |
 | `min_count` | 1 | The fewest items that a column may have. |
 | `show_rest` | false | Adds a band that stands for all that's omitted. |
@@ -121,12 +122,37 @@ With `show_rest`, if anything is omitted:
 
 Whatever the data, `show_rest` needs a width of two of the narrowest columns and a gap.
 
+## Starting the focus at the left edge
+If you show the same sets several times, each with a different focus, readers will compare the focus
+bars by length. `Options { focus: 1, focus_first: true }` makes that easy, by putting the focus's
+columns before the others. With B as the focus:
+
+    Without                             With `focus_first`
+
+    A                                   B
+    =======================             ===================
+                B                               A
+                ===================             =======================
+    [    4    ] [    5    ] [  2  ]     [  2  ] [    5    ] [    4    ]
+
+- Only the order of the columns is chosen differently. The same combinations are shown and omitted,
+  and every count is the same.
+- Among the orders that start with the focus, one with few bars is chosen. That can be more bars than
+  without the option, and **a set may break although another order would break none.**
+- Widths, rows, labels and pieces follow the usual rules for that order. So the focus needn't be in
+  the top row, and the chart may need more height. Any band stays at the right edge, with the focus's
+  piece in it.
+- With no focus, or one that has no items, the option changes nothing.
+
 ## How few bars?
 Finding the fewest is as hard as the traveling salesman's problem. Columns are split into groups with
 no set in common, and a group of up to 15, which covers any four sets, gets a best order. A larger
 group is split again, into parts such that no set of one partly overlaps a set of another. Each
 part gets an order that breaks no set if there is one, a best order if its sets make up to 15
 combinations, and otherwise the best that a search finds.
+
+With `focus_first`, all of that is among the orders that start with the focus. A part that would have
+no broken set without the option still gets a best order, however large it is.
 
 The same input always gives the same chart. Rows are packed afterward, so another order with as few
 bars might need fewer rows. So might another packing, if sets meet in omitted combinations.
@@ -135,7 +161,8 @@ A survey of 10,000 people with 12 answers takes about 20 ms, and one of a millio
 takes under a second. Time grows with the square of the number of columns that are shown, and 8,500
 of them take a few seconds. It can also grow with the square of the number of sets that have bars, and
 100,000 rows of those can take about five seconds, even if the answer is `:too_short`. As many rows of
-pieces take a fraction of a second.
+pieces take a fraction of a second. `focus_first` adds little, or about a quarter if most of the time
+goes to the search.
 
 ## What's proved
 These hold for every call of `layout` that ends without a panic, with items that are Ints or Texts.
@@ -150,7 +177,8 @@ Items and sets:
   end at the edges of columns.
 - A set that has items in a column is drawn, and with `show_rest` so is every set that has items.
   `undrawn_sets` lists just the others.
-- The focus is exactly one bar, unless it has no items.
+- The focus is exactly one bar, unless it has no items. With `focus_first`, that bar starts at the
+  first column, where `x` is 0.
 - Sets with the same `row` have no item in common, even an omitted one. One's label, bars and piece
   all end before any of the other's start.
 
@@ -165,6 +193,9 @@ What's omitted:
 - There's a band just when `show_rest` is on and something is omitted, and its count is the omitted
   count. A set has a piece just when `show_rest` is on and some of its items are omitted. The piece
   starts at the band's left edge, and has the width that's given above.
+- Two charts whose requests differ only in `focus_first`, and perhaps in height, have columns with the
+  same sets and items, in some order. They have the same `omitted`, `set_counts`, shown and omitted
+  counts, and band count.
 
 Positions:
 - The band and every column, bar, piece and label are inside the size that you gave. No label or piece
@@ -194,6 +225,8 @@ Refusals:
 - How few bars there are, and that no set is broken if some order breaks none. `layout` is compared
   with a slow method for groups of up to 15 columns, and with larger inputs whose best order is known.
   The search can miss that order. On hard samples it does about once in twenty, by up to 22 bars.
+  The same is tested with `focus_first`, where the search misses a known order no more often.
+- That `focus_first` changes nothing if the focus is missing or empty, and how long it takes.
 - How few rows are used, and so how small the height that's needed is. The proofs would allow a row
   for each set.
 - That a label on a bar slides left no further than it must, and that `is_widened` marks no column or
