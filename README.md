@@ -183,28 +183,32 @@ Items and sets:
   all end before any of the other's start.
 
 What's omitted:
-- If there are any items, some are shown. `omitted` is largest first, and its first would exceed
-  `max_columns`, is under `min_count`, or wouldn't fit beside the columns and any band that would
-  remain, given `min_column_width`, `column_gap` and `keep_scale`.
+- If there are any items, some are shown.
+- `omitted` is largest first. Its first combination would exceed `max_columns`, has fewer items than
+  `min_count`, or wouldn't fit beside the columns and any band that would remain. What fits depends on
+  `min_column_width`, `column_gap` and `keep_scale`.
 - No omitted combination is larger than a column, with one exception: the focus's largest
   combination, when that's the focus's only column.
-- There are at most `max_columns` columns. One can only be under `min_count` if it's the chart's only
-  column or the focus's.
+- There are at most `max_columns` columns. A column has at least `min_count` items, unless it's the
+  chart's only column or the focus's only column.
 - There's a band just when `show_rest` is on and something is omitted, and its count is the omitted
   count. A set has a piece just when `show_rest` is on and some of its items are omitted. The piece
   starts at the band's left edge, and has the width that's given above.
-- Two charts whose requests differ only in `focus_first`, and perhaps in height, have columns with the
-  same sets and items, in some order. They have the same `omitted`, `set_counts`, shown and omitted
-  counts, and band count.
+- Turning `focus_first` on or off gives columns with the same sets and items, in some order, and the
+  same `omitted` and counts. That compares two charts that were both accepted, and one may need more
+  height than the other.
 
 Positions:
 - The band and every column, bar, piece and label are inside the size that you gave. No label or piece
   overlaps a bar or another label or piece, and no set's bar overlaps another set's. A label has its
   name's text and size.
 - The columns and then the band fill the width, `column_gap` apart, and none is narrower than
-  `min_column_width`. One that's widened has just that width, and the others are to scale within one
-  unit. With `keep_scale`, each has at least half of its true share, rounded down. Scale and share
-  count each with one gap.
+  `min_column_width`. One that's widened has just that width.
+- Measured with one gap added, those that aren't widened are in proportion to their counts, within one
+  unit. With `keep_scale`, every column and the band gets at least half of the width that its share of
+  all the items calls for, rounded down.
+- That scale holds for the columns of one chart. **A longer bar needn't be a larger set,** in one
+  chart or across several, if anything is omitted or widened. `set_counts` has the true sizes.
 - A track's `row` decides the `y` of its bars, its piece and its label. Rows are `row_gap` apart, none
   is empty, and `height` is where the last one ends. Bars and pieces are as thick as the height and
   your limits allow.
@@ -213,10 +217,10 @@ Positions:
   its row.
 
 Refusals:
-- `:no_such_focus` comes just when the focus isn't one of the sets. Otherwise `:too_narrow` comes just
-  when the width can't hold one column (two and a gap with `show_rest`) or the name of a set that has
-  items, and it asks for the least width that can. If no width can, which takes `show_rest`, the
-  refusal is `:too_wide` instead.
+- `:no_such_focus` comes just when the focus isn't one of the sets.
+- Otherwise, `:too_narrow` comes just when the width can't hold one column (two and a gap with
+  `show_rest`) or the name of a set that has items. It asks for the least width that can. If that's
+  over 2^56, which only happens with `show_rest`, the refusal is `:too_wide` instead.
 - Any other request is accepted if there's height for each set to have a row to itself.
 - After `:too_short(needed)`, the same request is accepted at every height from `needed` up, and
   refused at every height below. After `:too_tall`, no height is accepted.
