@@ -59,3 +59,69 @@ These follow the written rules, but could hurt a user.
 - **`focus_first` can break a set and refuse a height that does without it,** as NOTES.md's open
   question says. The chain {0, 1, 2}, {2, 3, 4}, {4, 5, 6} with the middle set as the focus and names 10
   by 10 fits in 398 by 34 with the option off, and is `:too_short(54)` with it on.
+
+## 2027-01-09, at a8d8113
+
+A second review of the same code, so the two bugs above are still there. Tried, through callers that
+aren't committed:
+- 2,500 random requests with `focus_first` off, against the package at 43d67ba, before the option.
+  The bars, rows, labels and counts were the same, and so was the time. Shuffling and repeating each
+  set's items changed nothing.
+- Eleven types of item, including optionals, tuples, lists, records and variants, and no sets at all.
+- 200 requests from a web page's test, against a native build, with widths up to 2^56 - 1. A checksum
+  of their positions was the same. There's no browser here, so the page ran only in Stet's test tab.
+- Inputs with many ties and a known best order: crossed single-choice questions, all the pairs or
+  triples of some sets, and walks that swap one set at each step. With no focus, all but one got the
+  fewest bars, and that one got 3,005 for 3,003.
+- About 1,200 lines and rings with stray sets, holes or doubled stretches, most with no focus, a
+  focus and the focus first (bug 2).
+- Time and memory for trees, deep nests, sliding windows, hundreds of groups of 15 columns, and up to a
+  million combinations (bug 1).
+- `stet release`, in a clone, which passed.
+
+I found no lost item, wrong count or wrong bar, and no panic in `layout`.
+
+### Bugs
+**1. One more set of two items takes the memory from 300 MB to 6 GB.**
+- Input: 50,000 sets, such as pages and their visitors. Item i, from 0 to 999,999, is in the sets
+  `i % 50000` and `(i + 1 + i / 50000) % 50000`. Items 1,000,000 and 1,000,001 are in all of them, as
+  crawlers would be. One more set has just the items 1,000,002 and 1,000,003. Names are 10 by 10, the
+  size is 2,000 by 2,000, and the options are the defaults.
+- Right answer: `:too_short(999994)`, in a few hundred MB. Without the last set, the same refusal takes
+  0.7 s and the caller peaks at 309 MB. README.md offers a million people and 100,000 rows, and warns
+  of no such memory.
+- What it did: gave that refusal after 6 to 10 s, and the caller peaked at over 6,100 MB. With 20,000 in
+  place of 50,000 it took 2,575 MB, and with each item in three random sets of 50,000 it took 6,601 MB.
+  This machine has that much memory, so I saw no crash.
+
+**2. `focus_first` can also break about a hundred sets that needn't break.** This widens bug 1 of the
+review above, whose input `focus_first` got right. So a fix for that one needs this input too.
+- Input: items 0 to 299, in 602 sets. Set 0 has items 75 to 129. For i from 1 to 600, set i has the
+  `1 + i % 109` items that start at `i % 300`, less any over 299. Set 601 has items 143 and 173. Names
+  are 10 by 10, the size is 4,000 by 20,000, and the options are
+  `Options { focus: 0, focus_first: true }`.
+- Right answer: at most 691 bars, or close to that. Without set 601, `layout` gives 689 bars over the
+  same 300 columns, and that set adds at most two to that order. README.md says that the search misses
+  a known order "by up to 22 bars".
+- What it did: 785 bars, with 183 sets broken where that order breaks at most 89.
+- It's rare: 2 of 500 inputs like this missed, and 5 of 240 random lines, by up to 312 bars.
+
+### For the owner to decide
+These follow the written rules, but could hurt a user.
+- **When tied combinations are omitted, the first sets in the list seem to hold everyone.** Take items 0
+  to 1,023 and ten sets, where set i has the items whose bit i is 1, so each has 512 and they're
+  independent. At width 798, the bars of sets 0, 1 and 2 add up to 798, 791 and 764, and each other
+  set's to about 370. The chart says that all the other sets lie inside set 0. The 890 omitted items are
+  reported, but not that what's shown is lopsided. A random survey of 1,000 people and 20 answers does
+  the same: all 133 people that are shown at width 800 gave both of the first two answers.
+- **The order of the caller's list can decide whether the chart fits.** Names are 10 by 10 here.
+  - The sets {0, 2, 3}, {1, 2}, {1, 3} and {1} fit in 398 by 60. With {1, 3} listed first, they have as
+    many bars but need a fourth row, and the answer is `:too_short(74)`. Of 400 random inputs of three
+    to seven sets, 35 changed their rows with the list's order.
+  - Omitted combinations make it worse. Give 20 sets 100 items each of their own, and for each i and j
+    from 0 to 9 that differ, put one more item in sets 2i and 2j + 1. At width 800 with `min_count: 2`
+    they take 10 rows, and with the even sets listed first they take 2.
+- **A plausible option ends the caller's program.** `min_count: 0` (for no least count),
+  `max_bar_height: 3` and `min_bar_height: 20` each panic when they come from input, with only "The
+  value doesn't meet its type's `where` clause." README.md warns of this, but a bad focus or width is a
+  failure that can be caught.
