@@ -7,14 +7,14 @@ import ./rules { are_disjoint }
 // those that it's in, by number, including the omitted ones.
 pub data Footprint { left: Int, right: Int, combinations: List<Size> }
 
-type Row { number: Int, right: Int, combinations: BitSet }
+type Row { right: Int, combinations: BitSet }
 
 fn Row.has_room_for(self, set: Footprint) -> Bool {
   @right <= set.left and not set.combinations.any(number => @combinations.has(number))
 }
 
 fn Row.add(edit self, set: Footprint) {
-  claim @holds(set) and @right >= old @right and @number == old @number
+  claim @holds(set) and @right >= old @right
   claim every number: Size {
     if (old self).combinations.has(number) { @combinations.has(number) }
   }
@@ -38,44 +38,92 @@ pub fn pack(sets: [Footprint]) -> List<Int> {
     }
   }
 
-  // A row that reaches past every set's start is full, as each one with a piece is. Forgetting
-  // those keeps the search short when thousands of sets have pieces.
-  last_start = sets.map(set => set.left).max() else 0
-  var open = List<Row>(), row_count = 0, row_of = List.filled(sets.size, 0)
+  // Each row is finished before the next is begun. That gives every set the same row, and a bit for
+  // each combination is only needed for one row, and not for thousands.
   order = sets.sorted_indexes((a, b) => a.left < b.left)
-  for done, at in order {
-    invariant every place, row in open {
-      0 <= row.number < row_count and every before in 0..place { open[before].number < row.number }
+  var waiting = BitSet.new().complement(below: sets.size)
+  var row_count = 0, row_of = List.filled(sets.size, -1)
+  for first in 0..sets.size {
+    invariant row_of.size == sets.size and 0 <= row_count <= first
+    invariant every turn: Int {
+      if waiting.has(turn) { first <= turn < sets.size }
     }
 
-    invariant every step in 0..done {
-      0 <= row_of[order[step]] < row_count and every row in open {
-        if row.number == row_of[order[step]] { row.holds(sets[order[step]]) }
+    invariant every turn in 0..sets.size {
+      if waiting.has(turn) {
+        row_of[order[turn]] == -1
+      } else {
+        0 <= row_of[order[turn]] < row_count
       }
     }
 
     invariant every row in 0..row_count {
-      any step in 0..done { row_of[order[step]] == row }
+      any at in order { row_of[at] == row }
     }
 
-    invariant every a in 0..done {
-      every b in 0..a {
-        if row_of[order[a]] == row_of[order[b]] { can_share(sets[order[a]], sets[order[b]]) }
+    invariant every a in 0..sets.size {
+      every b in 0..sets.size {
+        if a != b and row_of[order[a]] == row_of[order[b]] >= 0 {
+          can_share(sets[order[a]], sets[order[b]])
+        }
       }
     }
 
-    set = sets[at]
-    found = open.find_where(each => each.has_room_for(set)) else open.size
-    if found == open.size {
-      open.push(Row { number: row_count, right: set.right, combinations: BitSet.new() })
-      row_count += 1
+    if not waiting.has(first) { continue }
+    turns = fill_row(sets, order, first, waiting)
+    spec were_waiting = waiting
+    spec earlier_rows = row_of
+    for done, turn in turns {
+      invariant every other: Int {
+        waiting.has(other) == (were_waiting.has(other) and not turns[..done].has(other))
+      }
+
+      invariant row_of.size == sets.size and every other, at in order {
+        row_of[at] == if turns[..done].has(other) { row_count } else { earlier_rows[at] }
+      }
+
+      row_of[order[turn]] = row_count
+      waiting.remove(turn)
     }
 
-    row_of[at] = open[found].number
-    if set.right > last_start { _ = open.remove(found) } else { open[found].add(set) }
+    row_count += 1
   }
 
   row_of
+}
+
+// `order` has the sets from left to right, and a set's turn is its position there. Returns the
+// turns of the waiting sets that go in a row which starts with `first`.
+fn fill_row(sets: [Footprint], order: [Int], first: Size, waiting: BitSet) -> List<Size> {
+  proved require waiting.has(first)
+  claim result.has(first) and every turn in result { waiting.has(turn) }
+  claim every a in result {
+    every b in result {
+      if a != b { can_share(sets[order[a]], sets[order[b]]) }
+    }
+  }
+
+  var row = Row { right: sets[order[first]].left, combinations: BitSet.new() }
+  var turns = List<Size>(), from = first
+  while waiting.first_from(from) is some(turn) {
+    invariant turns.has(first) or (from == first and row.has_room_for(sets[order[first]]))
+    invariant every taken in turns { waiting.has(taken) and row.holds(sets[order[taken]]) }
+    invariant every a in turns {
+      every b in turns {
+        if a != b { can_share(sets[order[a]], sets[order[b]]) }
+      }
+    }
+
+    from = turn + 1
+    if not row.has_room_for(sets[order[turn]]) { continue }
+    row.add(sets[order[turn]])
+    turns.push(turn)
+
+    // Skip the sets that start before this one ends, which may be nearly all of them.
+    from += order[from..].partition_point(at => sets[at].left < row.right)
+  }
+
+  turns
 }
 
 pub spec fn can_share(a: Footprint, b: Footprint) -> Bool {
