@@ -26,27 +26,40 @@ fn processor_time() -> Duration {
   Duration.from_ms((user + system) / 1_000)
 }
 
-// Returns the height that the refusal asks for.
-fn refused_in_time(title: Str, sets: [NamedSet<Int>], width: Size, height: Size) -> Int {
+// Returns the height that the sets need.
+fn timed(title: Str, sets: [NamedSet<Int>], width: Size, height: Size = 2_000) -> Int {
   start = processor_time()
-  _ = setbars.layout(sets, width, height) catch :too_short(needed) {
-    took = processor_time() - start
-    Console.print("{title}: needs {needed}, {took.ms()} ms")
-    if took > 5s { panic("the refusal took over five seconds") }
-    return needed
-  }
-
-  panic("the chart isn't too short")
+  needed = setbars.layout(sets, width, height).height catch :too_short(least) { least }
+  took = processor_time() - start
+  Console.print("{title}: needs {needed}, {took.ms()} ms")
+  if took > 5s { panic("that took over five seconds") }
+  needed
 }
 
 fn main() {
+  // Few or many sets in each column, with few or many columns. All the items get a column.
+  for (set_count, item_count) in [(100_000, 20), (100_000, 150), (50_000, 600), (10_000, 1_500)] {
+    for each_has in [1, 2, 5, item_count / 10] {
+      title = "{set_count} sets, each with {each_has} of {item_count} items"
+      _ = timed(title, picks(set_count, each_has, item_count), 6 * item_count)
+    }
+  }
+
+  // No set has to break in these, so they need no search.
+  _ = timed(
+    "a chain of 15,000 sets",
+    sets_by(15_000, at => [2 * at, 2 * at + 1, 2 * at + 2]),
+    400_000,
+  )
+  _ = timed("3,000 nested sets", sets_by(3_000, at => numbers(at + 1)), 60_000)
+  _ = timed("100,000 sets, in 20 nested sizes", sets_by(100_000, at => numbers(at % 20 + 1)), 1_000)
+
   genes = sets_by(20_000, s => {
     numbers(600).filter(i => (i * s + 7 * i * i + 3 * s * s) % 20_011 % 10 < 3)
   })
 
-  if refused_in_time("20,000 sets of 600 items", genes, 4_000, 2_000) != 399_994 {
-    panic("the least height is wrong")
+  if timed("20,000 genes in 600 samples", genes, 4_000) != 399_994 { panic("the height is wrong") }
+  if timed("100,000 sets at width 1,000", picks(100_000, 15, 150), 1_000, 1_000) <= 1_000 {
+    panic("the chart isn't too short")
   }
-
-  _ = refused_in_time("100,000 sets, each 15 of 150", picks(100_000, 15, 150), 1_000, 1_000)
 }
