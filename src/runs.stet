@@ -2,21 +2,35 @@
 
 pub data Run { first: Int, last: Int }
 
-// Each column is given as the list of its sets. The runs go from left to right.
-pub fn runs_of(set: Int, columns: [[Int]]) -> List<Run> {
-  claim are_runs_of(set, result, columns, columns.size)
+// Each column is given as the list of its sets. Returns each set's runs, from left to right.
+pub fn runs_by_set(columns: [[Int]], set_count: Size) -> List<List<Run>> {
+  claim result.size == set_count
+  claim every set, runs in result { are_runs_of(set, runs, columns, columns.size) }
 
-  var runs = List<Run>()
+  var by_set = List.filled(set_count, List<Run>())
   for at, sets in columns {
-    if not sets.has(set) { continue }
-    if edit runs.last() is some(run) and run.last == at - 1 {
-      run.last = at
-    } else {
-      runs.push(Run { first: at, last: at })
+    invariant by_set.size == set_count
+      and every set, runs in by_set { are_runs_of(set, runs, columns, at) }
+
+    for done, set in sets {
+      invariant by_set.size == set_count and every other, runs in by_set {
+        are_runs_of(other, runs, columns, at + Int(sets[..done].has(other)))
+      }
+
+      cover(edit by_set[set], at)
     }
   }
 
-  runs
+  by_set
+}
+
+// Adds a column at the right, to the last run if it's next to that.
+fn cover(edit runs: List<Run>, at: Int) {
+  if edit runs.last() is some(run) and run.last >= at - 1 {
+    run.last = at
+  } else {
+    runs.push(Run { first: at, last: at })
+  }
 }
 
 // These are the set's runs in the columns before `end`.

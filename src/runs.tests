@@ -1,5 +1,5 @@
 fn runs(set: Int, columns: [List<Int>]) -> List<(Int, Int)> {
-  runs_of(set, columns.map(sets => sets[..])).map(run => (run.first, run.last))
+  runs_by_set(columns.map(sets => sets[..]), 4)[set].map(run => (run.first, run.last))
 }
 
 test "a run ends at the first column that the set isn't in" {

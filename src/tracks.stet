@@ -10,7 +10,7 @@ import ./rules {
   is_past, keep_label_gap, lie_within, measure_rows, no_piece_collides, nothing_collides,
   run_left_to_right,
 }
-import ./runs { Run, runs_of }
+import ./runs { Run, runs_by_set }
 
 pub data Stack { tracks: List<Track>, row_count: Int, height: Int }
 
@@ -258,10 +258,10 @@ fn drafts_for<Item: Owned>(
     every before in 0..at { result[before].set < draft.set }
   }
 
-  memberships = columns.map(column => column.sets[..])
+  runs = runs_by_set(columns.map(column => column.sets[..]), names.size)
   var drafts = List<Draft>()
   for set, name in names {
-    bars = runs_of(set, memberships).map(run => bar_over(run, columns))
+    bars = runs[set].map(run => bar_over(run, columns))
     if not bars.is_empty() {
       drafts.push(Draft { set, label_x: label_x(bars, name, width), bars, piece: pieces[set] })
     } else if pieces[set] is some(piece) {
