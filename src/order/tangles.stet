@@ -7,7 +7,8 @@
 
 import bitset { BitSet }
 
-pub data Member { set: Int, columns: BitSet }
+// A small set's columns are also listed, as that's quicker to read than a bit for every column.
+pub data Member { set: Int, columns: BitSet, listed: List<Size>? }
 
 // Each set after the first crosses an earlier one.
 pub data Tangle { members: List<Member>, columns: BitSet }
@@ -15,7 +16,12 @@ pub data Tangle { members: List<Member>, columns: BitSet }
 // Each column is given as the list of its sets. A tangle comes before any that lie within it.
 pub fn find(columns: [[Int]]) -> List<Tangle> {
   var waiting = members(columns), found = List<Tangle>()
-  while waiting.pop() is some(first) { found.push(tangle_of(first, edit waiting)) }
+  var seen = Set<List<u64>>()
+  while waiting.pop() is some(first) {
+    // A set crosses none if an earlier tangle began with one just like it, and didn't take it in.
+    is_new = seen.add(first.columns.key())
+    found.push(if is_new { tangle_of(first, edit waiting) } else { alone(first) })
+  }
 
   found.sort_by(tangle => -tangle.columns.count())
   found
@@ -28,20 +34,27 @@ fn members(columns: [[Int]]) -> List<Member> {
   }
 
   // A set that's in just one column is one bar in any order.
-  by_set
-    .map((set, own) => Member { set, columns: own })
-    .filter(member => member.columns.count() > 1)
+  by_set.retain((_, own) => own.count() > 1)
+  by_set.map((set, own) => {
+    is_small = 64 * own.count() < columns.size
+    Member { set, columns: own, listed: if is_small { own.list() } else { none } }
+  })
 }
 
-fn crosses(a: BitSet, b: BitSet) -> Bool { a.has_any(b) and not a.has_all(b) and not b.has_all(a) }
+fn Member.crosses(self, other: BitSet) -> Bool {
+  if @listed is some(few) and not few.any(column => other.has(column)) { return false }
+  @columns.has_any(other) and not @columns.has_all(other) and not other.has_all(@columns)
+}
+
+fn alone(member: Member) -> Tangle { Tangle { members: [member], columns: member.columns } }
 
 // Gathers all the waiting sets that one is linked to, and removes them from the list.
 fn tangle_of(first: Member, edit waiting: List<Member>) -> Tangle {
-  var tangle = Tangle { members: [first], columns: first.columns }
+  var tangle = alone(first)
   var added: List<BitSet> = [first.columns]
   while added.pop() is some(known) {
     for at in reverse 0..waiting.size {
-      if not crosses(known, waiting[at].columns) { continue }
+      if not waiting[at].crosses(known) { continue }
       member = waiting.swap_remove(at)
       added.push(member.columns)
       tangle.columns.add_all(member.columns)
