@@ -38,7 +38,7 @@ fn timed(title: Str, sets: [NamedSet<Int>], width: Size, height: Size = 2_000) -
 
 fn main() {
   // Few or many sets in each column, with few or many columns. All the items get a column.
-  for (set_count, item_count) in [(100_000, 20), (100_000, 150), (50_000, 600), (10_000, 1_500)] {
+  for (set_count, item_count) in [(100_000, 30), (100_000, 150), (50_000, 600), (10_000, 1_000)] {
     for each_has in [1, 2, 5, item_count / 10] {
       title = "{set_count} sets, each with {each_has} of {item_count} items"
       _ = timed(title, picks(set_count, each_has, item_count), 6 * item_count)
