@@ -19,7 +19,8 @@ pub fn arrange<Item: Owned>(edit columns: [Combination<Item>], focus: Int?, focu
   claim if focus_first and focus is some(set) { comes_first(set, columns) }
 
   var ranks = Map<List<Int>, Int>()
-  for rank, at in propose(columns.map(column => column.sets[..]), focus, focus_first) {
+  counts = columns.map(column => column.items.size)
+  for rank, at in propose(columns.map(column => column.sets[..]), counts, focus, focus_first) {
     ranks[columns[at].sets] = rank
   }
 
@@ -37,13 +38,21 @@ fn gather<Item: Owned>(edit columns: [Combination<Item>], set: Int, to_start: Bo
   columns[first..].sort_by(column => not column.sets.has(set))
 }
 
-// Each column is given as the list of its sets. Returns their positions, from left to right.
-fn propose(columns: [[Int]], focus: Int?, focus_first: Bool = false) -> List<Int> {
+// Each column is given as the list of its sets, and its count of items. Returns their positions,
+// from left to right.
+fn propose(columns: [[Int]], counts: [Int], focus: Int?, focus_first: Bool = false) -> List<Int> {
   leads = columns.map(sets => focus_first and focus is some(set) and sets.has(set))
   var groups = islands(columns)
   groups.sort_by(island => not island.any(at => leads[at]))
   groups.flat_map(island => {
-    var order = order_island(island.map(at => columns[at]), focus, island.map(at => leads[at]))
+    (own, own_leads) = (island.map(at => columns[at]), island.map(at => leads[at]))
+    var order = order_island(own, focus, own_leads)
+    if focus is some(set)
+        and is_worth_another_try(order, own, set)
+        and order_without_asking(own, island.map(at => counts[at]), set, own_leads) is some(other)
+        and breaks(other, own) < breaks(order, own) {
+      order = other
+    }
 
     // Either direction has the same bars, so start from the end whose column came first, unless
     // just one of them leads.
@@ -70,6 +79,41 @@ fn islands(columns: [[Int]]) -> List<List<Int>> {
 fn order_island(columns: [[Int]], focus: Int?, leads: [Bool]) -> List<Int> {
   if columns.size <= exact.max_columns { return order_whole(columns, focus, leads) }
   order_by_tangles(columns, focus, leads)
+}
+
+// A search that has to keep the focus whole can go far astray. Only the focus's island is affected,
+// and only if it's too large for the exact method. An order with no break would have been found.
+fn is_worth_another_try(order: [Int], columns: [[Int]], focus: Int) -> Bool {
+  columns.size > exact.max_columns
+    and columns.any(sets => sets.has(focus))
+    and breaks(order, columns) > 1
+}
+
+// Returns the order that an island would get with no focus, if that leaves the focus unbroken. Any
+// columns that lead are then moved to its start.
+fn order_without_asking(columns: [[Int]], counts: [Int], focus: Int, leads: [Bool]) -> List<Int>? {
+  // What a search finds depends on the order that it's given, and the focus has a say in that.
+  usual = List.filled_by(columns.size, at => at).sorted_by(at => (-counts[at], columns[at]))
+  order = order_island(usual.map(at => columns[at]), none, []).map(at => usual[at])
+  chunks = order.chunks_by(at => columns[at].has(focus))
+  if chunks.count(chunk => columns[chunk[0]].has(focus)) > 1 { return none }
+
+  if not is_mixed(leads) { return order }
+  rejoin.best_order(order.map(at => columns[at]), order.map(at => leads[at])).map(at => order[at])
+}
+
+// Returns how many more bars there are than sets.
+fn breaks(order: [Int], columns: [[Int]]) -> Int {
+  var last_place = Map<Int, Int>(), count = 0
+  for place, at in order {
+    for set in columns[at] {
+      edit last = last_place.get_or_insert(set, place)
+      count += Int(last < place - 1)
+      last = place
+    }
+  }
+
+  count
 }
 
 // Orders columns without splitting them up, and exactly if they're few enough.
