@@ -42,12 +42,19 @@ pub fn Tour.reverse(edit self, outside: Int, first: Int, last: Int) {
 }
 
 fn Tour.flip(edit self, stretch: Stretch) {
-  for step in 0..stretch.size / 2 {
-    a = @wrapped(stretch.start + step)
-    b = @wrapped(stretch.start + stretch.size - 1 - step)
-    @stops.swap(a, b)
-    @position[@stops[a]] = a
-    @position[@stops[b]] = b
+  // The two ends move inward, in legs that each end before either would wrap around.
+  var done = 0
+  while done < stretch.size / 2 {
+    a = @wrapped(stretch.start + done)
+    b = @wrapped(stretch.start + stretch.size - 1 - done)
+    leg = min(stretch.size / 2 - done, min(@stops.size - a, b + 1))
+    for step in 0..leg {
+      (left, right) = (@stops[a + step], @stops[b - step])
+      (@stops[a + step], @stops[b - step]) = (right, left)
+      (@position[right], @position[left]) = (a + step, b - step)
+    }
+
+    done += leg
   }
 }
 
