@@ -64,11 +64,35 @@ test "putting the focus first can cost a bar" {
   expect spans(off, 0) == [(100, 198)] and bar_total(off) == 5
 }
 
-test "the focus comes first even where another order would break no set" {
-  sets = [named("A", [1, 2]), named("B", [2, 3]), named("C", [3, 4])]
-  on = chart_of(sets, 398, first(1))
-  expect spans(on, 1) == [(0, 198)] and bar_total(on) == 4
-  expect bar_total(chart_of(sets, 398, Options { focus: 1 })) == 3
+fn abc() -> List<NamedSet<Int>> { [named("A", [1, 2]), named("B", [2, 3]), named("C", [3, 4])] }
+
+test "the focus stays off the edge if only that keeps every set unbroken" {
+  chart = setbars.layout(abc(), 398, 5_000, first(1))
+  expect bar_total(chart) == 3 and chart.row_count == 2 and spans(chart, 1) == [(100, 198)]
+  expect chart == chart_of(abc(), 398, Options { focus: 1 })
+  expect setbars.layout(abc(), 398, 34, first(1)).height == 34
+}
+
+test "a focus at the end of a chain comes first, and breaks nothing" {
+  chart = chart_of(abc(), 398, first(2))
+  expect spans(chart, 2) == [(0, 198)] and bar_total(chart) == 3
+}
+
+test "only the columns that are shown decide whether the focus stays off the edge" {
+  sets = [named("A", numbers(1, 4) + [9]), named("B", numbers(3, 6)), named("C", numbers(5, 9))]
+  without_9 = setbars.layout(sets, 398, 5_000, Options { ..first(1), min_count: 2 })
+  expect without_9.omitted.map(each => each.items) == [[9]]
+  expect bar_total(without_9) == 3 and spans(without_9, 1) == [(100, 198)]
+
+  with_9 = chart_of(sets, 398, first(1))
+  expect bar_total(with_9) == 4 and with_9.tracks[1].bars[0].x == 0
+}
+
+test "the focus comes first if some set has to break, even one that it never meets" {
+  sets = abc() + [named("D", [5, 6]), named("E", [6, 7]), named("F", [7, 5])]
+  on = chart_of(sets, 698, first(1))
+  expect spans(on, 1) == [(0, 198)] and bar_total(on) == 8
+  expect bar_total(chart_of(sets, 698, Options { focus: 1 })) == 7
 }
 
 test "the band stays at the right edge, with the focus's piece in it" {
@@ -92,6 +116,11 @@ fn chain() -> List<NamedSet<Int>> { List.filled_by(40, at => named("link", [at +
 test "a long chain is turned around to start with its last set" {
   chart = chart_of(chain(), 818, first(39))
   expect spans(chart, 39) == [(0, 38)] and bar_total(chart) == 40
+}
+
+test "a long chain isn't broken to start with its middle set" {
+  chart = setbars.layout(chain(), 818, 5_000, first(20))
+  expect bar_total(chart) == 40 and spans(chart, 20) == [(400, 38)]
 }
 
 test "a long ring is cut beside the focus" {
