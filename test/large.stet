@@ -30,6 +30,13 @@ fn chain(count: Int) -> List<NamedSet<Int>> {
   sets
 }
 
+// Three sets that meet in pairs, and have no item of any other shape's.
+fn ring() -> List<NamedSet<Int>> {
+  var sets = empty_sets(3)
+  for at, edit set in sets { set.items = [-1 - at, -1 - (at + 1) % 3] }
+  sets
+}
+
 fn strangers(count: Int) -> List<NamedSet<Int>> {
   var sets = empty_sets(count)
   for at, edit set in sets { set.items = [at] }
@@ -108,7 +115,15 @@ fn main() {
 
   _ = timed_first("1,000,000 people, 30 answers", survey(1_000_000, 30), 4_000, focus: 7)
   _ = timed_first("a chart 60,000 wide", survey(100_000, 40), 60_000, focus: 7)
-  if timed_first("a chain of 5,000 sets", chain(5_000), 100_000, focus: 2_500) != 5_001 {
+  middle_first = Options { focus: 2_500, focus_first: true }
+  if setbars.layout(chain(5_000), 100_000, 1_000, middle_first).tracks
+      .any(track => track.bars.size > 1) {
+    panic("the chain is broken to put its middle first")
+  }
+
+  // The ring takes four bars, and since it has to break, so may the chain.
+  if timed_first("a chain of 5,000 sets, and a ring", chain(5_000) + ring(), 100_000, focus: 2_500)
+      != 5_005 {
     panic("the chain is broken more than once")
   }
 

@@ -2,7 +2,7 @@
 // own sets and at what would be drawn, and calls none of the package's code.
 
 import setbars { Band, Chart, NamedSet, Options, Track }
-import ./fewest { fewest_bars }
+import ./fewest { can_be_unbroken, fewest_bars }
 
 pub data Request { sets: List<NamedSet<Int>>, width: Size, height: Size, options: Options }
 
@@ -70,7 +70,13 @@ fn check_focus_is_one_bar(request: Request, chart: Chart<Int>) {
   focus = request.options.focus else return
   bars = chart.tracks.filter(track => track.set == focus).flat_map(track => track.bars)
   expect bars.size == Int(not request.sets[focus].items.is_empty())
-  if request.options.focus_first { expect bars.all(bar => bar.x == 0) }
+  if not request.options.focus_first or bars.all(bar => bar.x == 0) { return }
+
+  // It's only off the edge to keep every set unbroken. ordering.tests has the larger charts.
+  expect chart.tracks.all(track => track.bars.size <= 1)
+  if chart.columns.size <= 10 {
+    expect not can_be_unbroken(chart.columns.map(column => column.sets), focus)
+  }
 }
 
 fn check_shared_rows(request: Request, chart: Chart<Int>) {

@@ -67,7 +67,7 @@ test "putting the focus first can cost a bar" {
 fn abc() -> List<NamedSet<Int>> { [named("A", [1, 2]), named("B", [2, 3]), named("C", [3, 4])] }
 
 test "the focus stays off the edge if only that keeps every set unbroken" {
-  chart = setbars.layout(abc(), 398, 5_000, first(1))
+  chart = chart_of(abc(), 398, first(1))
   expect bar_total(chart) == 3 and chart.row_count == 2 and spans(chart, 1) == [(100, 198)]
   expect chart == chart_of(abc(), 398, Options { focus: 1 })
   expect setbars.layout(abc(), 398, 34, first(1)).height == 34
@@ -80,7 +80,7 @@ test "a focus at the end of a chain comes first, and breaks nothing" {
 
 test "only the columns that are shown decide whether the focus stays off the edge" {
   sets = [named("A", numbers(1, 4) + [9]), named("B", numbers(3, 6)), named("C", numbers(5, 9))]
-  without_9 = setbars.layout(sets, 398, 5_000, Options { ..first(1), min_count: 2 })
+  without_9 = chart_of(sets, 398, Options { ..first(1), min_count: 2 })
   expect without_9.omitted.map(each => each.items) == [[9]]
   expect bar_total(without_9) == 3 and spans(without_9, 1) == [(100, 198)]
 
@@ -119,7 +119,7 @@ test "a long chain is turned around to start with its last set" {
 }
 
 test "a long chain isn't broken to start with its middle set" {
-  chart = setbars.layout(chain(), 818, 5_000, first(20))
+  chart = chart_of(chain(), 818, first(20))
   expect bar_total(chart) == 40 and spans(chart, 20) == [(400, 38)]
 }
 

@@ -5,7 +5,7 @@ import setbars { Chart, Name, NamedSet, Options }
 import ../src/order/samples {
   clumped_stretches, every_combination, random_columns, shuffled, shuffled_stretches, stretches,
 }
-import ./fewest { fewest_bars }
+import ./fewest { fewest_bars, fewest_bars_led_by }
 
 fn set_of(items: [Int]) -> NamedSet<Int> {
   NamedSet { name: Name { text: "set", width: 0, height: 0 }, items: copy items }
@@ -101,13 +101,13 @@ test "nested groups have their fewest bars with the focus first, whichever it's 
   // A focus in an inner group needs that group's place in the outer one to come first.
   var marked = copy outer
   if focus >= 8 { marked[focus / 8 - 1].push(focus) }
-  var fewest = fewest_bars(marked, focus, focus_first: true) - Int(focus >= 8)
+  var fewest = fewest_bars_led_by(marked, focus) - Int(focus >= 8)
   var columns = List<List<Int>>()
   for at, sets in outer {
     inner = random_columns(seed: at, count: 9, set_count: 8, chance: 0.4)
       .map(own => own.map(set => 8 * (at + 1) + set))
     columns.extend(inner.map(own => sets + own))
-    fewest += fewest_bars(inner, focus, focus_first: true)
+    fewest += fewest_bars_led_by(inner, focus)
   }
 
   expect columns.any(sets => sets.has(focus))
@@ -122,20 +122,44 @@ test "all the combinations of six sets take 32 bars with the focus first too" {
   expect bars_drawn(every_combination(6), each(0, 4), focus_first: true) == 32
 }
 
-test "no set is broken if some order that starts with the focus breaks none" {
+test "the focus is first and no set is broken, if some order that starts with it breaks none" {
   // Before it's shuffled, the line starts with the focus's columns.
   var rng = random.new(each(0..4))
   var line = stretches(edit rng, length: 200, set_count: each(20, 150))
   for at in 0..each(1, 3, 70) { line[at].push(150) }
   columns = shuffled(edit rng, line)
-  expect bars_drawn(columns, 150, focus_first: true) == Set.of(columns.flatten()).size
+  chart = chart_of(sets_with(columns), columns.size, 150, focus_first: true)
+  expect chart.columns[0].sets.has(150) and chart.tracks.all(track => track.bars.size == 1)
 }
 
-test "putting any set of a long chain first breaks one set, unless it's at an end" {
+// Adds three columns that make a ring, apart from the others. It takes four bars, so no order of
+// the chart leaves every set unbroken.
+fn with_ring(columns: [List<Int>]) -> List<List<Int>> {
+  set = (columns.flatten().max() else 0) + 1
+  columns + [[set, set + 1], [set + 1, set + 2], [set, set + 2]]
+}
+
+test "putting any set of a long chain first breaks none, or at most one more if some has to break" {
   chain = List.filled_by(41, at => [at - 1, at].filter(set => 0 <= set < 40))
   focus = each(0..40)
 
-  expect bars_drawn(chain, focus, focus_first: true) == if focus is 0 | 39 { 40 } else { 41 }
+  expect bars_drawn(chain, focus, focus_first: true) == 40
+  expect bars_drawn(with_ring(chain), focus, focus_first: true) - 4
+    == if focus is 0 | 39 { 40 } else { 41 }
+}
+
+test "if some order breaks no set, any focus is first with no break, or the option changes nothing" {
+  columns = shuffled_stretches(seed: each(0..6), length: each(12, 100), set_count: 30)
+  sets = sets_with(columns)
+  for focus in 0..30 {
+    on = chart_of(sets, columns.size, focus, focus_first: true)
+    expect on.tracks.all(track => track.bars.size == 1)
+
+    // Where some set has to break, the focus is first, in the best order that starts with it.
+    can_be_first = bars_drawn(with_ring(columns), focus, focus_first: true) - 4 == 30
+    expect on.columns[0].sets.has(focus) == can_be_first
+    if not can_be_first { expect on == chart_of(sets, columns.size, focus) }
+  }
 }
 
 test "no set is broken if some order breaks none" {
@@ -250,7 +274,7 @@ test "with the focus first, nine charts in ten get as few bars as a known order 
 
   extra_bars = List.filled_by(20, seed => {
     var columns = clumped_stretches(seed, clump_size: 2 + seed)
-    known = bars_drawn(columns, seed, focus_first: true) + 2
+    known = bars_drawn(with_ring(columns), seed, focus_first: true) - 4 + 2
     stray = (columns.flatten().max() else 0) + 1
     for at in 0..2 { columns[at].push(stray) }
     bars_drawn(columns, seed, focus_first: true) - known

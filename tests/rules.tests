@@ -77,9 +77,10 @@ fn check_only_order_changes(request: Request) {
     == off.columns.map(each => (each.sets, each.items)).sorted()
   expect on.omitted == off.omitted and on.set_counts == off.set_counts
   expect on.band?.count == off.band?.count and on.undrawn_sets == off.undrawn_sets
-  if request.options.focus is not some(set) or request.sets[set].items.is_empty() {
-    expect on == off
-  }
+
+  // The option either puts the focus at the edge, or changes nothing.
+  is_at_edge = request.options.focus is some(set) and on.columns.first()?.sets.has(set) == true
+  if not is_at_edge { expect on == off }
 }
 
 // Starts from a size that may be too small, and takes each refusal at its word.
