@@ -1,11 +1,5 @@
 # Notes
 
-## Open questions about the spec
-- Should the focus come first even where that breaks a set, and another order would break none? It
-  does, as with B in a chain of A, B and C. The ticket asks for few bars "among the orders that start
-  that way", which I take to narrow rule 7 to those orders, though none of its cases shows this.
-  Otherwise such a focus would start partway across, and couldn't be compared with the others.
-
 ## Rules that must always hold
 1. A set's bar covers a column exactly when that column's items belong to the set.
 2. No item is lost or counted twice: shown and omitted counts add up to the number of distinct items,
@@ -15,8 +9,8 @@
    included.
 5. Everything is inside the size that I gave, and no label, bar or piece is drawn over another.
 6. Nothing is omitted while something smaller is shown, except to give the focus its bar.
-7. If some order of the shown columns leaves every set unbroken, then no set is broken. With the focus
-   first, only the orders that start with its columns count.
+7. If some order of the shown columns leaves every set unbroken, then no set is broken, whatever the
+   options.
 8. Items with identical memberships are in one column, or are omitted together.
 9. Nothing is omitted unless the largest omitted combination would exceed the most columns, has fewer
    items than the least count, or wouldn't fit. With the rest shown, it fits only if the band that
@@ -26,7 +20,8 @@
 11. A refusal asks for the least width or height that would do.
 12. With the rest shown, every set that has items is drawn, and it has a piece exactly when some of
     its items are omitted.
-13. With the focus first, its bar starts at the left edge, unless it's empty.
+13. With the focus first, a focus that has items starts at the left edge, unless no set is broken and
+    starting there would break one.
 14. Putting the focus first never changes what's shown, what's omitted or any count.
 
 ## Other rules
@@ -46,7 +41,8 @@
 - If the rows don't fit in the height, the layout fails. No set is dropped to save a row.
 - A request with several faults is refused for its focus first, then its width, then its height.
 - Columns are ordered for the least total of bars, even if one set takes most of the breaks or another
-  order would save a row. With the focus first, that's the least among the orders that start with it.
+  order would save a row. With the focus at the edge, that's the least among the orders that start
+  with it.
 - Putting the focus first can change the number of rows, so a height that does without it may be
   refused.
 - A label sits on top of its set's widest bar, and slides left to stay over the set's bars and in the

@@ -67,7 +67,7 @@ a Str.
 | Option | Default | Meaning |
 |-|-|-|
 | `focus` | none | The set that has to be one unbroken bar. |
-| `focus_first` | false | Puts the focus's columns first, so that its bar starts at the left edge. |
+| `focus_first` | false | Puts the focus's columns first, so that its bar starts at the left edge, unless only that would break a set. |
 | `max_columns` | none | The most columns to show. |
 | `min_count` | 1 | The fewest items that a column may have. |
 | `show_rest` | false | Adds a band that stands for all that's omitted. |
@@ -137,8 +137,12 @@ columns before the others. With B as the focus:
 
 - Only the order of the columns is chosen differently. The same combinations are shown and omitted,
   and every count is the same.
-- Among the orders that start with the focus, one with few bars is chosen. That can be more bars than
-  without the option, and **a set may break although another order would break none.**
+- **The focus stays off the edge if some order of the shown columns breaks no set, but none of those
+  starts with the focus,** as with the middle of a chain of three. The chart is then exactly as
+  without the option. You can tell by the focus's track, where `bars[0].x` isn't 0.
+- Otherwise the focus starts at the edge, and among the orders that start with it, one with few bars
+  is chosen. If some set has to break anyway, even one that never meets the focus, that can be more
+  bars than without the option.
 - Widths, rows, labels and pieces follow the usual rules for that order. So the focus needn't be in
   the top row, and the chart may need more height. Any band stays at the right edge, with the focus's
   piece in it.
@@ -151,7 +155,7 @@ group is split again, into parts such that no set of one partly overlaps a set o
 part gets an order that breaks no set if there is one, a best order if its sets make up to 15
 combinations, and otherwise the best that a search finds.
 
-With `focus_first`, all of that is among the orders that start with the focus. A part that would have
+Where `focus_first` moves the focus, all of that is among the orders that start with it. A part that would have
 no broken set without the option still gets a best order, however large it is.
 
 The same input always gives the same chart. Rows are packed afterward, so another order with as few
@@ -177,8 +181,8 @@ Items and sets:
   end at the edges of columns.
 - A set that has items in a column is drawn, and with `show_rest` so is every set that has items.
   `undrawn_sets` lists just the others.
-- The focus is exactly one bar, unless it has no items. With `focus_first`, that bar starts at the
-  first column, where `x` is 0.
+- The focus is exactly one bar, unless it has no items. With `focus_first`, if any set is broken, that
+  bar starts at the first column, where `x` is 0.
 - Sets with the same `row` have no item in common, even an omitted one. One's label, bars and piece
   all end before any of the other's start.
 
@@ -230,7 +234,8 @@ Refusals:
   with a slow method for groups of up to 15 columns, and with larger inputs whose best order is known.
   The search can miss that order. On hard samples it does about once in twenty, by up to 22 bars.
   The same is tested with `focus_first`, where the search misses a known order no more often.
-- That `focus_first` changes nothing if the focus is missing or empty, and how long it takes.
+- That with `focus_first` and no broken set, the focus is at the edge if it can be. That the option
+  changes nothing if it can't be, or is missing or empty.
 - How few rows are used, and so how small the height that's needed is. The proofs would allow a row
   for each set.
 - That a label on a bar slides left no further than it must, and that `is_widened` marks no column or

@@ -12,12 +12,12 @@ import ./src/columns { Placement, Selection, choose, place, select, with_band }
 import ./src/grouping
 import ./src/pieces { pieces_in }
 import ./src/rules {
-  are_bars_of, are_disjoint, are_inside, are_set_numbers, are_to_scale, budget_for, combinations_in,
-  comes_first, covers, distinct_items, fill_width, has_focus, has_omitted_items, has_row_for_each,
-  has_tracks_for, is_combination, is_at_right_edge, is_given, is_in_just, is_label_for,
-  is_largest_first, is_left_of, is_label_placed, is_past, is_share_of, no_piece_collides,
-  is_valid_focus, is_wide_enough, items_in, keep_label_gap, lie_within, measure_rows,
-  nothing_collides, run_left_to_right, strips_of, unbroken_set_has_one_bar,
+  are_bars_of, are_disjoint, are_inside, are_set_numbers, are_to_scale, breaks_no_set, budget_for,
+  combinations_in, comes_first, covers, distinct_items, fill_width, has_focus, has_omitted_items,
+  has_row_for_each, has_tracks_for, is_combination, is_at_right_edge, is_given, is_in_just,
+  is_label_for, is_largest_first, is_left_of, is_label_placed, is_past, is_share_of,
+  no_piece_collides, is_valid_focus, is_wide_enough, items_in, keep_label_gap, lie_within,
+  measure_rows, nothing_collides, run_left_to_right, strips_of, unbroken_set_has_one_bar,
 }
 import ./src/tracks
 import ./src/widths { Ruler }
@@ -48,7 +48,8 @@ pub data Options {
   min_count: Size = 1,
   // If anything is omitted, a band at the right edge stands for it, and each set gets its piece.
   show_rest: Bool = false,
-  // Puts the focus's columns before the others, so that its bar starts at the left edge.
+  // Puts the focus's columns before the others, so that its bar starts at the left edge. It stays
+  // where it is if no set is broken, and starting there would break one.
   focus_first: Bool = false,
 }
   where min_column_width >= 1
@@ -253,8 +254,8 @@ pub fn layout<Item: Key + Copy + Owned>(
     any track in result.tracks { track.set == focus and track.bars.size == 1 }
   }
 
-  // With the focus first, its bar starts at the left edge.
-  claim if succeeds and options.focus_first {
+  // With the focus first, its bar starts at the left edge, unless no set is broken.
+  claim if succeeds and options.focus_first and any track in result.tracks { track.bars.size > 1 } {
     every track in result.tracks {
       every bar in track.bars {
         if options.focus == track.set { bar.first_column == 0 and bar.x == 0 }
@@ -429,11 +430,17 @@ pub fn layout<Item: Key + Copy + Owned>(
   }
 
   prove every track in stack.tracks {
-    if options.focus_first and options.focus == track.set {
+    if breaks_no_set(in_order) { track.bars.size <= 1 }
+  } by {
+    if breaks_no_set(in_order) { unbroken_set_has_one_bar(track, in_order, columns) }
+  }
+
+  prove every track in stack.tracks {
+    if options.focus_first and options.focus == track.set and not breaks_no_set(in_order) {
       every bar in track.bars { bar.first_column == 0 and bar.x == 0 }
     }
   } by {
-    if options.focus_first and options.focus == track.set {
+    if options.focus_first and options.focus == track.set and not breaks_no_set(in_order) {
       first_set_starts_at_edge(track, in_order, columns)
     }
   }

@@ -5,8 +5,8 @@ part proofs/columns
 import ../setbars { Band, Column, Combination, Options }
 import ./order/order
 import ./rules {
-  Budget, are_to_scale, combinations_in, comes_first, fill_width, has_focus, is_at_right_edge,
-  is_largest_first, is_unbroken, lie_within, run_left_to_right, strips_of,
+  Budget, are_to_scale, breaks_no_set, combinations_in, comes_first, fill_width, has_focus,
+  is_at_right_edge, is_largest_first, is_unbroken, lie_within, run_left_to_right, strips_of,
 }
 import ./widths { Ruler }
 
@@ -37,7 +37,9 @@ pub fn select<Item: Copy + Owned>(
       }
   }
 
-  claim if options.focus_first and options.focus is some(set) { comes_first(set, result.shown) }
+  claim if options.focus_first and options.focus is some(set) {
+    comes_first(set, result.shown) or breaks_no_set(result.shown)
+  }
 
   spec budget = ruler.budget(
     options.keep_scale,

@@ -165,6 +165,10 @@ pub spec fn is_unbroken<Item: Owned>(set: Int, columns: [Combination<Item>]) -> 
   }
 }
 
+pub spec fn breaks_no_set<Item: Owned>(columns: [Combination<Item>]) -> Bool {
+  every set: Int { is_unbroken(set, columns) }
+}
+
 // All of the set's columns come before all the others.
 pub spec fn comes_first<Item: Owned>(set: Int, columns: [Combination<Item>]) -> Bool {
   every at, column in columns {

@@ -4,7 +4,10 @@ pub data Run { first: Int, last: Int }
 
 // Each column is given as the list of its sets. Returns each set's runs, from left to right.
 pub fn runs_by_set(columns: [[Int]], set_count: Size) -> List<List<Run>> {
-  claim result.size == set_count
+  claim result.size == set_count and every sets in columns {
+    every set in sets { 0 <= set < set_count }
+  }
+
   claim every set, runs in result { are_runs_of(set, runs, columns, columns.size) }
 
   var by_set = List.filled(set_count, List<Run>())

@@ -3,7 +3,8 @@
 import bitset { BitSet }
 import graph { UnionFind }
 import ../../setbars { Combination }
-import ../rules { comes_first, is_unbroken }
+import ../rules { breaks_no_set, comes_first, is_unbroken }
+import ../runs { Run, runs_by_set }
 import ./costs { Costs }
 import ./exact
 import ./rejoin
@@ -16,16 +17,46 @@ import ./unbroken
 pub fn arrange<Item: Owned>(edit columns: [Combination<Item>], focus: Int?, focus_first: Bool) {
   claim is_permutation(columns, old columns)
   claim if focus is some(set) { is_unbroken(set, columns) }
-  claim if focus_first and focus is some(set) { comes_first(set, columns) }
-
-  var ranks = Map<List<Int>, Int>()
-  counts = columns.map(column => column.items.size)
-  for rank, at in propose(columns.map(column => column.sets[..]), counts, focus, focus_first) {
-    ranks[columns[at].sets] = rank
+  claim if focus_first and focus is some(set) {
+    comes_first(set, columns) or breaks_no_set(columns)
   }
 
+  memberships = columns.map(column => column.sets[..])
+  counts = columns.map(column => column.items.size)
+  var order = propose(memberships, counts, focus, focus_first)
+
+  // The focus gives up the edge if that's all that stands in the way of a chart with no break.
+  if focus_first and breaks(order.map(at => memberships[at])) > 0 and can_be_unbroken(memberships) {
+    order = propose(memberships, counts, focus)
+  }
+
+  var ranks = Map<List<Int>, Int>()
+  for rank, at in order { ranks[columns[at].sets] = rank }
   columns.sort_by(column => ranks[column.sets])
-  if focus is some(set) { gather(edit columns, set, to_start: focus_first) }
+  if focus is some(set) and has_broken_set(columns) {
+    gather(edit columns, set, to_start: focus_first)
+  }
+}
+
+fn has_broken_set<Item: Owned>(columns: [Combination<Item>]) -> Bool {
+  claim result or breaks_no_set(columns)
+
+  runs_of_each(columns.map(column => column.sets[..])).any(runs => runs.size > 1)
+}
+
+// Returns how many more bars there are than sets, with the columns in the order given.
+fn breaks(columns: [[Int]]) -> Int { runs_of_each(columns).sum(runs => max(runs.size - 1, 0)) }
+
+fn runs_of_each(columns: [[Int]]) -> List<List<Run>> {
+  last_set = columns.filter_map(sets => sets.max()).max() else 0
+  runs_by_set(columns, last_set + 1)
+}
+
+// True if some order of the columns breaks no set.
+fn can_be_unbroken(columns: [[Int]]) -> Bool {
+  islands(columns).all(island => {
+    tangles.find(island.map(at => columns[at])).all(tangle => unbroken.line_up(tangle) is not none)
+  })
 }
 
 // Moves all of a set's columns up to its first one, or to the start. If they're already there, this
@@ -50,7 +81,7 @@ fn propose(columns: [[Int]], counts: [Int], focus: Int?, focus_first: Bool = fal
     if focus is some(set)
         and is_worth_another_try(order, own, set)
         and order_without_asking(own, island.map(at => counts[at]), set, own_leads) is some(other)
-        and breaks(other, own) < breaks(order, own) {
+        and breaks(other.map(at => own[at])) < breaks(order.map(at => own[at])) {
       order = other
     }
 
@@ -86,7 +117,7 @@ fn order_island(columns: [[Int]], focus: Int?, leads: [Bool]) -> List<Int> {
 fn is_worth_another_try(order: [Int], columns: [[Int]], focus: Int) -> Bool {
   columns.size > exact.max_columns
     and columns.any(sets => sets.has(focus))
-    and breaks(order, columns) > 1
+    and breaks(order.map(at => columns[at])) > 1
 }
 
 // Returns the order that an island would get with no focus, if that leaves the focus unbroken. Any
@@ -100,20 +131,6 @@ fn order_without_asking(columns: [[Int]], counts: [Int], focus: Int, leads: [Boo
 
   if not is_mixed(leads) { return order }
   rejoin.best_order(order.map(at => columns[at]), order.map(at => leads[at])).map(at => order[at])
-}
-
-// Returns how many more bars there are than sets.
-fn breaks(order: [Int], columns: [[Int]]) -> Int {
-  var last_place = Map<Int, Int>(), count = 0
-  for place, at in order {
-    for set in columns[at] {
-      edit last = last_place.get_or_insert(set, place)
-      count += Int(last < place - 1)
-      last = place
-    }
-  }
-
-  count
 }
 
 // Orders columns without splitting them up, and exactly if they're few enough.
