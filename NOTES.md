@@ -23,12 +23,15 @@
 13. With the focus first, a focus that has items starts at the left edge, unless no set is broken and
     starting there would break one.
 14. Putting the focus first never changes what's shown, what's omitted or any count.
+15. The same sets give the same bars, in whatever order each lists its items.
+16. No set is favored for its place in my list, when only some combinations of one size are shown.
 
 ## Other rules
-- Combinations are taken largest first, until one doesn't fit or breaks a limit. Among those of one
-  size, the one whose sets come later in the caller's list is omitted first.
-- The first combination is always shown: the focus's largest, or else the largest. The focus's others
-  can be omitted like any other.
+- Combinations are taken largest first, until one doesn't fit or breaks a limit. Those of one size are
+  taken by lot, as README.md says. The lots have no say in the order of the columns, or of `omitted`,
+  where those of one size are listed by their sets.
+- The first combination is always shown: the focus's largest, or else the largest, by lot if there are
+  several. The focus's others can be omitted like any other.
 - With the rest shown, one band at the right edge stands for all the omitted items, if there are any.
   It takes room as a last column with that many items would, but isn't one, and has no say in their
   order.

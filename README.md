@@ -58,7 +58,7 @@ a Str.
 |-|-|
 | `columns` | Each column's `sets`, `items`, `x` and `width`. Widths follow counts, except where `is_widened` says that a column would have been too small to see. |
 | `tracks` | Each drawn set's `row`, `label` and `bars`, and its `piece` if it has one. |
-| `omitted` | The small combinations that didn't fit or broke a limit, with their `sets` and `items`. Tell your reader if there are any. |
+| `omitted` | The small combinations that didn't fit or broke a limit, with their `sets` and `items`. Tell your reader if there are any, as the smallest columns may then be just a sample of their size. |
 | `band` | With `show_rest`, the `count`, `x`, `width` and `is_widened` of the band for what's omitted. Otherwise, or if nothing is omitted, it's none. |
 | `set_counts` | For every set, how many of its distinct items are `shown` and how many are `omitted`. |
 | `undrawn_sets` | The sets that have no track, because they're empty or, without `show_rest`, all of their items were omitted. |
@@ -107,6 +107,12 @@ Combinations are taken largest first, except that the focus's largest goes ahead
 first is always shown, whatever its count. The taking stops at the first that wouldn't fit, would
 exceed `max_columns` or has fewer items than `min_count`, and that one and all later ones are
 omitted. Both limits work with or without `show_rest`.
+
+Combinations of one size are taken by lot, which also settles a tie for the focus's largest. A
+combination's lot is a hash of its sets' names, and the lowest goes first. So **if a size is in both
+`columns` and `omitted`, what's shown of that size is only a sample,** and the sets' shares of it vary
+by chance. Reordering your sets or their items gives the same sample, and renaming a set gives
+another. Sets that have the same name are told apart by their order.
 
 With `show_rest`, if anything is omitted:
 - One `band` at the right edge stands for all the omitted items, which are still listed in `omitted`.
@@ -242,7 +248,8 @@ Refusals:
   band that's to scale.
 - That the band has no say in the order of the columns, and that `show_rest` changes nothing if nothing
   is omitted.
-- The order of the items in a column, and which of two combinations of one size is omitted first.
+- The order of the items in a column.
+- That a sample of one size is fair, and is the same however the sets and their items are ordered.
 - That `layout` ends, and doesn't panic. Indexes and arithmetic that aren't proved safe are checked
   at run time, as are the options' ranges.
 - That the package compiles once it's added to another project, and that the example above prints

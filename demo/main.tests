@@ -25,7 +25,9 @@ test "with a most number of columns, the rest is a band with pieces that aren't 
 
 test "the focus keeps its bar under any most number of columns" {
   (code, svg) = run(["EFTA", "--max-columns", "{each(1..=16)}"])
-  expect code == 0 and svg.contains("<title>IS NO<")
+
+  // EFTA has two combinations of two countries, and this one has the lower lot.
+  expect code == 0 and svg.contains("<title>CH LI<")
 }
 
 test "there's no band if nothing is omitted" {

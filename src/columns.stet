@@ -59,10 +59,12 @@ pub fn select<Item: Copy + Owned>(
   claim are_omissions_small(result.shown, result.omitted, options.focus)
 
   Selection { shown: in_turn, omitted } = take choose(largest_first, ruler, options)
-  var shown = in_turn
-  spec chosen = shown
+  spec chosen = in_turn
   spec chosen_counts = chosen.map(each => each.items.size)
   prove are_large_enough(chosen, options.min_count, options.focus)
+
+  // The lots have no say in the order of the columns.
+  var shown = by_priority(by_size_and_sets(in_turn), options.focus)
   order.arrange(edit shown, options.focus, options.focus_first)
   proof order_loses_nothing(shown, chosen, omitted, old largest_first)
   proof order_takes_no_room(
@@ -91,7 +93,15 @@ pub fn choose<Item: Owned>(
 
   var shown = by_priority(largest_first, options.focus)
   omitted = shown.split_off(count_to_show(counts(shown), ruler, options))
-  Selection { shown, omitted }
+  Selection { shown, omitted: by_size_and_sets(omitted) }
+}
+
+fn by_size_and_sets<Item: Owned>(take all: List<Combination<Item>>) -> List<Combination<Item>> {
+  claim is_permutation(result, old all) and is_largest_first(result)
+  claim if is_largest_first(old all) { result.first()?.items.size == (old all).first()?.items.size }
+
+  all.sort_by(each => (-each.items.size, each.sets[..]))
+  all
 }
 
 // Moves the focus's largest combination to the front, so that the focus is never left without a

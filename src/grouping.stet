@@ -1,12 +1,12 @@
 // Groups items by the sets that they belong to.
 
 import ../setbars { Combination, NamedSet, SetCount }
+import ./lottery { Lottery }
 import ./rules {
   are_set_numbers, is_in_just, distinct_items, is_combination, is_given, is_largest_first, items_in,
 }
 
-// Returns every combination that has an item, largest first. Ties go by their sets, so the order in
-// which items were listed has no effect on the chart.
+// Returns every combination that has an item, largest first. Ties go by lot.
 pub fn combinations<Item: Key + Copy + Owned>(sets: [NamedSet<Item>]) -> List<Combination<Item>> {
   claim every each in result { is_combination(each.sets, each.items, sets) }
   claim is_largest_first(result)
@@ -42,13 +42,16 @@ pub fn combinations<Item: Key + Copy + Owned>(sets: [NamedSet<Item>]) -> List<Co
     }
   }
 
-  largest_first(found)
+  largest_first(found, Lottery.new(sets.map(set => set.name.text[..])))
 }
 
-fn largest_first<Item: Copy + Owned>(found: [Combination<Item>]) -> List<Combination<Item>> {
+fn largest_first<Item: Copy + Owned>(
+  found: [Combination<Item>],
+  lottery: Lottery,
+) -> List<Combination<Item>> {
   claim is_permutation(result, found) and is_largest_first(result)
 
-  found.sorted_by(combination => (-combination.items.size, combination.sets[..]))
+  found.sorted_by(each => (-each.items.size, lottery.lot(each.sets), each.sets[..]))
 }
 
 fn group<Item: Key + Copy + Owned>(sets_of: Map<Item, List<Int>>) -> List<Combination<Item>> {

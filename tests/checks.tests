@@ -156,15 +156,16 @@ fn check_limits_are_kept(request: Request, chart: Chart<Int>) {
   options = request.options
   if options.max_columns is some(most) { expect chart.columns.size <= most }
 
-  // Only the first combination is excused: the focus's largest, or else the largest.
-  all = chart.columns.map(each => (-each.items.size, copy each.sets))
-    + chart.omitted.map(each => (-each.items.size, copy each.sets))
+  // Only the first combination is excused: one of the focus's largest, or else of the largest.
+  all = chart.columns.map(each => (each.items.size, copy each.sets))
+    + chart.omitted.map(each => (each.items.size, copy each.sets))
   of_focus = all.filter(each => options.focus is some(set) and each.1.has(set))
-  first = (if of_focus.is_empty() { all } else { of_focus }).sorted().first() else return
-  expect chart.columns.any(column => column.sets == first.1)
-  expect chart.columns.all(
-    column => column.items.size >= options.min_count or column.sets == first.1
-  )
+  candidates = if of_focus.is_empty() { all } else { of_focus }
+  largest = candidates.map(each => each.0).max() else return
+  expect chart.columns.any(first => {
+    candidates.has((largest, first.sets))
+      and chart.columns.all(column => column.items.size >= options.min_count or column == first)
+  })
 }
 
 fn check_omissions_are_needed(request: Request, chart: Chart<Int>) {
@@ -373,12 +374,6 @@ fn check_lists_are_in_order(request: Request, chart: Chart<Int>) {
     expect items == given.keys().filter(item => items.has(item))
   }
 
-  // Among combinations of one size, those whose sets come later are omitted first.
-  omitted = chart.omitted.map(each => (-each.items.size, copy each.sets))
-  expect omitted.is_sorted()
-  first_omitted = omitted.first() else return
-  for column in chart.columns {
-    is_focus = request.options.focus is some(set) and column.sets.has(set)
-    expect is_focus or (-column.items.size, copy column.sets) < first_omitted
-  }
+  // ties.tests has which of one size are omitted. They're listed by their sets.
+  expect chart.omitted.map(each => (-each.items.size, copy each.sets)).is_sorted()
 }

@@ -137,7 +137,9 @@ test "a band keeps half of its share, unless scale doesn't matter" {
 
   chart = chart_of(sets, 118, Options { show_rest: true })
   expect column_widths(chart) == List.filled(11, 4) and chart.band == band(89, x: 66, width: 52)
-  expect piece_widths(chart) == List<Int?>.filled(11, none) + List<Int?>.filled(89, 1)
+  expect piece_widths(chart)
+    == chart.tracks.map(track => if track.bars.is_empty() { 1 } else { none })
+  expect chart.tracks.count(track => track.bars.is_empty()) == 89
 
   squeezed = chart_of(sets, 118, Options { show_rest: true, keep_scale: false })
   expect squeezed.columns.size == 19 and squeezed.band?.width == 4
