@@ -8,14 +8,14 @@ pub module
 
 part src/proofs/setbars
 
-import ./src/columns { Placement, Selection, choose, place, select, with_band }
+import ./src/columns { Placement, Selection, by_size_and_sets, choose, place, select, with_band }
 import ./src/grouping
 import ./src/pieces { pieces_in }
 import ./src/rules {
   are_bars_of, are_disjoint, are_inside, are_set_numbers, are_to_scale, breaks_no_set, budget_for,
   combinations_in, comes_first, covers, distinct_items, fill_width, has_focus, has_omitted_items,
   has_row_for_each, has_tracks_for, is_combination, is_at_right_edge, is_given, is_in_just,
-  is_label_for, is_largest_first, is_left_of, is_label_placed, is_past, is_share_of,
+  is_label_for, is_largest_first, is_left_of, is_label_placed, is_past, is_share_of, is_unbroken,
   no_piece_collides, is_valid_focus, is_wide_enough, items_in, keep_label_gap, lie_within,
   measure_rows, nothing_collides, run_left_to_right, strips_of, unbroken_set_has_one_bar,
 }
@@ -356,7 +356,7 @@ pub fn layout<Item: Key + Copy + Owned>(
       Options { ..options, focus_first: false },
     )
     is_permutation(combinations_in(result.columns), chosen.shown)
-      and identical(result.omitted, chosen.omitted)
+      and identical(result.omitted, by_size_and_sets(chosen.omitted))
   }
 
   // A bad focus is refused first, and then a width that's too small, with the least that would do.
@@ -393,6 +393,7 @@ pub fn layout<Item: Key + Copy + Owned>(
   by_set = grouping.combinations_by_set(all, sets.size)
   proof sets_meet_in_combinations(sets, all, by_set)
 
+  spec grouped = all
   Selection { shown, omitted } = take select(all, ruler, options)
   spec in_order = shown
   prove every each in in_order + omitted { is_combination(each.sets, each.items, sets) }
@@ -402,8 +403,14 @@ pub fn layout<Item: Key + Copy + Owned>(
   proof omitted_counts_are_shares(set_counts, omitted, sets)
 
   rest = if options.show_rest { omitted.sum(each => each.items.size) } else { 0 }
+  proof totals_add_up(in_order, omitted, grouped)
+  prove rest == budget.rest_after(in_order.map(each => each.items.size))
   prove budget.fits(with_band(in_order.map(each => each.items.size), rest))
   Placement { columns, band } = take place(shown, rest, ruler)
+
+  prove if columns.size > 0 { columns[0].x == 0 } by {
+    prove strips_of(columns, band)[0].x == columns[0].x
+  }
 
   proof columns_keep_counts(set_counts, in_order, columns)
 
@@ -429,20 +436,8 @@ pub fn layout<Item: Key + Copy + Owned>(
     if options.focus is some(set) { shown_set_has_bar(set, stack.tracks, columns, sets.size) }
   }
 
-  prove every track in stack.tracks {
-    if breaks_no_set(in_order) { track.bars.size <= 1 }
-  } by {
-    if breaks_no_set(in_order) { unbroken_set_has_one_bar(track, in_order, columns) }
-  }
-
-  prove every track in stack.tracks {
-    if options.focus_first and options.focus == track.set and not breaks_no_set(in_order) {
-      every bar in track.bars { bar.first_column == 0 and bar.x == 0 }
-    }
-  } by {
-    if options.focus_first and options.focus == track.set and not breaks_no_set(in_order) {
-      first_set_starts_at_edge(track, in_order, columns)
-    }
+  proof if options.focus_first and options.focus is some(set) {
+    first_set_starts_at_edge(set, stack.tracks, in_order, columns)
   }
 
   proof bars_cover_members(stack.tracks, columns, sets)

@@ -27,7 +27,7 @@ pub fn select<Item: Copy + Owned>(
 
   spec unordered = choose(old largest_first, ruler, Options { ..options, focus_first: false })
   claim is_permutation(result.shown, unordered.shown)
-    and identical(result.omitted, unordered.omitted)
+    and identical(result.omitted, by_size_and_sets(unordered.omitted))
   claim is_permutation(result.shown + result.omitted, old largest_first)
   claim result.shown.is_empty() == (old largest_first).is_empty()
   claim if options.focus is some(set) {
@@ -58,15 +58,19 @@ pub fn select<Item: Copy + Owned>(
   claim is_largest_first(result.omitted)
   claim are_omissions_small(result.shown, result.omitted, options.focus)
 
-  Selection { shown: in_turn, omitted } = take choose(largest_first, ruler, options)
-  spec chosen = in_turn
-  spec chosen_counts = chosen.map(each => each.items.size)
-  prove are_large_enough(chosen, options.min_count, options.focus)
+  Selection { shown: taken, omitted: left } = take choose(largest_first, ruler, options)
+  spec chosen = Selection { shown: taken, omitted: left }
+  spec chosen_counts = taken.map(each => each.items.size)
+  prove are_large_enough(taken, options.min_count, options.focus)
+  prove are_omissions_small(taken, left, options.focus) and is_largest_first(left)
+  prove is_permutation(taken + left, old largest_first)
+  prove budget.is_spent(chosen_counts, left.first()?.items.size, options)
 
-  // The lots have no say in the order of the columns.
-  var shown = by_priority(by_size_and_sets(in_turn), options.focus)
+  // The lots only say what's shown, and not in what order.
+  var shown = by_priority(by_size_and_sets(taken), options.focus)
+  omitted = by_size_and_sets(left)
   order.arrange(edit shown, options.focus, options.focus_first)
-  proof order_loses_nothing(shown, chosen, omitted, old largest_first)
+  proof order_loses_nothing(shown, omitted, chosen, old largest_first)
   proof order_takes_no_room(
     shown.map(each => each.items.size),
     chosen_counts,
@@ -75,7 +79,7 @@ pub fn select<Item: Copy + Owned>(
     options,
   )
   proof what_is_held_has_room(shown.map(each => each.items.size), ruler, budget)
-  proof order_keeps_exceptions(shown, chosen, omitted, options)
+  proof order_keeps_exceptions(shown, omitted, chosen, options)
   Selection { shown, omitted }
 }
 
@@ -93,10 +97,10 @@ pub fn choose<Item: Owned>(
 
   var shown = by_priority(largest_first, options.focus)
   omitted = shown.split_off(count_to_show(counts(shown), ruler, options))
-  Selection { shown, omitted: by_size_and_sets(omitted) }
+  Selection { shown, omitted }
 }
 
-fn by_size_and_sets<Item: Owned>(take all: List<Combination<Item>>) -> List<Combination<Item>> {
+pub fn by_size_and_sets<Item: Owned>(take all: List<Combination<Item>>) -> List<Combination<Item>> {
   claim is_permutation(result, old all) and is_largest_first(result)
   claim if is_largest_first(old all) { result.first()?.items.size == (old all).first()?.items.size }
 

@@ -31,18 +31,24 @@ proof fn what_is_held_has_room(counts: [Int], ruler: Ruler, budget: Budget) {
 
 proof fn order_keeps_exceptions<Item: Owned>(
   shown: [Combination<Item>],
-  chosen: [Combination<Item>],
   omitted: [Combination<Item>],
+  chosen: Selection<Item>,
   options: Options,
 ) {
-  require is_permutation(shown, chosen)
-  require are_omissions_small(chosen, omitted, options.focus)
-  require are_large_enough(chosen, options.min_count, options.focus)
+  require is_permutation(shown, chosen.shown), is_permutation(omitted, chosen.omitted)
+  require are_omissions_small(chosen.shown, chosen.omitted, options.focus)
+  require are_large_enough(chosen.shown, options.min_count, options.focus)
   claim are_omissions_small(shown, omitted, options.focus)
   claim are_large_enough(shown, options.min_count, options.focus)
 }
 
-proof fn order_loses_nothing<T: Exact>(shown: [T], chosen: [T], omitted: [T], all: [T]) {
-  require is_permutation(shown, chosen), is_permutation(chosen + omitted, all)
+proof fn order_loses_nothing<Item: Owned>(
+  shown: [Combination<Item>],
+  omitted: [Combination<Item>],
+  chosen: Selection<Item>,
+  all: [Combination<Item>],
+) {
+  require is_permutation(shown, chosen.shown), is_permutation(omitted, chosen.omitted)
+  require is_permutation(chosen.shown + chosen.omitted, all)
   claim is_permutation(shown + omitted, all)
 }

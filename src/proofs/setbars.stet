@@ -56,14 +56,28 @@ proof fn shown_set_has_bar<Item: Owned>(
 }
 
 proof fn first_set_starts_at_edge<Item: Owned>(
-  track: Track,
+  set: Int,
+  drawn: [Track],
   shown: [Combination<Item>],
   columns: [Column<Item>],
 ) {
   require columns.size == shown.size, every at, each in shown { columns[at].sets == each.sets }
-  require comes_first(track.set, shown), are_bars_of(track.set, track.bars, columns)
-  require track.bars.size <= 1, if columns.size > 0 { columns[0].x == 0 }
-  claim every bar in track.bars { bar.first_column == 0 and bar.x == 0 }
+  require is_unbroken(set, shown), comes_first(set, shown) or breaks_no_set(shown)
+  require every track in drawn { are_bars_of(track.set, track.bars, columns) }
+  require if columns.size > 0 { columns[0].x == 0 }
+  claim if any track in drawn { track.bars.size > 1 } {
+    every track in drawn {
+      every bar in track.bars {
+        if track.set == set { bar.first_column == 0 and bar.x == 0 }
+      }
+    }
+  }
+
+  prove every track in drawn {
+    if is_unbroken(track.set, shown) { track.bars.size <= 1 }
+  } by {
+    if is_unbroken(track.set, shown) { unbroken_set_has_one_bar(track, shown, columns) }
+  }
 }
 
 proof fn bars_cover_members<Item: Key + Owned>(
@@ -228,4 +242,16 @@ proof fn columns_keep_counts<Item: Owned>(
   claim every set, count in counts {
     count.shown == columns.sum(each => if each.sets.has(set) { each.items.size } else { 0 })
   }
+}
+
+proof fn totals_add_up<Item: Owned>(
+  shown: [Combination<Item>],
+  omitted: [Combination<Item>],
+  all: [Combination<Item>],
+) {
+  require is_permutation(shown + omitted, all)
+  claim shown.map(each => each.items.size).sum() + omitted.sum(each => each.items.size)
+    == all.sum(each => each.items.size)
+
+  permutation_sum(shown + omitted, all, each => each.items.size)
 }
