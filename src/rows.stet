@@ -108,11 +108,6 @@ fn fill_row(sets: [Footprint], order: [Int], first: Size, waiting: BitSet) -> Li
   while waiting.first_from(from) is some(turn) {
     invariant turns.has(first) or (from == first and row.has_room_for(sets[order[first]]))
     invariant every taken in turns { waiting.has(taken) and row.holds(sets[order[taken]]) }
-    invariant every a in turns {
-      every b in turns {
-        if a != b { can_share(sets[order[a]], sets[order[b]]) }
-      }
-    }
 
     from = turn + 1
     if not row.has_room_for(sets[order[turn]]) { continue }

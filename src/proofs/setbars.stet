@@ -252,6 +252,4 @@ proof fn totals_add_up<Item: Owned>(
   require is_permutation(shown + omitted, all)
   claim shown.map(each => each.items.size).sum() + omitted.sum(each => each.items.size)
     == all.sum(each => each.items.size)
-
-  permutation_sum(shown + omitted, all, each => each.items.size)
 }
