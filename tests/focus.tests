@@ -83,3 +83,16 @@ test "on a long line, one stray set costs at most two bars, whether the focus is
   known = bar_total(chart_of(sets[..sets.size - 1], focus, focus_first)) + 2
   expect bar_total(chart_of(sets, focus, focus_first)) <= known
 }
+
+test "a focus with a hole in it costs no more than moving that one column aside" {
+  var rng = random.new(each(0..20))
+  var sets = line(edit rng, length: 300, set_count: 500)
+  sets.push(set_of(stretch(100, 60).items.filter(item => item != 110)))
+  moved = stretch(0, 100).items + [110] + sets[500].items + stretch(160, 140).items
+  known = sets.sum(set => {
+    own = Set.of(set.items)
+    moved.chunks_by(item => own.has(item)).count(chunk => own.has(chunk[0]))
+  })
+
+  expect bar_total(chart_of(sets, 500)) <= known
+}

@@ -78,11 +78,9 @@ fn propose(columns: [[Int]], counts: [Int], focus: Int?, focus_first: Bool = fal
   groups.flat_map(island => {
     (own, own_leads) = (island.map(at => columns[at]), island.map(at => leads[at]))
     var order = order_island(own, focus, own_leads)
-    if focus is some(set)
-        and is_worth_another_try(order, own, set)
-        and order_without_asking(own, island.map(at => counts[at]), set, own_leads) is some(other)
-        and breaks(other.map(at => own[at])) < breaks(order.map(at => own[at])) {
-      order = other
+    if focus is some(set) and is_worth_another_try(order, own, set) {
+      other = order_without_asking(own, island.map(at => counts[at]), set, own_leads)
+      if breaks(other.map(at => own[at])) < breaks(order.map(at => own[at])) { order = other }
     }
 
     // Either direction has the same bars, so start from the end whose column came first, unless
@@ -120,14 +118,19 @@ fn is_worth_another_try(order: [Int], columns: [[Int]], focus: Int) -> Bool {
     and breaks(order.map(at => columns[at])) > 1
 }
 
-// Returns the order that an island would get with no focus, if that leaves the focus unbroken. Any
-// columns that lead are then moved to its start.
-fn order_without_asking(columns: [[Int]], counts: [Int], focus: Int, leads: [Bool]) -> List<Int>? {
+// Returns the order that an island would get with no focus. If that breaks the focus, its columns
+// are gathered at their middle one, and any that lead are then moved to the start.
+fn order_without_asking(columns: [[Int]], counts: [Int], focus: Int, leads: [Bool]) -> List<Int> {
   // What a search finds depends on the order that it's given, and the focus has a say in that.
-  usual = List.filled_by(columns.size, at => at).sorted_by(at => (-counts[at], columns[at]))
-  order = order_island(usual.map(at => columns[at]), none, []).map(at => usual[at])
-  chunks = order.chunks_by(at => columns[at].has(focus))
-  if chunks.count(chunk => columns[chunk[0]].has(focus)) > 1 { return none }
+  positions = List.filled_by(columns.size, at => at)
+  usual = positions.sorted_by(at => (-counts[at], columns[at]))
+  var order = order_island(usual.map(at => columns[at]), none, []).map(at => usual[at])
+
+  is_focus = columns.map(sets => sets.has(focus))
+  places = positions.filter(place => is_focus[order[place]])
+  middle = places[places.size / 2]
+  order[..middle].sort_by(at => is_focus[at])
+  order[middle..].sort_by(at => not is_focus[at])
 
   if not is_mixed(leads) { return order }
   rejoin.best_order(order.map(at => columns[at]), order.map(at => leads[at])).map(at => order[at])
