@@ -9,8 +9,13 @@ pub data Footprint { left: Int, right: Int, combinations: List<Size> }
 
 type Row { right: Int, combinations: BitSet }
 
-fn Row.has_room_for(self, set: Footprint) -> Bool {
-  @right <= set.left and not set.combinations.any(number => @combinations.has(number))
+// If a combination keeps the set out of this row, that becomes the set's blocker.
+fn Row.has_room_for(self, set: Footprint, edit blocker: Int) -> Bool {
+  claim result == @admits(set)
+
+  shared = set.combinations.first_where(number => @combinations.has(number))
+  if shared is some(number) { blocker = number }
+  shared is none and @right <= set.left
 }
 
 fn Row.add(edit self, set: Footprint) {
@@ -42,7 +47,7 @@ pub fn pack(sets: [Footprint]) -> List<Int> {
   // each combination is only needed for one row, and not for thousands.
   order = sets.sorted_indexes((a, b) => a.left < b.left)
   var waiting = BitSet.new().complement(below: sets.size)
-  var row_count = 0, row_of = List.filled(sets.size, -1)
+  var row_count = 0, row_of = List.filled(sets.size, -1), blockers = List.filled(sets.size, -1)
   for first in 0..sets.size {
     invariant row_of.size == sets.size and 0 <= row_count <= first
     invariant every turn: Int {
@@ -70,7 +75,7 @@ pub fn pack(sets: [Footprint]) -> List<Int> {
     }
 
     if not waiting.has(first) { continue }
-    turns = fill_row(sets, order, first, waiting)
+    turns = fill_row(sets, order, first, waiting, edit blockers)
     spec were_waiting = waiting
     spec earlier_rows = row_of
     for done, turn in turns {
@@ -94,7 +99,16 @@ pub fn pack(sets: [Footprint]) -> List<Int> {
 
 // `order` has the sets from left to right, and a set's turn is its position there. Returns the
 // turns of the waiting sets that go in a row which starts with `first`.
-fn fill_row(sets: [Footprint], order: [Int], first: Size, waiting: BitSet) -> List<Size> {
+//
+// A set's blocker often keeps it out of thousands of rows, so that's tried before its other
+// combinations are read.
+fn fill_row(
+  sets: [Footprint],
+  order: [Int],
+  first: Size,
+  waiting: BitSet,
+  edit blockers: [Int],
+) -> List<Size> {
   proved require waiting.has(first)
   claim result.has(first) and every turn in result { waiting.has(turn) }
   claim every a in result {
@@ -104,25 +118,32 @@ fn fill_row(sets: [Footprint], order: [Int], first: Size, waiting: BitSet) -> Li
   }
 
   var row = Row { right: sets[order[first]].left, combinations: BitSet.new() }
-  var turns = List<Size>(), from = first
-  while waiting.first_from(from) is some(turn) {
-    invariant turns.has(first) or (from == first and row.has_room_for(sets[order[first]]))
+  var turns = List<Size>(), turn = first
+  loop {
+    invariant waiting.has(turn) and row.admits(sets[order[turn]])
+    invariant turns.has(first) or turn == first
     invariant every taken in turns { waiting.has(taken) and row.holds(sets[order[taken]]) }
 
-    from = turn + 1
-    if not row.has_room_for(sets[order[turn]]) { continue }
     row.add(sets[order[turn]])
     turns.push(turn)
 
     // Skip the sets that start before this one ends, which may be nearly all of them.
-    from += order[from..].partition_point(at => sets[at].left < row.right)
-  }
+    from = turn + 1 + order[turn + 1..].partition_point(at => sets[at].left < row.right)
+    later = waiting.iter_from(from).first_where(next => {
+      not row.combinations.has(blockers[next])
+        and row.has_room_for(sets[order[next]], edit blockers[next])
+    })
 
-  turns
+    turn = later else return turns
+  }
 }
 
 pub spec fn can_share(a: Footprint, b: Footprint) -> Bool {
   (a.right <= b.left or b.right <= a.left) and are_disjoint(a.combinations, b.combinations)
+}
+
+spec fn Row.admits(self, set: Footprint) -> Bool {
+  @right <= set.left and every number in set.combinations { not @combinations.has(number) }
 }
 
 spec fn Row.holds(self, set: Footprint) -> Bool {
