@@ -1,5 +1,10 @@
 # Notes
 
+## Open questions about the spec
+- May renaming a set change which tied combinations are shown? It does, since the lots are drawn from
+  the names. Items can't be hashed, and lots that were drawn from the sets' positions would always let
+  the same places in the list win. So a translated chart shows another sample.
+
 ## Rules that must always hold
 1. A set's bar covers a column exactly when that column's items belong to the set.
 2. No item is lost or counted twice: shown and omitted counts add up to the number of distinct items,

@@ -67,7 +67,7 @@ a Str.
 | Option | Default | Meaning |
 |-|-|-|
 | `focus` | none | The set that has to be one unbroken bar. |
-| `focus_first` | false | Puts the focus's columns first, so that its bar starts at the left edge, unless only that would break a set. |
+| `focus_first` | false | Puts the focus's columns first, so that its bar starts at the left edge, unless that would break a set where none has to break. |
 | `max_columns` | none | The most columns to show. |
 | `min_count` | 1 | The fewest items that a column may have. |
 | `show_rest` | false | Adds a band that stands for all that's omitted. |
@@ -164,15 +164,52 @@ combinations, and otherwise the best that a search finds.
 Where `focus_first` moves the focus, all of that is among the orders that start with it. A part that would have
 no broken set without the option still gets a best order, however large it is.
 
+If a group that has the focus needs a search, it's also ordered as it would be with no focus, and the
+better order is used. So a focus that would be unbroken anyway costs no bars, as long as the same
+columns are shown and `focus_first` doesn't move it.
+
+**The search can miss the best order, at worst by hundreds of bars.** These are random samples of 300
+to 6,000 sets, built around an order that's known. They give how often the chart had more bars than
+that order, and the largest miss. Other inputs may do worse.
+
+| The sets | No focus | A focus | The focus first |
+|-|-|-|-|
+| Stretches of a line, and 1 or 20 stray sets | None of 3,100 | None | None |
+| The same with clumps of similar columns, and 1 or 10 strays | 7%, by 25 | 3%, by 16 | 0.4%, by 4 |
+| Arcs of a ring, with the focus over the best place to cut it | | 21%, by 26 | 4%, by 16 |
+| A line, with a focus that has a hole in it | | 1%, by 36 | |
+| A line, with a focus that's two separate stretches | | 55%, by 298 | |
+
 The same input always gives the same chart. Rows are packed afterward, so another order with as few
 bars might need fewer rows. So might another packing, if sets meet in omitted combinations.
 
-A survey of 10,000 people with 12 answers takes about 20 ms, and one of a million with 30 answers
-takes under a second. Time grows with the square of the number of columns that are shown, and 8,500
-of them take a few seconds. It can also grow with the square of the number of sets that have bars, and
-100,000 rows of those can take about five seconds, even if the answer is `:too_short`. As many rows of
-pieces take a fraction of a second. `focus_first` adds little, or about a quarter if most of the time
-goes to the search.
+## Time and memory
+These are with no focus, on one core. A refusal as `:too_short` takes as long as the chart would.
+
+| Input | Columns shown | Time |
+|-|-|-|
+| A survey of 10,000 people, with 12 answers | 150 | 20 ms |
+| A survey of a million people, with 30 answers | 630 | 0.7 s |
+| A survey of 100,000 people, with 40 answers | 8,500 | 2.5 s |
+| A million items in 50,000 sets | 333 | 1 s |
+| 100,000 sets, each with 15 of 150 items | 150 | 0.5 s |
+| 20,000 sets, each with 180 of 600 items | 600 | 1 s |
+| A chain of 15,000 sets, or 30,000 | 30,000, or 60,000 | 0.8 s, or 3 s |
+| 20,000 sets, each with 10 of 4,000 items, or of 5,000 | 4,000, or 5,000 | 3.5 s, or 22 s |
+| 8,500 sets that share one item, and each have another | 8,501 | 10 s |
+| A ring of 5,000 sets, or 10,000 | 10,000, or 20,000 | 9 s, or 95 s |
+
+- **Thousands of columns with thousands of sets are slow if some set has to break,** as in the last
+  three rows. That time grows with the sets times the square of the columns, and jumps above 4,000
+  columns. `max_columns` bounds it.
+- Other work can grow with the square of the number of sets. 100,000 take 3 to 7 seconds if half of
+  them meet the rest only in an omitted combination, or have every item.
+- A focus can double the time, and nearly triple it with `focus_first`. Asking for that with a focus
+  partway along the chain of 15,000 takes 3.3 s.
+
+A caller with a million items, each in two or three of 50,000 sets, peaks at 300 to 370 MB at width
+2,000, however many rows there are. Bars take memory too, even for a refusal, so 20,000 sets that
+each have 600 of 2,000 items take 1 GB if all of those are shown.
 
 ## What's proved
 These hold for every call of `layout` that ends without a panic, with items that are Ints or Texts.
@@ -238,8 +275,8 @@ Refusals:
 ## What's only tested
 - How few bars there are, and that no set is broken if some order breaks none. `layout` is compared
   with a slow method for groups of up to 15 columns, and with larger inputs whose best order is known.
-  The search can miss that order. On hard samples it does about once in twenty, by up to 22 bars.
-  The same is tested with `focus_first`, where the search misses a known order no more often.
+  The same is tested with `focus_first`, and so is that a focus that's unbroken anyway costs no bars.
+- The time that many sets take, and the memory for a million items.
 - That with `focus_first` and no broken set, the focus is at the edge if it can be. That the option
   changes nothing if it can't be, or is missing or empty.
 - How few rows are used, and so how small the height that's needed is. The proofs would allow a row
