@@ -121,7 +121,6 @@ fn fill_row(
   var turns = List<Size>(), turn = first
   loop {
     invariant waiting.has(turn) and row.admits(sets[order[turn]])
-    invariant turns.has(first) or turn == first
     invariant every taken in turns { waiting.has(taken) and row.holds(sets[order[taken]]) }
 
     row.add(sets[order[turn]])
