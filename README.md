@@ -161,8 +161,8 @@ group is split again, into parts such that no set of one partly overlaps a set o
 part gets an order that breaks no set if there is one, a best order if its sets make up to 15
 combinations, and otherwise the best that a search finds.
 
-Where `focus_first` moves the focus, all of that is among the orders that start with it. A part that would have
-no broken set without the option still gets a best order, however large it is.
+Where `focus_first` moves the focus, all of that is among the orders that start with it. A part that
+would have no broken set without the option still gets a best order, however large it is.
 
 If a group that has the focus needs a search, it's also ordered as it would be with no focus, and the
 better order is used. So a focus that would be unbroken anyway costs no bars, as long as the same

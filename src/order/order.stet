@@ -13,7 +13,8 @@ import ./tangles { Tangle }
 import ./unbroken
 
 // The searches only propose a rank for each column. The rules that users rely on are kept here, so
-// no change to a search can lose a column, break the focus or put it in the wrong place.
+// no change to a search can lose a column, break the focus, or leave it off the edge of a chart
+// that has a broken set.
 pub fn arrange<Item: Owned>(edit columns: [Combination<Item>], focus: Int?, focus_first: Bool) {
   claim is_permutation(columns, old columns)
   claim if focus is some(set) { is_unbroken(set, columns) }
