@@ -1,8 +1,5 @@
-fn named(text: Str, items: [Int], width: Size = 10, height: Size = 10) -> NamedSet<Int> {
-  NamedSet { name: Name { text, width, height }, items: copy items }
-}
-
-fn numbers(from: Int, to: Int) -> List<Int> { List.filled_by(to - from, at => from + at) }
+import ./test/inputs { named, numbers }
+import ./tests/charts { bar_counts, rows_of }
 
 test "items with the same sets share a column" {
   chart = layout([named("a", [1, 2, 3, 4]), named("b", [4])], 98, 500)
@@ -21,7 +18,7 @@ test "items can be of any type that can be a key" {
 }
 
 fn large_to_small() -> List<NamedSet<Int>> {
-  [named("a", numbers(0, 5)), named("b", numbers(5, 9)), named("c", [9, 10]), named("d", [11])]
+  [named("a", numbers(0, 4)), named("b", numbers(5, 8)), named("c", [9, 10]), named("d", [11])]
 }
 
 test "the smallest combinations are omitted when there's no room" {
@@ -31,7 +28,7 @@ test "the smallest combinations are omitted when there's no room" {
 }
 
 test "a long tail is cut where it would take half of a large column's room, or else where it ends" {
-  sets = [named("most", numbers(100, 10_000))] + List.filled_by(100, at => named("one", [at]))
+  sets = [named("most", numbers(100, 9_999))] + List.filled_by(100, at => named("one", [at]))
   expect layout(sets, 598, 500).columns.size == 51
   expect layout(sets, 598, 500, Options { keep_scale: false }).columns.size == 100
   expect layout(sets, 604, 500, Options { keep_scale: false }).omitted.is_empty()
@@ -100,8 +97,6 @@ test "a height that no Size can hold is refused" {
   expect layout(sets, 100, 1 << 56) fails :too_tall
 }
 
-fn rows_of(chart: Chart<Int>) -> List<Int> { chart.tracks.map(track => track.row) }
-
 test "sets that never meet share a row, if their labels leave room" {
   expect rows_of(layout([named("a", [1], width: 42), named("b", [2])], 98, 500)) == [0, 0]
   expect rows_of(layout([named("a", [1], width: 43), named("b", [2])], 98, 500)) == [0, 1]
@@ -123,8 +118,6 @@ test "sets that only meet in an omitted combination don't share a row" {
   expect chart.omitted.map(each => each.items) == [[9]]
   expect rows_of(chart) == [0, 1]
 }
-
-fn bar_counts(chart: Chart<Int>) -> List<Int> { chart.tracks.map(track => track.bars.size) }
 
 test "columns are reordered to join bars" {
   chart = layout([named("a", [1, 2, 3, 9]), named("b", [4, 5, 9])], 100, 500)

@@ -1,22 +1,18 @@
 // Checks that the built package is quick for charts of very many sets.
 
 import random
-import setbars { Name, NamedSet }
+import setbars { NamedSet }
 import unix { Process }
+import ./inputs { named, numbers }
 
 fn sets_by(count: Size, items_of: fn(Int) -> List<Int>) -> List<NamedSet<Int>> {
-  List.filled_by(count, at => NamedSet {
-    name: Name { text: "{at}", width: 10, height: 10 },
-    items: items_of(at),
-  })
+  List.filled_by(count, at => named("{at}", items_of(at)))
 }
-
-fn numbers(count: Size) -> List<Int> { List.filled_by(count, at => at) }
 
 // Each set has so many of the items, at random.
 fn picks(set_count: Size, each_has: Size, item_count: Size) -> List<NamedSet<Int>> {
   var rng = random.new(1)
-  all = numbers(item_count)
+  all = numbers(0, item_count - 1)
   sets_by(set_count, _ => rng.sample(all, each_has))
 }
 
@@ -51,11 +47,11 @@ fn main() {
     sets_by(15_000, at => [2 * at, 2 * at + 1, 2 * at + 2]),
     400_000,
   )
-  _ = timed("3,000 nested sets", sets_by(3_000, at => numbers(at + 1)), 60_000)
-  _ = timed("100,000 sets, in 20 nested sizes", sets_by(100_000, at => numbers(at % 20 + 1)), 1_000)
+  _ = timed("3,000 nested sets", sets_by(3_000, at => numbers(0, at)), 60_000)
+  _ = timed("100,000 sets, in 20 nested sizes", sets_by(100_000, at => numbers(0, at % 20)), 1_000)
 
   genes = sets_by(20_000, s => {
-    numbers(600).filter(i => (i * s + 7 * i * i + 3 * s * s) % 20_011 % 10 < 3)
+    numbers(0, 599).filter(i => (i * s + 7 * i * i + 3 * s * s) % 20_011 % 10 < 3)
   })
 
   if timed("20,000 genes in 600 samples", genes, 4_000) != 399_994 { panic("the height is wrong") }

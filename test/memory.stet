@@ -1,18 +1,15 @@
 // Checks how much memory a caller of the built package needs, for a million items in many sets.
 
 import random
-import setbars { Name, NamedSet, Options }
+import setbars { NamedSet, Options }
 import unix { Process }
+import ./inputs { named }
 
 const item_count = 1_000_000
 
-fn set_of(take items: List<Int>) -> NamedSet<Int> {
-  NamedSet { name: Name { text: "page", width: 10, height: 10 }, items }
-}
-
 // Each visitor has seen two of the pages, and two crawlers have seen them all.
 fn pages(count: Size) -> List<NamedSet<Int>> {
-  var sets = List.filled(count, set_of([item_count, item_count + 1]))
+  var sets = List.filled(count, named("page", [item_count, item_count + 1]))
   for item in 0..item_count {
     sets[item % count].items.push(item)
     sets[(item + 1 + item / count) % count].items.push(item)
@@ -24,7 +21,7 @@ fn pages(count: Size) -> List<NamedSet<Int>> {
 // The same, but each visitor has seen so many pages at random.
 fn random_pages(count: Size, visits: Size, crawlers: Size) -> List<NamedSet<Int>> {
   var rng = random.new(count)
-  var sets = List.filled(count, set_of(List.filled_by(crawlers, at => item_count + at)))
+  var sets = List.filled(count, named("page", List.filled_by(crawlers, at => item_count + at)))
   for item in 0..item_count {
     for _ in 0..visits { sets[rng.below(count)].items.push(item) }
   }
@@ -47,7 +44,7 @@ fn least_height(sets: [NamedSet<Int>], options: Options) -> Int {
 fn with_one_more(title: Str, take sets: List<NamedSet<Int>>, options: Options = Options {}) -> Int {
   _ = least_height(sets, options)
   before = peak_megabytes()
-  sets.push(set_of([-1, -2]))
+  sets.push(named("page", [-1, -2]))
   needed = least_height(sets, options)
   after = peak_megabytes()
 

@@ -1,37 +1,10 @@
 // Worked examples of putting the focus first.
 
-import setbars { Band, Chart, Name, NamedSet, Options }
-import ./checks { Request, check_rules }
-
-fn named(text: Str, items: [Int]) -> NamedSet<Int> {
-  NamedSet { name: Name { text, width: 10, height: 10 }, items: copy items }
-}
-
-fn numbers(first: Int, last: Int) -> List<Int> {
-  List.filled_by(last - first + 1, at => first + at)
-}
-
-fn chart_of(sets: [NamedSet<Int>], width: Size, options: Options) -> Chart<Int> {
-  chart = setbars.layout(sets, width, 5_000, options)
-  check_rules(Request { sets: copy sets, width, height: 5_000, options }, chart)
-  chart
-}
+import setbars { Band, NamedSet, Options }
+import ../test/inputs { named, numbers }
+import ./charts { bar_total, chart_of, column_names, column_widths, spans }
 
 fn first(focus: Int?) -> Options { Options { focus, focus_first: true } }
-
-// Names each column by its sets, as in "AB".
-fn column_names(chart: Chart<Int>) -> List<Text> {
-  chart.columns.map(column => column.sets.map(set => "ABC"[set..set + 1]).join(""))
-}
-
-fn column_widths(chart: Chart<Int>) -> List<Int> { chart.columns.map(column => column.width) }
-
-// The start and the width of each of a set's bars, in a chart where all the sets are drawn.
-fn spans(chart: Chart<Int>, set: Int) -> List<(Int, Int)> {
-  chart.tracks[set].bars.map(bar => (bar.x, bar.width))
-}
-
-fn bar_total(chart: Chart<Int>) -> Int { chart.tracks.sum(track => track.bars.size) }
 
 fn ab() -> List<NamedSet<Int>> { [named("A", numbers(1, 9)), named("B", numbers(5, 11))] }
 

@@ -1,11 +1,9 @@
 // What choosing a focus costs in bars, on charts that are too large for the exact method.
 
 import random
-import setbars { Chart, Name, NamedSet, Options }
-
-fn set_of(items: [Int]) -> NamedSet<Int> {
-  NamedSet { name: Name { text: "set", width: 10, height: 10 }, items: copy items }
-}
+import setbars { Chart, NamedSet, Options }
+import ../test/inputs { set_of }
+import ./charts { bar_total }
 
 // So many items from `start` on, less any that are past the end of a line of 300.
 fn stretch(start: Int, count: Int) -> NamedSet<Int> {
@@ -16,8 +14,6 @@ fn stretch(start: Int, count: Int) -> NamedSet<Int> {
 fn stairs(count: Size, longest: Int) -> List<NamedSet<Int>> {
   List.filled_by(count, at => stretch((at + 1) % 300, 1 + (at + 1) % longest))
 }
-
-fn bar_total(chart: Chart<Int>) -> Int { chart.tracks.sum(track => track.bars.size) }
 
 test "a focus at the start of a line with one stray set costs no bars" {
   sets = [stretch(0, 113)] + stairs(300, longest: 124) + [set_of([1, 45])]
@@ -40,7 +36,7 @@ test "putting that focus first costs no more bars than a known order has" {
 }
 
 // Lays the sets out with room for every column.
-fn chart_of(sets: [NamedSet<Int>], focus: Int?, focus_first: Bool = false) -> Chart<Int> {
+fn roomy_chart(sets: [NamedSet<Int>], focus: Int?, focus_first: Bool = false) -> Chart<Int> {
   setbars.layout(sets, 4_000, 1_000_000, Options { focus, focus_first })
 }
 
@@ -62,10 +58,10 @@ test "no set that's unbroken anyway costs a bar as the focus" {
   var rng = random.new(each(0..6))
   sets = line(edit rng, length: 150, set_count: each(20, 150))
     + List.filled_by(each(1, 200), _ => stray(edit rng, length: 150, places: 2 + rng.below(8)))
-  plain = chart_of(sets, none)
+  plain = roomy_chart(sets, none)
   whole = plain.tracks.filter(track => track.bars.size == 1)
   for track in rng.sample(whole, 4) {
-    expect bar_total(chart_of(sets, track.set)) <= bar_total(plain)
+    expect bar_total(roomy_chart(sets, track.set)) <= bar_total(plain)
   }
 }
 
@@ -80,8 +76,8 @@ test "on a long line, one stray set costs at most two bars, whether the focus is
   sets = ring() + line(edit rng, length: 300, set_count: 500) + [stray(edit rng, 300, places: 2)]
   focus = 3 + rng.below(500)
   focus_first = each(false, true)
-  known = bar_total(chart_of(sets[..sets.size - 1], focus, focus_first)) + 2
-  expect bar_total(chart_of(sets, focus, focus_first)) <= known
+  known = bar_total(roomy_chart(sets[..sets.size - 1], focus, focus_first)) + 2
+  expect bar_total(roomy_chart(sets, focus, focus_first)) <= known
 }
 
 test "a focus with a hole in it costs no more than moving that one column aside" {
@@ -94,5 +90,5 @@ test "a focus with a hole in it costs no more than moving that one column aside"
     moved.chunks_by(item => own.has(item)).count(chunk => own.has(chunk[0]))
   })
 
-  expect bar_total(chart_of(sets, 500)) <= known
+  expect bar_total(roomy_chart(sets, 500)) <= known
 }

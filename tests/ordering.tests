@@ -1,21 +1,21 @@
 // How many bars `layout` itself draws, for columns whose best order is known.
 
 import random
-import setbars { Chart, Name, NamedSet, Options }
+import setbars { Chart, NamedSet, Options }
 import ../src/order/samples {
   clumped_stretches, every_combination, random_columns, shuffled, shuffled_stretches, stretches,
 }
+import ../test/inputs { named, set_of }
+import ./charts { bar_total }
 import ./fewest { fewest_bars, fewest_bars_led_by }
-
-fn set_of(items: [Int]) -> NamedSet<Int> {
-  NamedSet { name: Name { text: "set", width: 0, height: 0 }, items: copy items }
-}
 
 // Makes sets that have just these combinations. Each gets from two to four items, so that the order
 // by size is no help, and each of the `rare` ones gets a single item.
 fn sets_with(common: [List<Int>], rare: [List<Int>] = []) -> List<NamedSet<Int>> {
   last_set = (common + rare).flatten().max() else 0
-  var sets = List.filled(last_set + 1, set_of([])), rng = random.new(0)
+
+  // The names take no room, as a chart may be only one unit wide.
+  var sets = List.filled(last_set + 1, named("set", [], width: 0, height: 0)), rng = random.new(0)
   for at, owners in common + rare {
     count = if at < common.size { 2 + rng.below(3) } else { 1 }
     for set in owners {
@@ -27,7 +27,7 @@ fn sets_with(common: [List<Int>], rare: [List<Int>] = []) -> List<NamedSet<Int>>
 }
 
 // Lays the sets out with room for just so many columns.
-fn chart_of(
+fn tight_chart(
   sets: [NamedSet<Int>],
   column_count: Int,
   focus: Int?,
@@ -40,8 +40,7 @@ fn chart_of(
 }
 
 fn bars_drawn(columns: [List<Int>], focus: Int?, focus_first: Bool = false) -> Int {
-  chart_of(sets_with(columns), columns.size, focus, focus_first).tracks
-    .sum(track => track.bars.size)
+  bar_total(tight_chart(sets_with(columns), columns.size, focus, focus_first))
 }
 
 test "every chart of three sets has the fewest bars" {
@@ -128,7 +127,7 @@ test "the focus is first and no set is broken, if some order that starts with it
   var line = stretches(edit rng, length: 200, set_count: each(20, 150))
   for at in 0..each(1, 3, 70) { line[at].push(150) }
   columns = shuffled(edit rng, line)
-  chart = chart_of(sets_with(columns), columns.size, 150, focus_first: true)
+  chart = tight_chart(sets_with(columns), columns.size, 150, focus_first: true)
   expect chart.columns[0].sets.has(150) and chart.tracks.all(track => track.bars.size == 1)
 }
 
@@ -152,13 +151,13 @@ test "if some order breaks no set, any focus is first with no break, or the opti
   columns = shuffled_stretches(seed: each(0..6), length: each(12, 100), set_count: 30)
   sets = sets_with(columns)
   for focus in 0..30 {
-    on = chart_of(sets, columns.size, focus, focus_first: true)
+    on = tight_chart(sets, columns.size, focus, focus_first: true)
     expect on.tracks.all(track => track.bars.size == 1)
 
     // Where some set has to break, the focus is first, in the best order that starts with it.
     can_be_first = bars_drawn(with_ring(columns), focus, focus_first: true) - 4 == 30
     expect on.columns[0].sets.has(focus) == can_be_first
-    if not can_be_first { expect on == chart_of(sets, columns.size, focus) }
+    if not can_be_first { expect on == tight_chart(sets, columns.size, focus) }
   }
 }
 
@@ -189,8 +188,8 @@ test "a combination that's omitted breaks no set" {
   rare =
     random_columns(seed: 0, count: 20, set_count, chance: 0.5).filter(sets => not columns.has(sets))
   sets = sets_with(columns, rare)
-  expect chart_of(sets, columns.size + rare.size, none).tracks.any(track => track.bars.size > 1)
-  expect chart_of(sets, columns.size, none).tracks.all(track => track.bars.size == 1)
+  expect tight_chart(sets, columns.size + rare.size, none).tracks.any(track => track.bars.size > 1)
+  expect tight_chart(sets, columns.size, none).tracks.all(track => track.bars.size == 1)
 }
 
 // The same columns, but one more set is in two of them, so no order may be left that breaks none.
@@ -218,8 +217,8 @@ test "sets that are in just one column don't move any column" (seed: u16, focus:
   }
 
   chosen = focus.map(pick => Int(pick) % 12)
-  expect chart_of(sets + own, plain.size, chosen).columns.map(column => column.items[0])
-    == chart_of(sets, plain.size, chosen).columns.map(column => column.items[0])
+  expect tight_chart(sets + own, plain.size, chosen).columns.map(column => column.items[0])
+    == tight_chart(sets, plain.size, chosen).columns.map(column => column.items[0])
 }
 
 // Every other column becomes a family of columns, which have many sets that no others are in. Side

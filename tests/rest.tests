@@ -1,17 +1,10 @@
 // Worked examples of the limits on columns, and of showing the rest.
 
-import setbars { Band, Chart, Name, NamedSet, Options }
+import setbars { Band, Chart, NamedSet, Options }
 import sim
 import tasks
-import ./checks { Request, check_rules }
-
-fn named(text: Str, items: [Int]) -> NamedSet<Int> {
-  NamedSet { name: Name { text, width: 10, height: 10 }, items: copy items }
-}
-
-fn numbers(first: Int, last: Int) -> List<Int> {
-  List.filled_by(last - first + 1, at => first + at)
-}
+import ../test/inputs { named, numbers }
+import ./charts { bar_counts, chart_of, column_names, column_widths, rows_of, set_counts }
 
 // The combinations are A (8 items), AB (5), B (3), AC (2), BC (1) and C (1).
 fn abc() -> List<NamedSet<Int>> {
@@ -20,23 +13,6 @@ fn abc() -> List<NamedSet<Int>> {
     named("B", numbers(9, 16) + [19]),
     named("C", numbers(17, 20) + [20]),
   ]
-}
-
-fn chart_of(sets: [NamedSet<Int>], width: Size, options: Options) -> Chart<Int> {
-  chart = setbars.layout(sets, width, 5_000, options)
-  check_rules(Request { sets: copy sets, width, height: 5_000, options }, chart)
-  chart
-}
-
-// Names each column by its sets, as in "AB".
-fn column_names(chart: Chart<Int>) -> List<Text> {
-  chart.columns.map(column => column.sets.map(set => "ABC"[set..set + 1]).join(""))
-}
-
-fn column_widths(chart: Chart<Int>) -> List<Int> { chart.columns.map(column => column.width) }
-
-fn set_counts(chart: Chart<Int>) -> List<(Int, Int)> {
-  chart.set_counts.map(count => (count.shown, count.omitted))
 }
 
 test "combinations past the most columns are omitted, and the others fill the width" {
@@ -82,10 +58,6 @@ fn band(count: Int, x: Int, width: Int, is_widened: Bool = false) -> Band {
 }
 
 fn piece_widths(chart: Chart<Int>) -> List<Int?> { chart.tracks.map(track => track.piece?.width) }
-
-fn bar_counts(chart: Chart<Int>) -> List<Int> { chart.tracks.map(track => track.bars.size) }
-
-fn rows_of(chart: Chart<Int>) -> List<Int> { chart.tracks.map(track => track.row) }
 
 test "a band at the right edge stands for the omitted items" {
   chart = chart_of(abc(), 198, Options { max_columns: 3, show_rest: true })

@@ -1,17 +1,15 @@
 // Which combinations are shown when there's only room for some of one size.
 
 import random
-import setbars { Name, NamedSet, Options }
-
-fn named(text: Str, items: [Int]) -> NamedSet<Int> {
-  NamedSet { name: Name { text, width: 10, height: 10 }, items: copy items }
-}
-
-fn numbers(count: Size) -> List<Int> { List.filled_by(count, at => at) }
+import setbars { NamedSet, Options }
+import ../test/inputs { named, numbers }
 
 // Ten independent sets of 512 items each. Every combination has one item.
 fn bits() -> List<NamedSet<Int>> {
-  List.filled_by(10, bit => named("{bit}", numbers(1_024).filter(item => ((item >> bit) & 1) == 1)))
+  List.filled_by(
+    10,
+    bit => named("{bit}", numbers(0, 1_023).filter(item => ((item >> bit) & 1) == 1)),
+  )
 }
 
 test "ten independent sets each have about half of the items that are shown" {
@@ -28,7 +26,10 @@ test "they do with the rest shown too" {
 
 // Each person gives each answer half of the time.
 fn survey(edit rng: random.Rng, people: Size, answers: Size) -> List<NamedSet<Int>> {
-  List.filled_by(answers, at => named("answer {at}", numbers(people).filter(_ => rng.chance(0.5))))
+  List.filled_by(
+    answers,
+    at => named("answer {at}", numbers(0, people - 1).filter(_ => rng.chance(0.5))),
+  )
 }
 
 fn shown_items(sets: [NamedSet<Int>], options: Options) -> List<Int> {
@@ -45,7 +46,7 @@ test "the same items are shown in whatever order the sets and their items are li
   focus: Int? = if has_focus { 0 } else { none }
   options = Options { focus, show_rest, max_columns: 1 + rng.below(10) }
 
-  var order = numbers(sets.size)
+  var order = numbers(0, sets.size - 1)
   rng.shuffle(edit order)
   var shuffled = order.map(at => sets[at])
   for edit set in shuffled { rng.shuffle(edit set.items) }

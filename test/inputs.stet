@@ -1,0 +1,15 @@
+// Makes the sets that tests lay out. It isn't a .tests file, as the scripts here use it too.
+
+import setbars { Name, NamedSet }
+
+pub fn named(text: Str, items: [Int], width: Size = 10, height: Size = 10) -> NamedSet<Int> {
+  NamedSet { name: Name { text, width, height }, items: copy items }
+}
+
+// A set whose name doesn't matter.
+pub fn set_of(items: [Int]) -> NamedSet<Int> { named("set", items) }
+
+// Both ends are included.
+pub fn numbers(first: Int, last: Int) -> List<Int> {
+  List.filled_by(last - first + 1, at => first + at)
+}
