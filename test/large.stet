@@ -3,6 +3,7 @@
 
 import random
 import setbars { Chart, Name, NamedSet, Options }
+import ./inputs { ring, ring_bars }
 
 fn empty_sets(count: Int) -> List<NamedSet<Int>> {
   List.filled_by(count, at => NamedSet {
@@ -27,13 +28,6 @@ fn survey(people: Int, answers: Int) -> List<NamedSet<Int>> {
 fn chain(count: Int) -> List<NamedSet<Int>> {
   var sets = empty_sets(count)
   for at, edit set in sets { set.items = [2 * at, 2 * at + 1, 2 * at + 2] }
-  sets
-}
-
-// Three sets that meet in pairs, and have no item of any other shape's.
-fn ring() -> List<NamedSet<Int>> {
-  var sets = empty_sets(3)
-  for at, edit set in sets { set.items = [-1 - at, -1 - (at + 1) % 3] }
   sets
 }
 
@@ -121,9 +115,9 @@ fn main() {
     panic("the chain is broken to put its middle first")
   }
 
-  // The ring takes four bars, and since it has to break, so may the chain.
+  // Since the ring has to break, so may the chain.
   if timed_first("a chain of 5,000 sets, and a ring", chain(5_000) + ring(), 100_000, focus: 2_500)
-      != 5_005 {
+      != 5_001 + ring_bars {
     panic("the chain is broken more than once")
   }
 

@@ -72,7 +72,7 @@ fn check_focus_is_one_bar(request: Request, chart: Chart<Int>) {
   expect bars.size == Int(not request.sets[focus].items.is_empty())
   if not request.options.focus_first or bars.all(bar => bar.x == 0) { return }
 
-  // It's only off the edge to keep every set unbroken. ordering.tests has the larger charts.
+  // It's only off the edge to keep every set unbroken. focus.tests has the larger charts.
   expect chart.tracks.all(track => track.bars.size <= 1)
   if chart.columns.size <= 10 {
     expect not can_be_unbroken(chart.columns.map(column => column.sets), focus)

@@ -1,9 +1,95 @@
-// What choosing a focus costs in bars, on charts that are too large for the exact method.
+// What a focus costs in bars, and what putting it first does. Small worked examples, which have
+// every rule checked and give positions too, go in first.tests.
 
 import random
 import setbars { Chart, NamedSet, Options }
-import ../test/inputs { set_of }
-import ./charts { bar_total }
+import ../src/order/samples {
+  clumped_stretches, every_combination, random_columns, shuffled, shuffled_stretches, stretches,
+  with_ring, with_stray,
+}
+import ../test/inputs { ring, ring_bars, set_of }
+import ./charts { bar_total, bars_drawn, sets_with, tight_chart }
+import ./fewest { fewest_bars, fewest_bars_led_by }
+
+test "a group of up to 15 columns has the fewest bars with the focus first" {
+  columns = random_columns(seed: 1, count: each(9, 12, 15), set_count: 12, chance: 0.4)
+  expect bars_drawn(columns, 3, focus_first: true) == fewest_bars(columns, 3, focus_first: true)
+}
+
+test "nested groups have their fewest bars with the focus first, whichever it's in" {
+  outer = random_columns(seed: each(0..3), count: 9, set_count: 8, chance: 0.4)
+  focus = each(3, 20, 44, 77)
+
+  // A focus in an inner group needs that group's place in the outer one to come first.
+  var marked = copy outer
+  if focus >= 8 { marked[focus / 8 - 1].push(focus) }
+  var fewest = fewest_bars_led_by(marked, focus) - Int(focus >= 8)
+  var columns = List<List<Int>>()
+  for at, sets in outer {
+    inner = random_columns(seed: at, count: 9, set_count: 8, chance: 0.4)
+      .map(own => own.map(set => 8 * (at + 1) + set))
+    columns.extend(inner.map(own => sets + own))
+    fewest += fewest_bars_led_by(inner, focus)
+  }
+
+  expect columns.any(sets => sets.has(focus))
+  expect bars_drawn(columns, focus, focus_first: true) == fewest
+}
+
+test "all the combinations of six sets take 32 bars with the focus first too" {
+  expect bars_drawn(every_combination(6), each(0, 4), focus_first: true) == 32
+}
+
+test "the focus is first and no set is broken, if some order that starts with it breaks none" {
+  // Before it's shuffled, the line starts with the focus's columns.
+  var rng = random.new(each(0..4))
+  var line = stretches(edit rng, length: 200, set_count: each(20, 150))
+  for at in 0..each(1, 3, 70) { line[at].push(150) }
+  columns = shuffled(edit rng, line)
+  chart = tight_chart(sets_with(columns), columns.size, 150, focus_first: true)
+  expect chart.columns[0].sets.has(150) and chart.tracks.all(track => track.bars.size == 1)
+}
+
+// The bars that these columns take if the focus can't give up the edge, since a ring beside them
+// has to break anyway.
+fn bars_with_focus_at_edge(columns: [List<Int>], focus: Int) -> Int {
+  bars_drawn(with_ring(columns), focus, focus_first: true) - ring_bars
+}
+
+test "putting any set of a long chain first breaks none, or at most one more if some has to break" {
+  chain = List.filled_by(41, at => [at - 1, at].filter(set => 0 <= set < 40))
+  focus = each(0..40)
+
+  expect bars_drawn(chain, focus, focus_first: true) == 40
+  expect bars_with_focus_at_edge(chain, focus) == if focus is 0 | 39 { 40 } else { 41 }
+}
+
+test "if some order breaks no set, any focus is first with no break, or the option changes nothing" {
+  columns = shuffled_stretches(seed: each(0..6), length: each(12, 100), set_count: 30)
+  sets = sets_with(columns)
+  for focus in 0..30 {
+    on = tight_chart(sets, columns.size, focus, focus_first: true)
+    expect on.tracks.all(track => track.bars.size == 1)
+
+    // Where some set has to break, the focus is first, in the best order that starts with it.
+    can_be_first = bars_with_focus_at_edge(columns, focus) == 30
+    expect on.columns[0].sets.has(focus) == can_be_first
+    if not can_be_first { expect on == tight_chart(sets, columns.size, focus) }
+  }
+}
+
+// Without the stray set the order is exact, and the stray set adds at most two bars to that order.
+test "with the focus first, nine charts in ten get as few bars as a known order has" {
+  set_time_limit(120s)
+
+  extra_bars = List.filled_by(20, seed => {
+    columns = clumped_stretches(seed, clump_size: 2 + seed)
+    known = bars_with_focus_at_edge(columns, seed) + 2
+    bars_drawn(with_stray(columns), seed, focus_first: true) - known
+  })
+
+  expect extra_bars.count(each => each > 0) <= 2
+}
 
 // So many items from `start` on, less any that are past the end of a line of 300.
 fn stretch(start: Int, count: Int) -> NamedSet<Int> {
@@ -64,9 +150,6 @@ test "no set that's unbroken anyway costs a bar as the focus" {
     expect bar_total(roomy_chart(sets, track.set)) <= bar_total(plain)
   }
 }
-
-// Sets that can't all be unbroken, apart from any others. They take four bars.
-fn ring() -> List<NamedSet<Int>> { [set_of([-1, -2]), set_of([-2, -3]), set_of([-3, -1])] }
 
 // Without the stray set the order is exact, and the stray set adds at most two bars to that order.
 test "on a long line, one stray set costs at most two bars, whether the focus is first or not" {

@@ -96,3 +96,19 @@ pub fn shuffled(edit rng: random.Rng, line: [List<Int>]) -> List<List<Int>> {
   rng.shuffle(edit columns)
   columns
 }
+
+// Adds a set that's in two columns. Where no set had to break before, only that one has to now.
+pub fn with_stray(take columns: List<List<Int>>) -> List<List<Int>> {
+  stray = unused_set(columns)
+  for at in 0..2 { columns[at].push(stray) }
+  columns
+}
+
+// Adds three columns that make a ring, apart from the others. Then no order of the chart leaves
+// every set unbroken.
+pub fn with_ring(columns: [List<Int>]) -> List<List<Int>> {
+  set = unused_set(columns)
+  columns + [[set, set + 1], [set + 1, set + 2], [set, set + 2]]
+}
+
+fn unused_set(columns: [List<Int>]) -> Int { (columns.flatten().max() else 0) + 1 }
