@@ -1,5 +1,5 @@
-import ./test/inputs { named, numbers }
-import ./tests/charts { bar_counts, rows_of }
+import ./test/inputs { named, numbers, set_of }
+import ./tests/charts { bar_counts, bar_total, rows_of }
 
 test "items with the same sets share a column" {
   chart = layout([named("a", [1, 2, 3, 4]), named("b", [4])], 98, 500)
@@ -49,6 +49,22 @@ test "the width has to hold a column, and each name that might be drawn" {
   sets = [named("a", [1], width: 30), named("empty", [], width: 99)]
   expect layout(sets, 29, 500) fails :too_narrow(30)
   expect layout(sets, 30, 500).columns.size == 1
+}
+
+test "a name that wouldn't be drawn can still refuse the chart" {
+  sets = [named("A", [1, 2, 3]), named("B", [4], width: 500)]
+  options = Options { max_columns: 1 }
+  expect layout(sets, 400, 5_000, options) fails :too_narrow(500)
+  chart = layout(sets, 500, 5_000, options)
+  expect chart.columns.size == 1 and chart.row_count == 1 and chart.undrawn_sets == [1]
+}
+
+test "a request is refused for its focus first, then its width, then its height" {
+  sets = [named("A", [1]), named("B", [1])]
+  expect layout(sets, 3, 0, Options { focus: 2 }) fails :no_such_focus(2)
+  expect layout(sets, 3, 0, Options { focus: 1 }) fails :too_narrow(10)
+  expect layout(sets, 10, 0, Options { focus: 1 }) fails :too_short(34)
+  expect layout(sets, 10, 34, Options { focus: 1 }).height == 34
 }
 
 test "a set has a bar over its columns, with its label on top" {
@@ -117,6 +133,16 @@ test "sets that only meet in an omitted combination don't share a row" {
   )
   expect chart.omitted.map(each => each.items) == [[9]]
   expect rows_of(chart) == [0, 1]
+}
+
+test "the order of the list can decide how many rows there are" {
+  fitting = layout([set_of([0, 2, 3]), set_of([1, 2]), set_of([1, 3]), set_of([1])], 398, 60)
+  expect bar_total(fitting) == 5 and fitting.row_count == 3
+
+  moved = [set_of([1, 3]), set_of([0, 2, 3]), set_of([1, 2]), set_of([1])]
+  expect layout(moved, 398, 60) fails :too_short(74)
+  taller = layout(moved, 398, 74)
+  expect bar_total(taller) == 5 and taller.row_count == 4
 }
 
 test "columns are reordered to join bars" {

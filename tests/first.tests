@@ -2,7 +2,7 @@
 
 import setbars { Band, NamedSet, Options }
 import ../test/inputs { named, numbers }
-import ./charts { bar_total, chart_of, column_names, column_widths, spans }
+import ./charts { bar_total, chart_of, column_names, column_widths, set_counts, spans }
 
 fn first(focus: Int?) -> Options { Options { focus, focus_first: true } }
 
@@ -29,12 +29,35 @@ test "a focus within another set goes to that set's start" {
   expect spans(chart, 2) == [(0, 58)] and bar_total(chart) == 3
 }
 
+fn abcd() -> List<NamedSet<Int>> {
+  [named("A", [1, 2]), named("B", [2, 4]), named("C", [1, 3]), named("D", [2, 3])]
+}
+
 test "putting the focus first can cost a bar" {
-  sets = [named("A", [1, 2]), named("B", [2, 4]), named("C", [1, 3]), named("D", [2, 3])]
+  sets = abcd()
   on = chart_of(sets, 398, first(0))
   expect spans(on, 0) == [(0, 198)] and bar_total(on) == 6
   off = chart_of(sets, 398, Options { focus: 0 })
   expect spans(off, 0) == [(100, 198)] and bar_total(off) == 5
+}
+
+test "putting the focus first can cost a row" {
+  expect setbars.layout(abcd(), 398, 54, Options { focus: 0 }).height == 54
+  expect setbars.layout(abcd(), 398, 54, first(0)) fails :too_short(74)
+}
+
+test "once anything is omitted, the larger focus can have the shorter bar" {
+  sets = [
+    named("A", numbers(1, 6)),
+    named("B", numbers(7, 15)),
+    named("C", numbers(7, 9)),
+    named("D", numbers(10, 12)),
+  ]
+
+  a = chart_of(sets, 398, Options { ..first(0), max_columns: 2 })
+  expect spans(a, 0) == [(0, 265)] and set_counts(a)[0] == (6, 0)
+  b = chart_of(sets, 398, Options { ..first(1), max_columns: 2 })
+  expect spans(b, 1) == [(0, 131)] and set_counts(b)[1] == (3, 6)
 }
 
 fn abc() -> List<NamedSet<Int>> { [named("A", [1, 2]), named("B", [2, 3]), named("C", [3, 4])] }

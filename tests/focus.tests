@@ -7,7 +7,7 @@ import ../src/order/samples {
   clumped_stretches, every_combination, random_columns, shuffled, shuffled_stretches, stretches,
   with_ring, with_stray,
 }
-import ../test/inputs { ring, ring_bars, set_of }
+import ../test/inputs { numbers, ring, ring_bars, set_of }
 import ./charts { bar_total, bars_drawn, sets_with, tight_chart }
 import ./fewest { fewest_bars, fewest_bars_led_by }
 
@@ -149,6 +149,19 @@ test "no set that's unbroken anyway costs a bar as the focus" {
   for track in rng.sample(whole, 4) {
     expect bar_total(roomy_chart(sets, track.set)) <= bar_total(plain)
   }
+}
+
+// A set that has all the items of some places. Place p, from 0 to 60, has 1 + p % 4 of its own.
+fn set_at(places: [Int]) -> NamedSet<Int> {
+  set_of(places.filter(p => p <= 60).flat_map(p => numbers(4 * p, 4 * p + p % 4)))
+}
+
+// What the search finds here depends on the order that it's given, which has to be the same one.
+test "a focus that's unbroken anyway costs no bars where the columns differ in size" {
+  sets = List.filled_by(20, i => set_at(numbers(3 * i, 4 * i)))
+    + List.filled_by(150, s => set_at(numbers(0, 4).map(j => (j * j * s + 7 * j + s * s) % 61)))
+  chart = setbars.layout(sets, 4_000, 10_000, Options { focus: each(none, 1) })
+  expect chart.columns.size == 61 and bar_total(chart) == 579 and chart.tracks[1].bars.size == 1
 }
 
 // Without the stray set the order is exact, and the stray set adds at most two bars to that order.

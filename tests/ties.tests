@@ -3,6 +3,7 @@
 import random
 import setbars { NamedSet, Options }
 import ../test/inputs { named, numbers }
+import ./charts { chart_of }
 
 // Ten independent sets of 512 items each. Every combination has one item.
 fn bits() -> List<NamedSet<Int>> {
@@ -82,4 +83,25 @@ test "the focus's largest combinations all have a chance to be its only one" {
   })
 
   expect Set.of(firsts) == Set.of([0, 1, 2])
+}
+
+// Six sets with one item each, from 1 to 6, and a letter of `names` each.
+fn singles(names: Str) -> List<NamedSet<Int>> {
+  List.filled_by(6, at => named(names[at..at + 1], [at + 1]))
+}
+
+// The items of the three columns that are shown, and those that are omitted, in the chart's order.
+fn sample_of(sets: [NamedSet<Int>]) -> (List<Int>, List<Int>) {
+  chart = chart_of(sets, 398, Options { max_columns: 3 })
+  (chart.columns.flat_map(each => each.items), chart.omitted.flat_map(each => each.items))
+}
+
+test "the lots say which are shown, and the list says in what order" {
+  expect sample_of(singles("ABCDEF")) == ([1, 3, 5], [2, 4, 6])
+  expect sample_of(singles("ABCDEF").reversed()) == ([5, 3, 1], [6, 4, 2])
+}
+
+test "other names give another sample" {
+  expect sample_of(singles("abcdef")) == ([1, 2, 3], [4, 5, 6])
+  expect sample_of(singles("XXXXXX")) == ([3, 5, 6], [1, 2, 4])
 }

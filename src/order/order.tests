@@ -63,6 +63,13 @@ test "the focus is first, whatever else is in the blocks that it lies within" {
   expect bar_count(columns, order) == if focus is 0 | 1 | 3 { 9 } else { 10 }
 }
 
+test "inside the focus, columns by themselves follow the tangles, except for the smallest of all" {
+  // Set 0 has everything. Within it are set 1, the smaller set 2, and the last column by itself.
+  columns: List<List<Int>> = [[0, 2], [0, 2, 3], [0, 1], [0, 1, 4], [0, 1, 5], [0]]
+  expect order_by_tangles(slices(columns), 0, in_set(0, columns)) == [2, 3, 4, 5, 0, 1]
+  expect order_by_tangles(slices(columns), 0) == [5, 2, 3, 4, 0, 1]
+}
+
 test "tangles that break no set get the fewest bars with any focus first" {
   columns = shuffled_stretches(seed: each(0..20), length: 12, set_count: 10)
   for focus in Set.of(columns.flatten()) {
