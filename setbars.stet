@@ -8,8 +8,9 @@ pub module
 
 part src/proofs/setbars
 
-import ./src/columns { Placement, Selection, by_size_and_sets, choose, place, select, with_band }
+import ./src/columns { Placement, Selection, choose, place, select, with_band }
 import ./src/grouping
+import ./src/order/order
 import ./src/pieces { pieces_in }
 import ./src/rules {
   are_bars_of, are_disjoint, are_inside, are_set_numbers, are_to_scale, breaks_no_set, budget_for,
@@ -356,7 +357,7 @@ pub fn layout<Item: Key + Copy + Owned>(
       Options { ..options, focus_first: false },
     )
     is_permutation(combinations_in(result.columns), chosen.shown)
-      and identical(result.omitted, by_size_and_sets(chosen.omitted))
+      and identical(result.omitted, order.by_size_and_sets(chosen.omitted))
   }
 
   // A bad focus is refused first, and then a width that's too small, with the least that would do.

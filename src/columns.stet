@@ -3,7 +3,7 @@
 part proofs/columns
 
 import ../setbars { Band, Column, Combination, Options }
-import ./order/order
+import ./order/order { by_size_and_sets }
 import ./rules {
   Budget, are_to_scale, breaks_no_set, combinations_in, comes_first, fill_width, has_focus,
   is_at_right_edge, is_largest_first, is_unbroken, lie_within, run_left_to_right, strips_of,
@@ -66,10 +66,8 @@ pub fn select<Item: Copy + Owned>(
   prove is_permutation(taken + left, old largest_first)
   prove budget.is_spent(chosen_counts, left.first()?.items.size, options)
 
-  // The lots only say what's shown, and not in what order.
-  var shown = by_priority(by_size_and_sets(taken), options.focus)
+  shown = order.arrange(taken, options.focus, options.focus_first)
   omitted = by_size_and_sets(left)
-  order.arrange(edit shown, options.focus, options.focus_first)
   proof order_loses_nothing(shown, omitted, chosen, old largest_first)
   proof order_takes_no_room(
     shown.map(each => each.items.size),
@@ -98,14 +96,6 @@ pub fn choose<Item: Owned>(
   var shown = by_priority(largest_first, options.focus)
   omitted = shown.split_off(count_to_show(counts(shown), ruler, options))
   Selection { shown, omitted }
-}
-
-pub fn by_size_and_sets<Item: Owned>(take all: List<Combination<Item>>) -> List<Combination<Item>> {
-  claim is_permutation(result, old all) and is_largest_first(result)
-  claim if is_largest_first(old all) { result.first()?.items.size == (old all).first()?.items.size }
-
-  all.sort_by(each => (-each.items.size, each.sets[..]))
-  all
 }
 
 // Moves the focus's largest combination to the front, so that the focus is never left without a

@@ -3,14 +3,11 @@ import ./samples {
   slices,
 }
 
-// The counts of columns that have one item each.
-fn ones(columns: [List<Int>]) -> List<Int> { columns.map(_ => 1) }
-
 test "ordering each island by itself still gives the fewest bars" {
   columns = random_columns(seed: each(0..12), count: 6, set_count: 9, chance: 0.15)
   focus: Int? = each(none, 2)
   expect fewest_bars(columns, focus)
-    == bar_count(columns, propose(slices(columns), ones(columns), focus))
+    == bar_count(columns, propose(slices(columns), focus, focus_first: false))
 }
 
 type SetNumber = Int where 0 <= it < 8
@@ -84,13 +81,13 @@ test "tangles that break no set get the fewest bars with any focus first" {
 test "an island is never put inside a gap of another" {
   // Three sets that meet in pairs can't all be unbroken, so set 3 could go in the gap for free.
   columns: List<List<Int>> = [[0, 1], [3], [1, 2], [0, 2]]
-  expect propose(slices(columns), ones(columns), none)[3] == 1
+  expect propose(slices(columns), none, focus_first: false)[3] == 1
 }
 
 // If this failed, `gather` would hide it, at the price of more bars.
 test "the proposed order already has the focus in one piece" {
   columns = random_columns(seed: each(0..3), count: each(10, 30), set_count: 8, chance: 0.4)
-  expect bars_of(1, columns, propose(slices(columns), ones(columns), 1)) == 1
+  expect bars_of(1, columns, propose(slices(columns), 1, focus_first: false)) == 1
 }
 
 test "the proposed order already has the focus first, if that's asked for" {
@@ -98,7 +95,7 @@ test "the proposed order already has the focus first, if that's asked for" {
     random_columns(seed: each(0..3), count: each(10, 30), set_count: 30, chance: each(0.05, 0.4))
   focus = columns[each(0, 9)][0]
   expect starts_with_leaders(
-    propose(slices(columns), ones(columns), focus, true),
+    propose(slices(columns), focus, focus_first: true),
     in_set(focus, columns),
   )
 }
@@ -114,5 +111,5 @@ test "a broken set is gathered at its first column, or at the start" {
 
 test "no set is broken if none has to be, however many columns there are" {
   columns = shuffled_stretches(seed: each(0..3), length: 600, set_count: 400)
-  expect bar_count(columns, propose(slices(columns), ones(columns), 7)) == 400
+  expect bar_count(columns, propose(slices(columns), 7, focus_first: false)) == 400
 }
