@@ -8,7 +8,8 @@ pub module
 
 part src/proofs/setbars
 
-import ./src/columns { Placement, Selection, choose, place, select, with_band }
+import ./src/choice { Choice, choose, order_keeps_choice_right }
+import ./src/columns { Placement, place, with_band }
 import ./src/grouping
 import ./src/order/order
 import ./src/pieces { pieces_in }
@@ -351,13 +352,14 @@ pub fn layout<Item: Key + Copy + Owned>(
 
   // What's shown is chosen without regard to `focus_first`. proved.stet compares the two charts.
   claim if succeeds {
-    chosen = choose(
+    plain = choose(
       grouping.combinations(sets),
+      sets,
       Ruler { width, min_column_width: options.min_column_width, column_gap: options.column_gap },
       Options { ..options, focus_first: false },
     )
-    is_permutation(combinations_in(result.columns), chosen.shown)
-      and identical(result.omitted, order.by_size_and_sets(chosen.omitted))
+    is_permutation(combinations_in(result.columns), plain.shown)
+      and identical(result.omitted, order.by_size_and_sets(plain.omitted))
   }
 
   // A bad focus is refused first, and then a width that's too small, with the least that would do.
@@ -391,11 +393,15 @@ pub fn layout<Item: Key + Copy + Owned>(
   }
 
   all = grouping.combinations(sets)
-  by_set = grouping.combinations_by_set(all, sets.size)
-  proof sets_meet_in_combinations(sets, all, by_set)
-
   spec grouped = all
-  Selection { shown, omitted } = take select(all, ruler, options)
+  chosen = choose(all, sets, ruler, options)
+  by_set = grouping.combinations_by_set(chosen.shown, chosen.omitted, sets.size)
+  spec taken = chosen
+  proof sets_meet_in_combinations(sets, taken.shown + taken.omitted, by_set)
+
+  shown = order.arrange(take chosen.shown, options.focus, options.focus_first)
+  omitted = order.by_size_and_sets(take chosen.omitted)
+  proof order_keeps_choice_right(Choice { shown, omitted }, taken, grouped, ruler, options)
   spec in_order = shown
   prove every each in in_order + omitted { is_combination(each.sets, each.items, sets) }
 

@@ -1,15 +1,11 @@
 // Groups items by the sets that they belong to.
 
 import ../setbars { Combination, NamedSet, SetCount }
-import ./lottery { Lottery }
-import ./rules {
-  are_set_numbers, is_in_just, distinct_items, is_combination, is_given, is_largest_first, items_in,
-}
+import ./rules { are_set_numbers, is_in_just, distinct_items, is_combination, is_given, items_in }
 
-// Returns every combination that has an item, largest first. Ties go by lot.
+// Returns every combination that has an item.
 pub fn combinations<Item: Key + Copy + Owned>(sets: [NamedSet<Item>]) -> List<Combination<Item>> {
   claim every each in result { is_combination(each.sets, each.items, sets) }
-  claim is_largest_first(result)
   claim result.sum(each => each.items.size) == distinct_items(sets).size()
   claim every item: Item {
     result.sum(each => each.items.count_of(item)) == Int(is_given(item, sets))
@@ -42,16 +38,7 @@ pub fn combinations<Item: Key + Copy + Owned>(sets: [NamedSet<Item>]) -> List<Co
     }
   }
 
-  largest_first(found, Lottery.new(sets.map(set => set.name.text[..])))
-}
-
-fn largest_first<Item: Copy + Owned>(
-  found: [Combination<Item>],
-  lottery: Lottery,
-) -> List<Combination<Item>> {
-  claim is_permutation(result, found) and is_largest_first(result)
-
-  found.sorted_by(each => (-each.items.size, lottery.lot(each.sets), each.sets[..]))
+  found
 }
 
 fn group<Item: Key + Copy + Owned>(sets_of: Map<Item, List<Int>>) -> List<Combination<Item>> {
@@ -101,20 +88,22 @@ fn group<Item: Key + Copy + Owned>(sets_of: Map<Item, List<Int>>) -> List<Combin
   found
 }
 
-// Returns, for each set, the positions of the combinations that it's in.
+// Numbers the shown combinations and then the omitted ones, and returns each set's numbers.
 pub fn combinations_by_set<Item: Owned>(
-  all: [Combination<Item>],
+  shown: [Combination<Item>],
+  omitted: [Combination<Item>],
   set_count: Size,
 ) -> List<List<Size>> {
   claim result.size == set_count
-  claim every at, combination in all {
+  claim every at, combination in shown + omitted {
     every set in 0..set_count {
       if combination.sets.has(set) { result[set].has(at) }
     }
   }
 
   var by_set = List.filled(set_count, List<Size>())
-  for at, combination in all {
+  for at in 0..shown.size + omitted.size {
+    combination = if at < shown.size { shown[at] } else { omitted[at - shown.size] }
     for set in combination.sets { by_set[set].push(at) }
   }
 

@@ -5,13 +5,12 @@ fn grouped(sets: [List<Int>]) -> List<(List<Int>, List<Int>)> {
   combinations(sets.map(items => NamedSet { name, items })).map(each => (each.sets, each.items))
 }
 
-test "items with the same sets go together, largest combination first" {
+test "items with the same sets go together" {
   expect grouped([[1, 2, 3, 4], [2, 3, 5]]) == [([0], [1, 4]), ([0, 1], [2, 3]), ([1], [5])]
-  expect grouped([[1], [2, 3]]) == [([1], [2, 3]), ([0], [1])]
 }
 
 test "an item that's listed twice in a set counts once" {
-  expect grouped([[7, 8, 7], [7, 7]]) == [([0], [8]), ([0, 1], [7])]
+  expect grouped([[7, 8, 7], [7, 7]]) == [([0, 1], [7]), ([0], [8])]
 }
 
 test "empty sets are in no combination" {

@@ -1,6 +1,38 @@
 // Why what was chosen still fits, and keeps the limits, once it's put in order.
 
-part of columns
+part of choice
+
+pub proof fn order_keeps_choice_right<Item: Owned>(
+  ordered: Choice<Item>,
+  chosen: Choice<Item>,
+  all: [Combination<Item>],
+  ruler: Ruler,
+  options: Options,
+) {
+  require chosen.is_right_for(all, ruler, options), every each in all { each.items.size > 0 }
+  require is_permutation(ordered.shown, chosen.shown),
+    is_permutation(ordered.omitted, chosen.omitted)
+  require is_largest_first(ordered.omitted),
+    ordered.omitted.first()?.items.size == chosen.omitted.first()?.items.size
+  claim ordered.is_right_for(all, ruler, options)
+
+  // `place` needs this, for the columns and for a band of the omitted items.
+  spec budget =
+    ruler.budget(options.keep_scale, options.show_rest, all.sum(each => each.items.size))
+  spec counts = ordered.shown.map(each => each.items.size)
+  claim ruler.has_room_for(with_band(counts, budget.rest_after(counts)))
+
+  order_loses_nothing(ordered.shown, ordered.omitted, chosen, all)
+  order_takes_no_room(
+    counts,
+    chosen.shown.map(each => each.items.size),
+    ordered.omitted.first()?.items.size,
+    budget,
+    options,
+  )
+  what_is_held_has_room(counts, ruler, budget)
+  order_keeps_exceptions(ordered.shown, ordered.omitted, chosen, options)
+}
 
 proof fn order_takes_no_room(
   counts: [Int],
@@ -32,7 +64,7 @@ proof fn what_is_held_has_room(counts: [Int], ruler: Ruler, budget: Budget) {
 proof fn order_keeps_exceptions<Item: Owned>(
   shown: [Combination<Item>],
   omitted: [Combination<Item>],
-  chosen: Selection<Item>,
+  chosen: Choice<Item>,
   options: Options,
 ) {
   require is_permutation(shown, chosen.shown), is_permutation(omitted, chosen.omitted)
@@ -45,7 +77,7 @@ proof fn order_keeps_exceptions<Item: Owned>(
 proof fn order_loses_nothing<Item: Owned>(
   shown: [Combination<Item>],
   omitted: [Combination<Item>],
-  chosen: Selection<Item>,
+  chosen: Choice<Item>,
   all: [Combination<Item>],
 ) {
   require is_permutation(shown, chosen.shown), is_permutation(omitted, chosen.omitted)
