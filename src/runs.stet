@@ -27,6 +27,15 @@ pub fn runs_by_set(columns: [[Int]], set_count: Size) -> List<List<Run>> {
   by_set
 }
 
+// The same, for the sets up to the last that the columns name.
+pub fn runs_of_each(columns: [[Int]]) -> List<List<Run>> {
+  last_set = columns.filter_map(sets => sets.max()).max() else 0
+  runs_by_set(columns, last_set + 1)
+}
+
+// Returns how many more bars there are than sets, with the columns in the order given.
+pub fn breaks(columns: [[Int]]) -> Int { runs_of_each(columns).sum(runs => max(runs.size - 1, 0)) }
+
 // Adds a column at the right, to the last run if it's next to that.
 fn cover(edit runs: List<Run>, at: Int) {
   if edit runs.last() is some(run) and run.last >= at - 1 {
