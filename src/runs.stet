@@ -37,7 +37,7 @@ pub fn runs_of_each(columns: [[Int]]) -> List<List<Run>> {
 pub fn breaks(columns: [[Int]]) -> Int { runs_of_each(columns).sum(runs => max(runs.size - 1, 0)) }
 
 // Adds a column at the right, to the last run if it's next to that.
-fn cover(edit runs: List<Run>, at: Int) {
+pub fn cover(edit runs: List<Run>, at: Int) {
   if edit runs.last() is some(run) and run.last >= at - 1 {
     run.last = at
   } else {

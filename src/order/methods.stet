@@ -62,8 +62,11 @@ fn lead_with(leading: BitSet, take lineup: List<BitSet>, columns: [[Int]]) -> Li
   if leads[leads.size - 1] { return lineup.reversed() }
 
   // Any column can stand for its block, as a set from outside the tangle is in one block or in all.
-  samples = lineup.map(block => columns[block.last() else panic("no block is empty")])
-  rejoin.best_order(samples, leads).map(at => lineup[at])
+  rejoin.best_order(
+    lineup,
+    block => columns[block.last() else panic("no block is empty")],
+    block => block.has_any(leading),
+  )
 }
 
 // Orders the blocks of a tangle in which some set has to break.

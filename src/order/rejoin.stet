@@ -8,14 +8,19 @@
 // The order is two such paths that meet: one through the leaders, and one through the others.
 
 import bitset { BitSet }
+import ../runs { Run, cover }
 
-// Each column is given as the list of its sets. Some of them lead, and some don't. Returns their
-// positions, from left to right.
-pub fn best_order(columns: [[Int]], leads: [Bool]) -> List<Int> {
-  line = Line.new(columns)
-  places = List.filled_by(columns.size, at => at + 1)
-  front = Paths.new(line, places.filter(place => leads[place - 1]))
-  back = Paths.new(line, places.filter(place => not leads[place - 1]))
+// Returns the same columns in the new order. Some of them have to lead, and some not to. A column
+// can be whatever the caller knows it by, such as its position.
+pub fn best_order<Column: Copy>(
+  given: [Column],
+  sets_of: fn(Column) -> [Int],
+  is_leader: fn(Column) -> Bool,
+) -> List<Column> {
+  line = Line.new(given.map(column => sets_of(column)))
+  places = List.filled_by(given.size, at => at + 1)
+  front = Paths.new(line, places.filter(place => is_leader(given[place - 1])))
+  back = Paths.new(line, places.filter(place => not is_leader(given[place - 1])))
 
   var most = -1, ends = (0, 0)
   for a in 1..front.last() {
@@ -26,50 +31,41 @@ pub fn best_order(columns: [[Int]], leads: [Bool]) -> List<Int> {
     }
   }
 
-  (front.back_from(ends.0).reversed() + back.back_from(ends.1)).map(place => place - 1)
+  (front.back_from(ends.0).reversed() + back.back_from(ends.1)).map(place => given[place - 1])
 }
 
-// The places that a bar runs over, the first and the last included. A broken set's bars are treated
-// as different sets, so any joins between them come as a bonus.
-type Span { first: Int, last: Int }
-
-// The bars over each place. The columns' places start at 1, and the margin has one at each end.
-type Line { spans_over: List<List<Span>> }
+// The runs over each place. The columns' places start at 1, and the margin has one at each end. A
+// broken set's runs are treated as different sets, so any joins between them come as a bonus.
+type Line { runs_over: List<List<Run>> }
 
 fn Line.new(columns: [[Int]]) -> Line {
-  var by_set = Map<Int, List<Span>>()
+  // `runs_by_set` would make a list for every set of the chart, and this is called for each of what
+  // may be hundreds of nested tangles.
+  var by_set = Map<Int, List<Run>>()
   for at, sets in columns {
-    place = at + 1
-    for set in sets {
-      edit spans = by_set.get_or_insert(set, [])
-      if edit spans.last() is some(span) and span.last == place - 1 {
-        span.last = place
-      } else {
-        spans.push(Span { first: place, last: place })
-      }
+    for set in sets { cover(edit by_set.get_or_insert(set, []), at + 1) }
+  }
+
+  var runs_over = List.filled(columns.size + 2, List<Run>())
+  for _, runs in by_set {
+    for run in runs {
+      for place in run.first..=run.last { runs_over[place].push(run) }
     }
   }
 
-  var spans_over = List.filled(columns.size + 2, List<Span>())
-  for _, spans in by_set {
-    for span in spans {
-      for place in span.first..=span.last { spans_over[place].push(span) }
-    }
-  }
-
-  Line { spans_over }
+  Line { runs_over }
 }
 
 fn Line.shared(self, place: Int, other: Int) -> Int {
-  @spans_over[place].count(span => span.first <= other <= span.last)
+  @runs_over[place].count(run => run.first <= other <= run.last)
 }
 
 // The same for every other place at once, which is faster than asking for each.
 fn Line.shared_with(self, place: Int) -> List<Int> {
-  var counts = List.filled(@spans_over.size, 0)
-  for span in @spans_over[place] {
-    counts[span.first] += 1
-    counts[span.last + 1] -= 1
+  var counts = List.filled(@runs_over.size, 0)
+  for run in @runs_over[place] {
+    counts[run.first] += 1
+    counts[run.last + 1] -= 1
   }
 
   for other in 1..counts.size { counts[other] += counts[other - 1] }
@@ -87,7 +83,7 @@ type Paths {
 }
 
 fn Paths.new(line: Line, places: [Int]) -> Paths {
-  stops = List.filled(1, 0) + places + [line.spans_over.size - 1]
+  stops = List.filled(1, 0) + places + [line.runs_over.size - 1]
   last = stops.size - 1
   onward = List.filled_by(last, at => line.shared(stops[at], stops[at + 1]))
   var joins = List.filled(last, 0)

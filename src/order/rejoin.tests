@@ -24,7 +24,7 @@ test "whichever columns lead, they come first, and the exact method finds no few
   for first in 0..length {
     last = first + rng.below(min(length - first, length - 1))
     leads = List.filled_by(length, at => first <= at <= last)
-    order = best_order(slices(columns), leads)
+    order = best_order(List.filled_by(length, at => at), at => columns[at], at => leads[at])
     best = exact.best_order(Costs.led_by(slices(columns), leads))
     expect starts_with_leaders(order, leads)
     expect bar_count(columns, order) == bar_count(columns, best)

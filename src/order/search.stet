@@ -32,8 +32,8 @@ pub fn good_order_led_by(columns: [[Int]], focus: Int?, leads: [Bool]) -> List<I
   costs = Costs.new(columns, focus)
   var search = Search.new(costs)
   usual = search.run(costs, shake_count(costs))
-  moved = rejoin.best_order(usual.map(at => columns[at]), usual.map(at => leads[at]))
-  search.tour = Tour.new(moved.map(at => usual[at]) + [costs.margin()])
+  moved = rejoin.best_order(usual, at => columns[at], at => leads[at])
+  search.tour = Tour.new(moved + [costs.margin()])
 
   var order = search.run(Costs.led_by(columns, leads), shake_count(costs) / 4)
   if not leads[order[0]] { order.reverse() }

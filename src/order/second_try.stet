@@ -16,8 +16,7 @@ pub fn improve(columns: [[Int]], take order: List<Int>, focus: Int?, leads: [Boo
   var other = methods.order_part(columns, order.sorted(), none, columns.map(_ => false))
   gather_at_middle(edit other, columns.map(sets => sets.has(set)))
   if is_mixed(other.map(at => leads[at])) {
-    other = rejoin.best_order(other.map(at => columns[at]), other.map(at => leads[at]))
-      .map(at => other[at])
+    other = rejoin.best_order(other, at => columns[at], at => leads[at])
   }
 
   if breaks(other.map(at => columns[at])) < breaks(order.map(at => columns[at])) {
