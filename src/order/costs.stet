@@ -2,6 +2,8 @@
 // column that's in no set, and a round trip through all the columns passes two ends for every bar.
 // So the cost of a step is the number of sets that are in just one of its two columns.
 
+import bitset { BitSet }
+
 pub type Costs {
   pub readonly column_count: Size,
   words_per_column: Size,
@@ -65,10 +67,9 @@ fn Costs.table_of_ends(self) -> List<u32> {
 
 // The same, for an order that has to start with the columns that lead. These stand for the focus.
 // With the margin in a zone of its own, it has them on one side and the others on the other.
-pub fn Costs.led_by(columns: [[Int]], leads: [Bool]) -> Costs {
-  require leads.size == columns.size
-
-  Costs { ..Costs.new(columns, none), zones: leads.map(zone_of) + [Zone.margin] }
+pub fn Costs.led_by(columns: [[Int]], leaders: BitSet) -> Costs {
+  zones = List.filled_by(columns.size, at => zone_of(leaders.has(at))) + [Zone.margin]
+  Costs { ..Costs.new(columns, none), zones }
 }
 
 fn zone_of(is_focus: Bool) -> Zone {

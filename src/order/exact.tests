@@ -1,6 +1,6 @@
 import ./samples {
   bar_count, bars_of, every_combination, fewest_bars, fewest_bars_led_by, in_set,
-  starts_with_leaders, random_columns, slices,
+  starts_with_leaders, random_columns, slices, subset,
 }
 
 test "no order has fewer bars" {
@@ -22,10 +22,10 @@ test "the focus stays whole, even where that breaks several other sets" {
 test "whichever columns lead, they come first, and no such order has fewer bars" {
   columns = random_columns(seed: each(0..4), count: 5, set_count: 5, chance: 0.5)
   chosen = each(0..32)
-  leads = List.filled_by(5, at => has(chosen, at))
-  order = best_order(Costs.led_by(slices(columns), leads))
-  expect starts_with_leaders(order, leads)
-  expect fewest_bars_led_by(columns, leads) == bar_count(columns, order)
+  leaders = subset(5, at => has(chosen, at))
+  order = best_order(Costs.led_by(slices(columns), leaders))
+  expect starts_with_leaders(order, leaders)
+  expect fewest_bars_led_by(columns, leaders) == bar_count(columns, order)
 }
 
 test "a tie goes to the earliest column, even if others lead" {

@@ -5,74 +5,68 @@
 import bitset { BitSet }
 import ./costs { Costs }
 import ./exact
+import ./puzzle { Puzzle, positions_where }
 import ./rejoin
 import ./search
 import ./tangles { Tangle }
 import ./unbroken
 
-// Returns the given positions in a good order. `leads` says of each column whether it has to come
-// before those that don't.
-pub fn order_part(columns: [[Int]], given: [Int], focus: Int?, leads: [Bool]) -> List<Int> {
-  (own, own_leads) = (given.map(at => columns[at]), given.map(at => leads[at]))
-  order = if own.size <= exact.max_columns {
-    order_whole(own, focus, own_leads)
-  } else {
-    order_by_tangles(own, focus, own_leads)
-  }
-
-  order.map(at => given[at])
+// Takes the positions of an island's columns in their starting order, and returns them in a good
+// one.
+pub fn order_island(puzzle: Puzzle, island: [Int]) -> List<Int> {
+  columns = island.map(at => puzzle.columns[at])
+  leaders = positions_where(island.size, at => puzzle.leaders.has(island[at]))
+  own = Puzzle { columns, focus: puzzle.focus, leaders }
+  order = if columns.size <= exact.max_columns { order_whole(own) } else { order_by_tangles(own) }
+  order.map(at => island[at])
 }
 
 // Orders columns without splitting them up, and exactly if they're few enough.
-fn order_whole(columns: [[Int]], focus: Int?, leads: [Bool]) -> List<Int> {
-  is_small = columns.size <= exact.max_columns
-  if is_mixed(leads) {
-    if is_small { return exact.best_order(Costs.led_by(columns, leads)) }
-    return search.good_order_led_by(columns, focus, leads)
+fn order_whole(puzzle: Puzzle) -> List<Int> {
+  is_small = puzzle.columns.size <= exact.max_columns
+  if puzzle.is_led() {
+    if is_small {
+      return exact.best_order(Costs.led_by(puzzle.columns, puzzle.leaders))
+    }
+
+    return search.good_order_led_by(puzzle.columns, puzzle.focus, puzzle.leaders)
   }
 
-  costs = Costs.new(columns, focus)
+  costs = Costs.new(puzzle.columns, puzzle.focus)
   if is_small { exact.best_order(costs) } else { search.good_order(costs) }
 }
 
-// If all lead or none does, any order will do.
-pub fn is_mixed(leads: [Bool]) -> Bool { leads.has(true) and leads.has(false) }
-
 // A block leads if any of its columns does. Where the focus lies within one block of a tangle, that
 // block has to come first for the focus to.
-fn order_by_tangles(columns: [[Int]], focus: Int?, leads: [Bool]) -> List<Int> {
-  var leading = BitSet.new()
-  for at, does_lead in leads {
-    if does_lead { leading.add(at) }
-  }
-
-  lineups = tangles.find(columns).map(tangle => {
-    lineup = unbroken.line_up(tangle) else return order_blocks(tangle, focus, leading)
-    lead_with(leading, lineup, columns)
+fn order_by_tangles(puzzle: Puzzle) -> List<Int> {
+  lineups = tangles.find(puzzle.columns).map(tangle => {
+    lineup = unbroken.line_up(tangle) else return order_blocks(puzzle, tangle)
+    leading_blocks_first(puzzle, lineup)
   })
 
-  tangles.nest(lineups, columns.size, leading)
+  tangles.nest(lineups, puzzle.columns.size, puzzle.leaders)
 }
 
 // Takes a tangle's blocks in the order that breaks no set, and puts those that lead first. This is
 // exact and needs no search, however many there are.
-fn lead_with(leading: BitSet, take lineup: List<BitSet>, columns: [[Int]]) -> List<BitSet> {
-  leads = lineup.map(block => block.has_any(leading))
-  if not is_mixed(leads) or leads[0] { return lineup }
-  if leads[leads.size - 1] { return lineup.reversed() }
+fn leading_blocks_first(puzzle: Puzzle, take lineup: List<BitSet>) -> List<BitSet> {
+  leaders = positions_where(lineup.size, at => lineup[at].has_any(puzzle.leaders))
+  if leaders.is_empty() or leaders.has(0) { return lineup }
+  if leaders.has(lineup.size - 1) { return lineup.reversed() }
 
   // Any column can stand for its block, as a set from outside the tangle is in one block or in all.
-  rejoin.best_order(
+  rejoin.leaders_first(
     lineup,
-    block => columns[block.last() else panic("no block is empty")],
-    block => block.has_any(leading),
+    block => puzzle.columns[block.last() else panic("no block is empty")],
+    block => block.has_any(puzzle.leaders),
   )
 }
 
-// Orders the blocks of a tangle in which some set has to break.
-fn order_blocks(tangle: Tangle, focus: Int?, leading: BitSet) -> List<BitSet> {
+// Orders the blocks of a tangle in which some set has to break, as if each were one column.
+fn order_blocks(puzzle: Puzzle, tangle: Tangle) -> List<BitSet> {
   blocks = tangle.blocks()
   memberships = blocks.keys()
-  leads = blocks.map((_, block) => block.has_any(leading))
-  order_whole(memberships.map(sets => sets[..]), focus, leads).map(at => blocks.value_at(at))
+  columns = memberships.map(sets => sets[..])
+  leaders = positions_where(blocks.size, at => blocks.value_at(at).has_any(puzzle.leaders))
+  order_whole(Puzzle { columns, focus: puzzle.focus, leaders }).map(at => blocks.value_at(at))
 }

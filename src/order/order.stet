@@ -7,6 +7,7 @@ import ../../setbars { Combination }
 import ../rules { breaks_no_set, comes_first, is_largest_first, is_unbroken }
 import ../runs { runs_of_each }
 import ./proposal { propose }
+import ./puzzle { Puzzle }
 
 // The order in which omitted combinations are listed, and from which that of the columns is found.
 // It doesn't depend on the order that's given, so the lots have no say in either.
@@ -33,7 +34,8 @@ pub fn arrange<Item: Owned>(
   claim if focus_first and focus is some(set) { comes_first(set, result) or breaks_no_set(result) }
 
   var columns = by_size_and_sets(shown)
-  order = propose(columns.map(column => column.sets[..]), focus, focus_first)
+  memberships = columns.map(column => column.sets[..])
+  order = propose(Puzzle.new(memberships, focus, focus_first))
   var ranks = Map<List<Int>, Int>()
   for rank, at in order { ranks[columns[at].sets] = rank }
   columns.sort_by(column => ranks[column.sets])

@@ -10,18 +10,20 @@
 import bitset { BitSet }
 import ../runs { Run, cover }
 
-// Returns the same columns in the new order. Some of them have to lead, and some not to. A column
-// can be whatever the caller knows it by, such as its position.
-pub fn best_order<Column: Copy>(
+// Returns the same columns in the new order. A column can be whatever the caller knows it by, such
+// as its position.
+pub fn leaders_first<Column: Copy>(
   given: [Column],
   sets_of: fn(Column) -> [Int],
   is_leader: fn(Column) -> Bool,
 ) -> List<Column> {
-  line = Line.new(given.map(column => sets_of(column)))
   places = List.filled_by(given.size, at => at + 1)
-  front = Paths.new(line, places.filter(place => is_leader(given[place - 1])))
-  back = Paths.new(line, places.filter(place => not is_leader(given[place - 1])))
+  leaders = places.filter(place => is_leader(given[place - 1]))
+  others = places.filter(place => not is_leader(given[place - 1]))
+  if leaders.is_empty() or others.is_empty() { return copy given }
 
+  line = Line.new(given.map(column => sets_of(column)))
+  (front, back) = (Paths.new(line, leaders), Paths.new(line, others))
   var most = -1, ends = (0, 0)
   for a in 1..front.last() {
     shared = line.shared_with(front.stops[a])

@@ -1,7 +1,7 @@
 import random
 import ./costs { Costs }
 import ./exact
-import ./samples { bar_count, slices, starts_with_leaders }
+import ./samples { bar_count, slices, starts_with_leaders, subset }
 
 // Sets that are each one stretch of the line. Some are repeated many times, so that it pays to go
 // back and forth to keep those whole.
@@ -23,10 +23,17 @@ test "whichever columns lead, they come first, and the exact method finds no few
   columns = stretches(edit rng, length)
   for first in 0..length {
     last = first + rng.below(min(length - first, length - 1))
-    leads = List.filled_by(length, at => first <= at <= last)
-    order = best_order(List.filled_by(length, at => at), at => columns[at], at => leads[at])
-    best = exact.best_order(Costs.led_by(slices(columns), leads))
-    expect starts_with_leaders(order, leads)
+    leaders = subset(length, at => first <= at <= last)
+    order =
+      leaders_first(List.filled_by(length, at => at), at => columns[at], at => leaders.has(at))
+    best = exact.best_order(Costs.led_by(slices(columns), leaders))
+    expect starts_with_leaders(order, leaders)
     expect bar_count(columns, order) == bar_count(columns, best)
   }
+}
+
+test "if every column leads or none does, the order is kept" {
+  columns: List<List<Int>> = [[0], [1], [0]]
+  all_lead = each(true, false)
+  expect leaders_first([2, 1, 0], at => columns[at], _ => all_lead) == [2, 1, 0]
 }

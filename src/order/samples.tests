@@ -1,5 +1,6 @@
 // Helpers for the tests of column orders. They count bars directly, and know nothing of costs.
 
+import bitset { BitSet }
 import random
 
 pub fn slices(columns: [List<Int>]) -> List<[Int]> { columns.map(sets => sets[..]) }
@@ -24,21 +25,27 @@ pub fn fewest_bars(columns: [List<Int>], focus: Int?, start: [Int] = []) -> Int?
     .min()
 }
 
-// Says of each column whether it's in the set.
-pub fn in_set(set: Int, columns: [List<Int>]) -> List<Bool> { columns.map(sets => sets.has(set)) }
+// The positions of the columns that are in the set.
+pub fn in_set(set: Int, columns: [List<Int>]) -> BitSet {
+  subset(columns.size, at => columns[at].has(set))
+}
 
-pub fn starts_with_leaders(order: [Int], leads: [Bool]) -> Bool {
-  order.map(at => not leads[at]).is_sorted()
+pub fn subset(count: Size, is_in: fn(Size) -> Bool) -> BitSet {
+  BitSet.of(List.filled_by(count, at => Size(at)).filter(at => is_in(at)))
+}
+
+pub fn starts_with_leaders(order: [Int], leaders: BitSet) -> Bool {
+  order.map(at => not leaders.has(at)).is_sorted()
 }
 
 // Tries every order that starts as given, and that has the leading columns first.
-pub fn fewest_bars_led_by(columns: [List<Int>], leads: [Bool], start: [Int] = []) -> Int? {
-  if not starts_with_leaders(start, leads) { return none }
+pub fn fewest_bars_led_by(columns: [List<Int>], leaders: BitSet, start: [Int] = []) -> Int? {
+  if not starts_with_leaders(start, leaders) { return none }
   if start.size == columns.size { return bar_count(columns, start) }
   List
     .filled_by(columns.size, at => at)
     .filter(at => not start.has(at))
-    .filter_map(at => fewest_bars_led_by(columns, leads, start + [at]))
+    .filter_map(at => fewest_bars_led_by(columns, leaders, start + [at]))
     .min()
 }
 

@@ -1,6 +1,7 @@
 // Finds a good order for many columns. It improves a greedy trip by chains of reversals, as Lin and
 // Kernighan do, and then shakes it again and again, keeping each result that's no worse.
 
+import bitset { BitSet }
 import random
 import ./costs { Costs }
 import ./neighbors
@@ -26,17 +27,17 @@ pub fn good_order(costs: Costs) -> List<Int> {
 // The same, for an order that starts with the columns that lead. Searching just among those orders
 // misses the best more than twice as often, so this finds a good order as usual, moves the leaders
 // to its start and then searches a little more.
-pub fn good_order_led_by(columns: [[Int]], focus: Int?, leads: [Bool]) -> List<Int> {
+pub fn good_order_led_by(columns: [[Int]], focus: Int?, leaders: BitSet) -> List<Int> {
   require columns.size >= 4
 
   costs = Costs.new(columns, focus)
   var search = Search.new(costs)
   usual = search.run(costs, shake_count(costs))
-  moved = rejoin.best_order(usual, at => columns[at], at => leads[at])
+  moved = rejoin.leaders_first(usual, at => columns[at], at => leaders.has(at))
   search.tour = Tour.new(moved + [costs.margin()])
 
-  var order = search.run(Costs.led_by(columns, leads), shake_count(costs) / 4)
-  if not leads[order[0]] { order.reverse() }
+  var order = search.run(Costs.led_by(columns, leaders), shake_count(costs) / 4)
+  if not leaders.has(order[0]) { order.reverse() }
   order
 }
 

@@ -11,10 +11,10 @@ test "the search does as well as the exact method on small samples" {
 
 test "the search does as well as the exact method when some columns lead" {
   columns = random_columns(seed: each(0..5), count: each(4, 7, 12), set_count: 6, chance: 0.4)
-  leads = each(in_set(0, columns), List.filled_by(columns.size, at => at == 2))
-  order = good_order_led_by(slices(columns), none, leads)
-  best = exact.best_order(Costs.led_by(slices(columns), leads))
-  expect starts_with_leaders(order, leads)
+  leaders = each(in_set(0, columns), BitSet.of([2]))
+  order = good_order_led_by(slices(columns), none, leaders)
+  best = exact.best_order(Costs.led_by(slices(columns), leaders))
+  expect starts_with_leaders(order, leaders)
   expect bar_count(columns, order) == bar_count(columns, best)
 }
 
@@ -30,6 +30,6 @@ test "the search never breaks the focus" {
 
 test "the search always starts with the columns that lead" {
   columns = random_columns(seed: each(0..3), count: 40, set_count: 30, chance: each(0.1, 0.5))
-  leads = in_set(3, columns)
-  expect starts_with_leaders(good_order_led_by(slices(columns), 3, leads), leads)
+  leaders = in_set(3, columns)
+  expect starts_with_leaders(good_order_led_by(slices(columns), 3, leaders), leaders)
 }

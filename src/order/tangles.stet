@@ -83,15 +83,11 @@ pub fn Tangle.blocks(self) -> Map<List<Int>, BitSet> {
 // Takes each tangle's blocks from left to right, with the tangles in the order that `find` gave.
 // Returns the positions of the columns, from left to right.
 // The leading columns come first, if they do in each tangle.
-pub fn nest(
-  lineups: [List<BitSet>],
-  column_count: Size,
-  leading: BitSet = BitSet.new(),
-) -> List<Int> {
+pub fn nest(lineups: [List<BitSet>], column_count: Size, leaders: BitSet) -> List<Int> {
   // A column's address is the block that it's in, in each tangle from the outermost inward.
   var addresses = List.filled(column_count, List<(Int, Int)>())
   for number, blocks in lineups {
-    rank = if blocks.any(block => block.has_any(leading)) { number - lineups.size } else { number }
+    rank = if blocks.any(block => block.has_any(leaders)) { number - lineups.size } else { number }
     for place, block in blocks {
       for column in block.iter() { addresses[column].push((rank, place)) }
     }
@@ -100,7 +96,7 @@ pub fn nest(
   // Within a block, what leads has a negative rank, whether it's a tangle or a column by itself.
   // The other columns that are by themselves come next, and then the other tangles.
   for column, edit address in addresses {
-    address.push(if leading.has(column) { (-1, -1) } else { (0, -1) })
+    address.push(if leaders.has(column) { (-1, -1) } else { (0, -1) })
   }
 
   addresses.sorted_indexes((a, b) => a < b)

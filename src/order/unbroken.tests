@@ -8,7 +8,7 @@ fn set_count(columns: [List<Int>]) -> Int { Set.of(columns.flatten()).size }
 fn order(columns: [[Int]]) -> List<Int>? {
   var lineups = List<List<BitSet>>()
   for tangle in tangles.find(columns) { lineups.push(try line_up(tangle)) }
-  tangles.nest(lineups, columns.size)
+  tangles.nest(lineups, columns.size, leaders: BitSet.new())
 }
 
 test "an order is found exactly when the fewest bars are one for each set" {
