@@ -28,7 +28,7 @@ pub spec fn Ruler.budget(self, keep_scale: Bool, show_rest: Bool, total: Int) ->
 // Returns how many columns fit, taking them in the order given. Each needs the least width, and
 // with `keep_scale` also half of its true share of the room. With `show_rest`, so does a band for
 // all the items that come after it.
-pub fn Ruler.fitting(self, counts: [Int], keep_scale: Bool, show_rest: Bool = false) -> Int {
+pub fn Ruler.fitting(self, counts: [Int], keep_scale: Bool, show_rest: Bool) -> Int {
   proved require every count in counts { count > 0 }
   proved require if show_rest { @width >= 2 * @min_column_width + @column_gap }
   spec budget = @budget(keep_scale, show_rest, counts.sum())

@@ -23,13 +23,13 @@ test "widening one column can make the next one too narrow" {
 
 test "a long tail takes at most half of a large column's room, unless scale doesn't matter" {
   counts = [9_900] + List.filled(100, 1)
-  expect ruler(100).fitting(counts, keep_scale: true) == 13
-  expect ruler(100).fitting(counts, keep_scale: false) == 25
+  expect ruler(100).fitting(counts, keep_scale: true, show_rest: false) == 13
+  expect ruler(100).fitting(counts, keep_scale: false, show_rest: false) == 25
 }
 
 test "the largest lengths and counts don't overflow" {
   huge = Ruler { width: 1 << 56, min_column_width: 1, column_gap: 1 << 56 }
-  expect huge.fitting([1 << 47, 1 << 47], keep_scale: true) == 1
+  expect huge.fitting([1 << 47, 1 << 47], keep_scale: true, show_rest: false) == 1
   expect widths(ruler(1 << 56), [1 << 47, 1 << 47]) == [1 << 55, 1 << 55]
 }
 
@@ -45,7 +45,7 @@ test "columns fill the width, and more items never get less of it" (
 ) {
   any_ruler = Ruler { width: least + 1 + spare, min_column_width: least + 1, column_gap }
   all = drawn.map(count => Int(count))
-  counts = all[..any_ruler.fitting(all, keep_scale)]
+  counts = all[..any_ruler.fitting(all, keep_scale, show_rest: false)]
   expect counts.is_empty() == all.is_empty()
 
   slots = any_ruler.slots(counts)
