@@ -292,11 +292,13 @@ fn label_x(bars: [Bar], name: Name, chart_width: Size) -> Int {
 // A set claims its row from end to end, including the gaps between its bars and before its piece,
 // so nothing interleaves.
 fn footprint(draft: Draft, name: Name, combinations: [Size], label_gap: Size) -> Footprint {
+  from combinations
+
   var left = draft.label_x, right = draft.label_x + name.width + label_gap
   if draft.bars.first() is some(first) { left = min(left, first.x) }
   if draft.bars.last() is some(last) { right = max(right, last.x + last.width) }
   if draft.piece is some(piece) { right = max(right, piece.x + piece.width) }
-  Footprint { left, right, combinations: copy combinations }
+  Footprint { left, right, combinations }
 }
 
 // Each row is a strip of labels above a strip of bars.
