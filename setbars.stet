@@ -17,9 +17,9 @@ import ./src/rules {
   are_bars_of, are_disjoint, are_inside, are_set_numbers, are_to_scale, breaks_no_set, budget_for,
   combinations_in, comes_first, covers, distinct_items, fill_width, has_focus, has_omitted_items,
   has_row_for_each, has_tracks_for, is_combination, is_at_right_edge, is_given, is_in_just,
-  is_label_for, is_largest_first, is_left_of, is_label_placed, is_past, is_share_of, is_unbroken,
-  no_piece_collides, is_valid_focus, is_wide_enough, items_in, keep_label_gap, lie_within,
-  measure_rows, nothing_collides, run_left_to_right, strips_of, unbroken_set_has_one_bar,
+  is_label_for, is_largest_first, is_label_placed, is_past, is_share_of, is_unbroken,
+  is_valid_focus, is_wide_enough, items_in, keep_label_gap, lie_within, measure_rows,
+  nothing_collides, run_left_to_right, strips_of, unbroken_set_has_one_bar,
 }
 import ./src/tracks
 import ./src/widths { Ruler }
@@ -265,21 +265,17 @@ pub fn layout<Item: Key + Copy + Owned>(
     }
   }
 
-  // A set has only one track. Sets that share a row never interleave, and have no item in common.
+  // A set has only one track. Sets that share a row have no item in common.
   claim if succeeds {
     every at, a in result.tracks {
       every b in result.tracks[..at] {
-        b.set < a.set
-          and if a.row == b.row {
-            (is_left_of(a, b) or is_left_of(b, a))
-              and are_disjoint(sets[a.set].items, sets[b.set].items)
-          }
+        b.set < a.set and if a.row == b.row { are_disjoint(sets[a.set].items, sets[b.set].items) }
       }
     }
   }
 
-  // In a row, all of one set, its piece included, ends before any of the next. Its label ends
-  // `label_gap` before that.
+  // Nor do they interleave. All of one set, its piece included, ends before any of the next, and
+  // its label ends `label_gap` before that.
   claim if succeeds { keep_label_gap(result.tracks, options.label_gap) }
 
   // A track's `row` decides its `y`. Rows are `row_gap` apart, and bars are as thick as they may
@@ -310,7 +306,6 @@ pub fn layout<Item: Key + Copy + Owned>(
 
   claim if succeeds { are_inside(result.tracks, width, result.height) }
   claim if succeeds { nothing_collides(result.tracks) }
-  claim if succeeds { no_piece_collides(result.tracks) }
 
   // Something is always shown. Only one column can be kept ahead of a larger combination: the
   // focus's largest, when the focus has no other column.

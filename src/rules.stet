@@ -198,13 +198,6 @@ pub proof fn unbroken_set_has_one_bar<Item: Owned>(
   }
 }
 
-// All of one track's bars come before all of the other's, and so does its label.
-pub spec fn is_left_of(a: Track, b: Track) -> Bool {
-  a.label.x + a.label.width <= b.label.x and every left in a.bars {
-    every right in b.bars { left.last_column < right.first_column }
-  }
-}
-
 pub spec fn tallest_label(tracks: [Track]) -> Int {
   claim every track in tracks { track.label.height <= result }
   claim result >= 0 and (result == 0 or any track in tracks { track.label.height == result })
@@ -299,6 +292,7 @@ pub spec fn is_clear_at(track: Track, x: Int, label_gap: Int) -> Bool {
     and if track.piece is some(piece) { piece.x + piece.width <= x }
 }
 
+// Sets that share a row never interleave, and the caller's gap follows each label.
 pub spec fn keep_label_gap(tracks: [Track], label_gap: Int) -> Bool {
   every at, a in tracks {
     every other, b in tracks {
@@ -341,31 +335,38 @@ pub spec fn are_inside(tracks: [Track], width: Int, height: Int) -> Bool {
   every track in tracks { is_inside(track, width, height) }
 }
 
-// No label runs into another label or any bar, and no set's bar runs into another set's.
-pub spec fn nothing_collides(tracks: [Track]) -> Bool {
-  every at, a in tracks {
-    every other, b in tracks {
-      (every bar in b.bars { label_area(a.label).misses(bar_area(bar)) })
-        and if at != other {
-          label_area(a.label).misses(label_area(b.label)) and every own in a.bars {
-            every bar in b.bars { bar_area(own).misses(bar_area(bar)) }
-          }
-        }
-    }
-  }
+// The area runs into none of the track's bars.
+pub spec fn Area.misses_bars_of(self, track: Track) -> Bool {
+  every bar in track.bars { @misses(bar_area(bar)) }
 }
 
-// No piece runs into a label, a bar or another piece.
-pub spec fn no_piece_collides(tracks: [Track]) -> Bool {
+// The area runs into nothing that's drawn for the track.
+pub spec fn Area.misses_all_of(self, track: Track) -> Bool {
+  @misses(label_area(track.label))
+    and @misses_bars_of(track)
+    and if track.piece is some(piece) { @misses(piece_area(piece)) }
+}
+
+// A set's label, bars and piece keep clear of each other. `are_bars_of` keeps its bars apart.
+pub spec fn is_clear_of_itself(track: Track) -> Bool {
+  label_area(track.label).misses_bars_of(track)
+    and if track.piece is some(piece) {
+      piece_area(piece).misses(label_area(track.label)) and piece_area(piece).misses_bars_of(track)
+    }
+}
+
+// Nothing that's drawn for one set runs into anything that's drawn for the other.
+pub spec fn are_clear_of_each_other(a: Track, b: Track) -> Bool {
+  label_area(a.label).misses_all_of(b)
+    and (every bar in a.bars { bar_area(bar).misses_all_of(b) })
+    and if a.piece is some(piece) { piece_area(piece).misses_all_of(b) }
+}
+
+// No label, bar or piece is drawn over another.
+pub spec fn nothing_collides(tracks: [Track]) -> Bool {
   every at, a in tracks {
-    every other, b in tracks {
-      if a.piece is some(piece) {
-        piece_area(piece).misses(label_area(b.label))
-          and (every bar in b.bars { piece_area(piece).misses(bar_area(bar)) })
-          and if at != other and b.piece is some(next) {
-            piece_area(piece).misses(piece_area(next))
-          }
-      }
+    is_clear_of_itself(a) and every other, b in tracks {
+      if at != other { are_clear_of_each_other(a, b) }
     }
   }
 }

@@ -6,9 +6,8 @@ import ../setbars { Bar, Column, Label, Name, Options, Piece, Problem, Track }
 import ./rows { Footprint }
 import ./rules {
   Rows, are_bars_of, are_disjoint, are_inside, ends_before, has_row_for_each, has_tracks_for,
-  have_same_span, is_clear_at, is_inside, is_label_for, is_label_placed, is_left_of, is_over_widest,
-  is_past, keep_label_gap, lie_within, measure_rows, no_piece_collides, nothing_collides,
-  run_left_to_right,
+  have_same_span, is_clear_at, is_inside, is_label_for, is_label_placed, is_over_widest, is_past,
+  keep_label_gap, lie_within, measure_rows, nothing_collides, run_left_to_right,
 }
 import ./runs { Run, runs_by_set }
 
@@ -62,10 +61,7 @@ pub fn stack<Item: Owned>(
     every at, a in result.tracks {
       every b in result.tracks[..at] {
         b.set < a.set
-          and if a.row == b.row {
-            (is_left_of(a, b) or is_left_of(b, a))
-              and are_disjoint(combinations[a.set], combinations[b.set])
-          }
+          and if a.row == b.row { are_disjoint(combinations[a.set], combinations[b.set]) }
       }
     }
   }
@@ -75,7 +71,6 @@ pub fn stack<Item: Owned>(
   }
 
   claim if succeeds and run_left_to_right(columns) { nothing_collides(result.tracks) }
-  claim if succeeds and run_left_to_right(columns) { no_piece_collides(result.tracks) }
   claim if succeeds
       and run_left_to_right(columns)
       and lie_within(columns, width)
@@ -139,23 +134,13 @@ pub fn stack<Item: Owned>(
       b = tracks[before]
       b.set < a.set
         and if run_left_to_right(columns) and a.row == b.row {
-          (is_left_of(a, b) or is_left_of(b, a))
-            and are_disjoint(combinations[a.set], combinations[b.set])
+          are_disjoint(combinations[a.set], combinations[b.set])
         }
-    }
-  } by {
-    if run_left_to_right(columns) and a.row == tracks[before].row {
-      ending_before_is_left_of(a, tracks[before], columns, options.label_gap)
-      ending_before_is_left_of(tracks[before], a, columns, options.label_gap)
     }
   }
 
   prove if run_left_to_right(columns) { nothing_collides(tracks) } by {
-    rows_keep_tracks_apart(tracks, planned, options.label_gap)
-  }
-
-  prove if run_left_to_right(columns) { no_piece_collides(tracks) } by {
-    rows_keep_pieces_apart(tracks, planned, columns, width, options.label_gap)
+    rows_keep_tracks_apart(tracks, planned, columns, width, options.label_gap)
   }
 
   prove every at, track in tracks {

@@ -70,17 +70,7 @@ proof fn rows_are_in_order(laid_out: Rows, upper: Int, lower: Int) {
   claim if upper < lower { laid_out.top(upper) + pitch <= laid_out.top(lower) }
 }
 
-proof fn rows_keep_tracks_apart(tracks: [Track], laid_out: Rows, label_gap: Int) {
-  require laid_out.label_height >= 0, laid_out.bar_height >= 0, laid_out.gap >= 0, label_gap >= 0
-  require every track in tracks {
-    laid_out.holds(track) and track.label.height <= laid_out.label_height
-  }
-
-  require keep_label_gap(tracks, label_gap)
-  claim nothing_collides(tracks)
-}
-
-proof fn rows_keep_pieces_apart<Item: Owned>(
+proof fn rows_keep_tracks_apart<Item: Owned>(
   tracks: [Track],
   laid_out: Rows,
   columns: [Column<Item>],
@@ -97,16 +87,5 @@ proof fn rows_keep_pieces_apart<Item: Owned>(
   }
 
   require keep_label_gap(tracks, label_gap)
-  claim no_piece_collides(tracks)
-}
-
-proof fn ending_before_is_left_of<Item: Owned>(
-  a: Track,
-  b: Track,
-  columns: [Column<Item>],
-  label_gap: Int,
-) {
-  require run_left_to_right(columns), label_gap >= 0
-  require are_bars_of(a.set, a.bars, columns), are_bars_of(b.set, b.bars, columns)
-  claim if ends_before(a, b, label_gap) { is_left_of(a, b) }
+  claim nothing_collides(tracks)
 }
