@@ -19,7 +19,7 @@ import ./src/rules {
   has_row_for_each, has_tracks_for, is_combination, is_at_right_edge, is_given, is_in_just,
   is_label_for, is_largest_first, is_label_placed, is_past, is_share_of, is_unbroken,
   is_valid_focus, is_wide_enough, items_in, keep_label_gap, lie_within, measure_rows,
-  nothing_collides, run_left_to_right, strips_of, unbroken_set_has_one_bar,
+  nothing_collides, run_left_to_right, strips_of,
 }
 import ./src/tracks
 import ./src/widths { Ruler }

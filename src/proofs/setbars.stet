@@ -55,6 +55,26 @@ proof fn shown_set_has_bar<Item: Owned>(
   claim any track in drawn { track.set == set and track.bars.size > 0 }
 }
 
+proof fn unbroken_set_has_one_bar<Item: Owned>(
+  track: Track,
+  shown: [Combination<Item>],
+  columns: [Column<Item>],
+) {
+  require columns.size == shown.size, every at, each in shown { columns[at].sets == each.sets }
+  require is_unbroken(track.set, shown), are_bars_of(track.set, track.bars, columns)
+  claim track.bars.size <= 1
+
+  // With two bars, the column after the first would be between two of the set's.
+  if track.bars.size > 1 {
+    gap = track.bars[0].last_column + 1
+    next = track.bars[1].first_column
+    prove covers(track.bars, gap - 1) and covers(track.bars, next) and not covers(track.bars, gap)
+    prove shown[gap - 1].sets.has(track.set)
+      and shown[next].sets.has(track.set)
+      and not shown[gap].sets.has(track.set)
+  }
+}
+
 proof fn first_set_starts_at_edge<Item: Owned>(
   set: Int,
   drawn: [Track],
