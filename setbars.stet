@@ -9,17 +9,17 @@ pub module
 part src/proofs/setbars
 
 import ./src/choice { Choice, choose, order_keeps_choice_right }
-import ./src/columns { Placement, place, with_band }
+import ./src/columns { Placement, place }
 import ./src/grouping
 import ./src/order/order
 import ./src/pieces { pieces_in }
 import ./src/rules {
   are_bars_of, are_disjoint, are_inside, are_set_numbers, are_to_scale, breaks_no_set, budget_for,
   combinations_in, comes_first, covers, distinct_items, fill_width, has_focus, has_omitted_items,
-  has_row_for_each, has_tracks_for, is_combination, is_at_right_edge, is_given, is_in_just,
-  is_label_for, is_largest_first, is_label_placed, is_past, is_share_of, is_unbroken,
-  is_valid_focus, is_wide_enough, items_in, keep_label_gap, lie_within, measure_rows,
-  nothing_collides, run_left_to_right, strips_of,
+  has_row_for_each, has_tracks_for, is_combination, is_at_right_edge, is_given, is_label_for,
+  is_largest_first, is_label_placed, is_share_of, is_unbroken, is_valid_focus, is_wide_enough,
+  items_in, keep_label_gap, lie_within, measure_rows, nothing_collides, run_left_to_right,
+  strips_of,
 }
 import ./src/tracks
 import ./src/widths { Ruler }
@@ -347,12 +347,11 @@ pub fn layout<Item: Key + Copy + Owned>(
 
   // What's shown is chosen without regard to `focus_first`. proved.stet compares the two charts.
   claim if succeeds {
-    plain = choose(
-      grouping.combinations(sets),
-      sets,
-      Ruler { width, min_column_width: options.min_column_width, column_gap: options.column_gap },
-      Options { ..options, focus_first: false },
-    )
+    plain = choose(grouping.combinations(sets), sets, ruler_for(width, options), Options {
+      ..options,
+      focus_first: false,
+    })
+
     is_permutation(combinations_in(result.columns), plain.shown)
       and identical(result.omitted, order.by_size_and_sets(plain.omitted))
   }
@@ -377,87 +376,39 @@ pub fn layout<Item: Key + Copy + Owned>(
     succeeds
   }
 
+  // The claims end here, and the steps begin. First, refuse what no choice of columns could mend.
   if options.focus is some(focus) and not 0 <= focus < sets.size { fail :no_such_focus(focus) }
   needed = Size.of(least_width(sets, options)) else fail :too_wide
   if width < needed { fail :too_narrow(needed) }
 
-  ruler = Ruler {
-    width,
-    min_column_width: options.min_column_width,
-    column_gap: options.column_gap,
-  }
-
+  // Choose what's shown.
+  ruler = ruler_for(width, options)
   all = grouping.combinations(sets)
-  spec grouped = all
+  spec as_grouped = all
   chosen = choose(all, sets, ruler, options)
   by_set = grouping.combinations_by_set(chosen.shown, chosen.omitted, sets.size)
-  spec taken = chosen
-  proof sets_meet_in_combinations(sets, taken.shown + taken.omitted, by_set)
+  spec as_taken = chosen
 
+  // Put it in order.
   shown = order.arrange(take chosen.shown, options.focus, options.focus_first)
   omitted = order.by_size_and_sets(take chosen.omitted)
-  proof order_keeps_choice_right(Choice { shown, omitted }, taken, grouped, ruler, options)
-  spec in_order = shown
-  prove every each in in_order + omitted { is_combination(each.sets, each.items, sets) }
+  spec ordered = Choice { shown, omitted }
+  proof order_keeps_choice_right(ordered, as_taken, as_grouped, ruler, options)
+  proof every_item_is_listed(ordered.shown, omitted, as_grouped, sets)
 
+  // Share out the width, and then the height.
   set_counts = grouping.set_counts(shown, omitted, sets.size)
-  proof counts_add_up(set_counts, in_order, omitted, sets)
-  proof omitted_counts_are_shares(set_counts, omitted, sets)
-
   rest = if options.show_rest { omitted.sum(each => each.items.size) } else { 0 }
-  proof totals_add_up(in_order, omitted, grouped)
-  prove rest == budget.rest_after(in_order.map(each => each.items.size))
-  prove budget.fits(with_band(in_order.map(each => each.items.size), rest))
   Placement { columns, band } = take place(shown, rest, ruler)
-
-  prove if columns.size > 0 { columns[0].x == 0 } by {
-    prove strips_of(columns, band)[0].x == columns[0].x
-  }
-
-  proof columns_keep_counts(set_counts, in_order, columns)
-
+  proof omitted_counts_are_shares(set_counts, omitted, sets)
   pieces = pieces_in(band, set_counts)
-
   stack = tracks.stack(sets.map(set => set.name), by_set, columns, pieces, width, height, options)
 
-  prove every track in stack.tracks {
-    if options.focus == track.set { track.bars.size <= 1 }
-  } by {
-    if options.focus == track.set { unbroken_set_has_one_bar(track, in_order, columns) }
-  }
-
-  prove every track in stack.tracks {
-    not sets[track.set].items.is_empty() and track.label.width <= width
-  } by {
-    if track.bars.size > 0 { drawn_set_has_items(track, columns, sets) }
-  }
-
-  prove if options.focus is some(focus) and not sets[focus].items.is_empty() {
-    any track in stack.tracks { track.set == focus and track.bars.size == 1 }
-  } by {
-    if options.focus is some(set) { shown_set_has_bar(set, stack.tracks, columns, sets.size) }
-  }
-
-  proof if options.focus_first and options.focus is some(set) {
-    first_set_starts_at_edge(set, stack.tracks, in_order, columns)
-  }
-
+  proof counts_are_right(set_counts, ordered.shown, omitted, columns, sets)
+  proof sets_meet_in_combinations(sets, as_taken.shown + as_taken.omitted, by_set)
   proof bars_cover_members(stack.tracks, columns, sets)
-
-  prove every number, set in sets {
-    (every track in stack.tracks { track.set != number })
-      == if options.show_rest {
-        set.items.is_empty()
-      } else {
-        every column in columns { are_disjoint(column.items, set.items) }
-      }
-  } by {
-    if options.show_rest {
-      tracks_are_for_sets_with_items(stack.tracks, columns, omitted, sets)
-    } else {
-      tracks_are_for_shown_sets(stack.tracks, columns, sets)
-    }
-  }
+  proof right_sets_are_drawn(stack.tracks, columns, omitted, sets, options.show_rest)
+  proof focus_is_kept(stack.tracks, ordered.shown, columns, sets.size, options)
 
   Chart {
     columns,
@@ -484,6 +435,10 @@ fn least_width<Item: Owned>(sets: [NamedSet<Item>], options: Options) -> Int {
   }
 
   least
+}
+
+fn ruler_for(width: Size, options: Options) -> Ruler {
+  Ruler { width, min_column_width: options.min_column_width, column_gap: options.column_gap }
 }
 
 fn undrawn(set_count: Size, drawn: [Track]) -> List<Int> {

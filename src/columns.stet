@@ -27,6 +27,7 @@ pub fn place<Item: Owned>(
 
   claim fill_width(strips, ruler.width, ruler.min_column_width, ruler.column_gap)
   claim lie_within(result.columns, ruler.width)
+  claim if result.columns.size > 0 { result.columns[0].x == 0 }
   claim are_to_scale(strips, ruler.min_column_width, ruler.column_gap)
   claim every budget: Budget {
     if budget == ruler.budget(true, budget.show_rest, budget.total)

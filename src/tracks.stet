@@ -5,9 +5,9 @@ part proofs/tracks
 import ../setbars { Bar, Column, Label, Name, Options, Piece, Problem, Track }
 import ./rows { Footprint }
 import ./rules {
-  Rows, are_bars_of, are_disjoint, are_inside, ends_before, has_row_for_each, has_tracks_for,
-  have_same_span, is_clear_at, is_inside, is_label_for, is_label_placed, is_over_widest, is_past,
-  keep_label_gap, lie_within, measure_rows, nothing_collides, run_left_to_right,
+  Rows, are_bars_of, are_disjoint, are_inside, has_row_for_each, has_tracks_for, have_same_span,
+  is_clear_at, is_inside, is_label_for, is_label_placed, is_over_widest, is_past, keep_label_gap,
+  lie_within, measure_rows, nothing_collides, run_left_to_right,
 }
 import ./runs { Run, runs_by_set }
 

@@ -16,13 +16,16 @@ pub proof fn order_keeps_choice_right<Item: Owned>(
     ordered.omitted.first()?.items.size == chosen.omitted.first()?.items.size
   claim ordered.is_right_for(all, ruler, options)
 
-  // `place` needs this, for the columns and for a band of the omitted items.
+  // `place` needs room for the columns, and for a band of the omitted items if the rest is shown.
   spec budget =
     ruler.budget(options.keep_scale, options.show_rest, all.sum(each => each.items.size))
   spec counts = ordered.shown.map(each => each.items.size)
-  claim ruler.has_room_for(with_band(counts, budget.rest_after(counts)))
+  spec rest = if options.show_rest { ordered.omitted.sum(each => each.items.size) } else { 0 }
+  claim rest >= 0 and rest == budget.rest_after(counts)
+  claim ruler.has_room_for(with_band(counts, rest)) and budget.fits(with_band(counts, rest))
 
   order_loses_nothing(ordered.shown, ordered.omitted, chosen, all)
+  totals_add_up(ordered.shown, ordered.omitted, all)
   order_takes_no_room(
     counts,
     chosen.shown.map(each => each.items.size),
@@ -83,4 +86,14 @@ proof fn order_loses_nothing<Item: Owned>(
   require is_permutation(shown, chosen.shown), is_permutation(omitted, chosen.omitted)
   require is_permutation(chosen.shown + chosen.omitted, all)
   claim is_permutation(shown + omitted, all)
+}
+
+proof fn totals_add_up<Item: Owned>(
+  shown: [Combination<Item>],
+  omitted: [Combination<Item>],
+  all: [Combination<Item>],
+) {
+  require is_permutation(shown + omitted, all)
+  claim shown.map(each => each.items.size).sum() + omitted.sum(each => each.items.size)
+    == all.sum(each => each.items.size)
 }
