@@ -101,10 +101,6 @@ fn count_to_show(counts: [Int], ruler: Ruler, options: Options) -> Int {
   claim budget.is_spent(counts[..result], counts.get(result), options)
 
   fitting = ruler.fitting(counts, options.keep_scale, options.show_rest)
-  prove if fitting < counts.size {
-    counts[..fitting + 1] == counts[..fitting] + [counts[fitting]]
-  }
-
   min(fitting, within_limits(counts, options))
 }
 

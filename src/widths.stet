@@ -70,6 +70,7 @@ pub fn Ruler.fitting(self, counts: [Int], keep_scale: Bool, show_rest: Bool) -> 
       )
     }
 
+    // The first column always fits, since with a band the width holds two of the narrowest.
     prove if at == 0 { left >= for_band } by {
       scaling_keeps_order(2 * budget.min_pitch, budget.room, total)
     }

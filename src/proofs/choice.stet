@@ -24,7 +24,6 @@ pub proof fn order_keeps_choice_right<Item: Owned>(
   claim rest >= 0 and rest == budget.rest_after(counts)
   claim ruler.has_room_for(with_band(counts, rest)) and budget.fits(with_band(counts, rest))
 
-  order_loses_nothing(ordered.shown, ordered.omitted, chosen, all)
   totals_add_up(ordered.shown, ordered.omitted, all)
   order_takes_no_room(
     counts,
@@ -75,17 +74,6 @@ proof fn order_keeps_exceptions<Item: Owned>(
   require are_large_enough(chosen.shown, options.min_count, options.focus)
   claim are_omissions_small(shown, omitted, options.focus)
   claim are_large_enough(shown, options.min_count, options.focus)
-}
-
-proof fn order_loses_nothing<Item: Owned>(
-  shown: [Combination<Item>],
-  omitted: [Combination<Item>],
-  chosen: Choice<Item>,
-  all: [Combination<Item>],
-) {
-  require is_permutation(shown, chosen.shown), is_permutation(omitted, chosen.omitted)
-  require is_permutation(chosen.shown + chosen.omitted, all)
-  claim is_permutation(shown + omitted, all)
 }
 
 proof fn totals_add_up<Item: Owned>(

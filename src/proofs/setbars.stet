@@ -280,22 +280,6 @@ proof fn focus_is_kept<Item: Owned>(
   } by {
     if is_unbroken(track.set, shown) { unbroken_set_has_one_bar(track, shown, columns) }
   }
-
-  if options.focus is some(set) and any each in shown { each.sets.has(set) } {
-    shown_set_has_bar(set, drawn, columns, set_count)
-  }
-}
-
-proof fn shown_set_has_bar<Item: Owned>(
-  set: Int,
-  drawn: [Track],
-  columns: [Column<Item>],
-  set_count: Int,
-) {
-  require 0 <= set < set_count, has_tracks_for(set_count, drawn, columns)
-  require every track in drawn { are_bars_of(track.set, track.bars, columns) }
-  require any column in columns { column.sets.has(set) }
-  claim any track in drawn { track.set == set and track.bars.size > 0 }
 }
 
 proof fn unbroken_set_has_one_bar<Item: Owned>(
