@@ -381,12 +381,14 @@ pub fn layout<Item: Key + Copy + Owned>(
   needed = Size.of(least_width(sets, options)) else fail :too_wide
   if width < needed { fail :too_narrow(needed) }
 
+  // Group the items.
+  all = grouping.combinations(sets)
+  by_set = grouping.combinations_by_set(all, sets.size)
+  spec as_grouped = all
+
   // Choose what's shown.
   ruler = ruler_for(width, options)
-  all = grouping.combinations(sets)
-  spec as_grouped = all
   chosen = choose(all, sets, ruler, options)
-  by_set = grouping.combinations_by_set(chosen.shown, chosen.omitted, sets.size)
   spec as_taken = chosen
 
   // Put it in order.
@@ -405,7 +407,7 @@ pub fn layout<Item: Key + Copy + Owned>(
   stack = tracks.stack(sets.map(set => set.name), by_set, columns, pieces, width, height, options)
 
   proof counts_are_right(set_counts, ordered.shown, omitted, columns, sets)
-  proof sets_meet_in_combinations(sets, as_taken.shown + as_taken.omitted, by_set)
+  proof sets_meet_in_combinations(sets, as_grouped, by_set)
   proof bars_cover_members(stack.tracks, columns, sets)
   proof right_sets_are_drawn(stack.tracks, columns, omitted, sets, options.show_rest)
   proof focus_is_kept(stack.tracks, ordered.shown, columns, sets.size, options)

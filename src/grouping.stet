@@ -88,26 +88,37 @@ fn group<Item: Key + Copy + Owned>(sets_of: Map<Item, List<Int>>) -> List<Combin
   found
 }
 
-// Numbers the shown combinations and then the omitted ones, and returns each set's numbers.
+// Returns, for each set, the positions of the combinations that it's in.
 pub fn combinations_by_set<Item: Owned>(
-  shown: [Combination<Item>],
-  omitted: [Combination<Item>],
+  all: [Combination<Item>],
   set_count: Size,
 ) -> List<List<Size>> {
   claim result.size == set_count
-  claim every at, combination in shown + omitted {
+  claim every at, combination in all {
     every set in 0..set_count {
       if combination.sets.has(set) { result[set].has(at) }
     }
   }
 
-  var by_set = List.filled(set_count, List<Size>())
-  for at in 0..shown.size + omitted.size {
-    combination = if at < shown.size { shown[at] } else { omitted[at - shown.size] }
+  var by_set = lists_with_room(all, set_count)
+  for at, combination in all {
     for set in combination.sets { by_set[set].push(at) }
   }
 
   by_set
+}
+
+// Returns an empty list for each set, with room for just its combinations. Lists that grow as
+// they're filled can take a tenth more memory at the peak, if there are very many sets.
+fn lists_with_room<Item: Owned>(all: [Combination<Item>], set_count: Size) -> List<List<Size>> {
+  var sizes = List.filled(set_count, 0)
+  for combination in all {
+    for set in combination.sets { sizes[set] += 1 }
+  }
+
+  var lists = List.filled(set_count, List<Size>())
+  for set, edit list in lists { list.reserve(sizes[set]) }
+  lists
 }
 
 // Returns, for each set, how many of its items are shown and how many are omitted.
